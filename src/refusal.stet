@@ -1,0 +1,6 @@
+// Why a request was refused. The client gets "ERR" and the case's name, and nothing has changed.
+pub type Refusal =
+  | unknown  // There's no such command, or it has the wrong number of arguments.
+  | bad      // An argument is malformed or out of range.
+  | future   // The survey is dated after today.
+  | many     // The transect has as many surveys as it can hold.

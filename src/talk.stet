@@ -1,0 +1,57 @@
+// Handles one connection. A write gets its reply only once it's safely on disk.
+import error
+import logging
+import net
+import server/listener
+import server/state_machine
+import ./engine { Engine }
+import ./protocol
+import ./refusal { Refusal }
+import ./values
+
+const max_line_size = 1_024
+
+pub const options: listener.Options = listener.Options {
+  idle_timeout: 10m,
+  request_read_timeout: 30s,
+  shutdown_timeout: 4s,
+  files_per_connection: 0,
+}
+
+pub fn handle_connection(edit connection: listener.Connection) {
+  loop {
+    connection.mark_idle()  // A shutdown doesn't wait for a connection that is between requests.
+    line = connection.read_line(max_line_size)
+    reply = respond(line) catch e {
+      match e {
+        // The client may be speaking another protocol, so its later lines mustn't run as commands.
+        Refusal(:unknown) => return connection.send("ERR unknown\n")
+        Refusal(reason) => "ERR {reason.name}"
+        error.Error(failure) => {
+          logging.error("a request failed", [("reason", "{failure}")])
+          return connection.send("ERR down\n")
+        }
+      }
+    }
+
+    connection.send("{reply}\n")
+  }
+}
+
+fn respond(line: [u8]) -> Text {
+  :survey(transect, survey) = protocol.parse(line)
+
+  // Projections start at the newest survey, so a mistyped year would put off every warning.
+  if survey.day > values.today() { fail Refusal.future }
+  :surveyed(survey_count) = state_machine.execute(Engine, :survey(transect, survey))
+  "OK {survey_count}"
+}
+
+// The listener calls this whenever a connection ends, unless handle_connection returned normally.
+pub fn send_goodbye(socket: net.Conn, reason: listener.EndReason) {
+  match reason {
+    :full => _ = Net.write(socket, "ERR busy\n")
+    :too_long => _ = Net.write(socket, "ERR long\n")
+    :draining | :idle | :stopped(_) | :closed | :aborted => {}
+  }
+}

@@ -1,0 +1,24 @@
+// Names, days and distances. Each one's range is part of its type, so it's checked once, where it's
+// read from a request or from the disk.
+import bytes { Bytes }
+import time
+
+// The name of a transect or a parcel.
+pub type Name = Text where is_name(it)
+
+fn is_name(text: Str) -> Bool { 1 <= text.size <= 64 and text.bytes.all(c => c is '!'..='~') }
+
+// A whole day in UTC, counted from 1970-01-01.
+pub type Day = time.DayNumber
+
+pub fn date_of(day: Day) -> time.Date { time.Date.from_day_number(day) }
+
+pub fn today() -> Day { time.date(Clock.now()).day_number() }
+
+pub type Meters = Decimal(3)
+
+// How far a point on a transect is from the baseline. It grows seaward.
+pub type Distance = Meters where -100_000 <= it <= 100_000
+
+// Where a crew found the shoreline on one day.
+pub data Survey is Bytes { day: Day, position: Distance }
