@@ -1,7 +1,7 @@
 // setback --listen HOST:PORT [--data DIR]
 //
 // Projects each transect's shoreline, and warns property officers when it may reach a setback line.
-// README.md has the protocol.
+// CREW_TOKENS and OFFICER_TOKENS say who may sign in. README.md has the protocol.
 import cli
 import net
 import system
@@ -10,6 +10,7 @@ import server/listener
 import server/state_machine
 import ./coast { Coast }
 import ./engine { Engine }
+import ./sign_in { Roster }
 import ./talk
 
 data Options is cli.Cli {
@@ -17,13 +18,13 @@ data Options is cli.Cli {
   data: cli.File?,      // the folder that holds the state (data by default)
 }
 
-fn run_listener(address: net.Address) {
+fn run_listener(address: net.Address, roster: Roster) {
   has_listened = listener.serve(
     address.host,
     address.port,
     talk.options,
     port => Console.line("listening on {address.line_with_port(port)}"),
-    connection => talk.handle_connection(edit connection),
+    connection => talk.handle_connection(edit connection, roster),
     talk.send_goodbye,
   )
   if not has_listened { tasks.quit(1) }
@@ -33,6 +34,7 @@ fn main() {
   system.private_file_modes()  // so that this machine's other users can't read what it saves
   options = cli.read<Options>("setback")
   folder: Path = options.data?.path() else "data"
+  roster = Roster.from_env()
   with Engine = state_machine.new() {
     state_machine.run(
       Engine,
@@ -40,7 +42,7 @@ fn main() {
       Coast.new,
       execute: engine.execute,
       look_up: (_, _) => (),
-      serve: () => run_listener(options.listen),
+      serve: () => run_listener(options.listen, roster),
     )
   }
 }

@@ -1,9 +1,16 @@
 // Parses a line into a request. README.md lists the commands.
 import time
 import ./refusal { Refusal }
+import ./sign_in { Role }
 import ./values { Day, Distance, Meters, Name, Survey }
 
 pub type Request = survey(transect: Name, survey: Survey)
+
+pub fn Request.role_needed(self) -> Role {
+  match self {
+    :survey(_, _) => :crew
+  }
+}
 
 pub fn parse(line: [u8]) -> Request {
   text = line.utf8() else fail Refusal.unknown

@@ -7,6 +7,7 @@ import server/state_machine
 import ./engine { Engine }
 import ./protocol
 import ./refusal { Refusal }
+import ./sign_in { Caller, Roster }
 import ./values
 
 const max_line_size = 1_024
@@ -18,11 +19,18 @@ pub const options: listener.Options = listener.Options {
   files_per_connection: 0,
 }
 
-pub fn handle_connection(edit connection: listener.Connection) {
+pub fn handle_connection(edit connection: listener.Connection, roster: Roster) {
+  connection.mark_idle()
+  first_line = connection.read_line(max_line_size)
+  caller = roster.identify(connection.socket, first_line) catch reason {
+    return connection.send("ERR {reason.name}\n")
+  }
+
+  connection.send("OK {caller.name}\n")
   loop {
     connection.mark_idle()  // A shutdown doesn't wait for a connection that is between requests.
     line = connection.read_line(max_line_size)
-    reply = respond(line) catch e {
+    reply = respond(caller, line) catch e {
       match e {
         // The client may be speaking another protocol, so its later lines mustn't run as commands.
         Refusal(:unknown) => return connection.send("ERR unknown\n")
@@ -38,8 +46,10 @@ pub fn handle_connection(edit connection: listener.Connection) {
   }
 }
 
-fn respond(line: [u8]) -> Text {
-  :survey(transect, survey) = protocol.parse(line)
+fn respond(caller: Caller, line: [u8]) -> Text {
+  request = protocol.parse(line)
+  if request.role_needed() != caller.role { fail Refusal.denied }
+  :survey(transect, survey) = request
 
   // Projections start at the newest survey, so a mistyped year would put off every warning.
   if survey.day > values.today() { fail Refusal.future }
