@@ -1,12 +1,12 @@
-// One transect's surveys.
+// One transect's surveys, and the forecast that they give.
+import ./forecast { Forecast, max_surveys }
 import ./refusal { Refusal }
 import ./values { Survey }
-
-pub const max_surveys = 100_000
 
 pub type Transect {
   // They're in order of their days, with at most one for each day.
   pub readonly surveys: List<Survey> = [],
+  pub readonly forecast: Forecast? = none,
 } where surveys.size <= max_surveys
 
 pub fn Transect.new() -> Transect { Transect {} }
@@ -20,7 +20,11 @@ pub fn Transect.record(edit self, survey: Survey) {
     if @surveys.size >= max_surveys { fail Refusal.many }
     @surveys.insert(at, survey)
   }
+
+  @forecast = Forecast.of(@surveys)
 }
 
 // Rebuilds a transect from what its `surveys` held.
-pub fn Transect.of(take surveys: List<Survey>) -> Transect { Transect { surveys } }
+pub fn Transect.of(take surveys: List<Survey>) -> Transect {
+  Transect { forecast: Forecast.of(surveys), surveys }
+}

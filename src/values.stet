@@ -11,6 +11,9 @@ fn is_name(text: Str) -> Bool { 1 <= text.size <= 64 and text.bytes.all(c => c i
 // A whole day in UTC, counted from 1970-01-01.
 pub type Day = time.DayNumber
 
+pub const first_day: Day = -719_528  // 0000-01-01
+pub const last_day: Day = 2_932_896  // 9999-12-31
+
 pub fn date_of(day: Day) -> time.Date { time.Date.from_day_number(day) }
 
 pub fn today() -> Day { time.date(Clock.now()).day_number() }

@@ -1,0 +1,118 @@
+// Fits a least-squares line to a transect's surveys, puts a 95% prediction band around it, and
+// finds the day on which the band first reaches a setback.
+//
+// The arithmetic is exact, in millimeters and days. Fractions are multiplied out and square roots
+// are squared, so no date depends on how a number was rounded.
+import big
+import ./values { Day, Distance, Survey, last_day }
+
+pub const max_surveys = 100_000
+
+// The central estimate for a day is `(intercept + slope * day) / scale`.
+data Line { intercept: i128, slope: i128, scale: i128 } where scale > 0
+
+// The band's half-width for a day, times the line's scale, is the square root of
+// `scatter * (waist + (count * day - day_sum)²) / divisor`. So it's narrowest on the mean survey
+// day.
+data Band { scatter: big.Integer, divisor: Int, waist: i128, count: Size, day_sum: Int }
+  where not scatter.negative and divisor > 0 and waist >= 0
+
+pub type Forecast { pub readonly newest: Survey, line: Line, band: Band }
+
+// One survey gives a level line, and it takes three to give the band any width.
+pub fn Forecast.of(surveys: [Survey]) -> Forecast? {
+  require surveys.size <= max_surveys
+
+  newest = try surveys.max_by(survey => survey.day)
+  count = surveys.size
+  day_sum = surveys.sum(survey => survey.day)
+  position_sum = surveys.sum(survey => survey.position.units)
+
+  // Each of these is `count` times a sum over the surveys' differences from their means.
+  days_squared =
+    count * surveys.sum(survey => i128(survey.day) * survey.day) - i128(day_sum) * day_sum
+  products = count * surveys.sum(survey => i128(survey.day) * survey.position.units)
+    - i128(day_sum) * position_sum
+  positions_squared = count * surveys.sum(
+    survey => i128(survey.position.units) * survey.position.units
+  ) - i128(position_sum) * position_sum
+
+  // The slope is `products / run`. With one survey, both sums are 0.
+  run: i128 = if count == 1 { 1 } else { days_squared }
+  line = Line {
+    intercept: position_sum * run - products * day_sum,
+    slope: products * count,
+    scale: run * count,
+  }
+
+  // With under three surveys, the line goes through them all, so the residual is 0.
+  residual = wide(positions_squared).mul(wide(run)).sub(square(products))
+  degrees_of_freedom = max(count - 2, 1)
+  t = student_t_thousandths(degrees_of_freedom)
+  band = Band {
+    scatter: residual.mul_int(t * t),
+    divisor: degrees_of_freedom * 1_000 * 1_000,
+    waist: run * (count + 1),
+    count,
+    day_sum,
+  }
+
+  Forecast { newest, line, band }
+}
+
+fn wide(n: i128) -> big.Integer { big.Integer.from_i128(n) }
+
+fn square(n: i128) -> big.Integer { wide(n).mul(wide(n)) }
+
+// Student's t for a two-sided 95% interval. Past 30, each row is for the fewest degrees of freedom
+// that it covers, which errs toward a wider band and an earlier warning.
+fn student_t_thousandths(degrees_of_freedom: Int) -> Int {
+  require degrees_of_freedom >= 1
+
+  match degrees_of_freedom {
+    1..=30 => t_up_to_30[degrees_of_freedom - 1]
+    31..=39 => 2_042
+    40..=59 => 2_021
+    60..=119 => 2_000
+    else => 1_980
+  }
+}
+
+const t_up_to_30 = [
+  12_706, 4_303, 3_182, 2_776, 2_571, 2_447, 2_365, 2_306, 2_262, 2_228,
+  2_201, 2_179, 2_160, 2_145, 2_131, 2_120, 2_110, 2_101, 2_093, 2_086,
+  2_080, 2_074, 2_069, 2_064, 2_060, 2_056, 2_052, 2_048, 2_045, 2_042,
+]
+
+// ## Dates
+
+// Returns the first day, from the newest survey's on, on which the band's landward edge is at or
+// behind the setback. If that survey found the shoreline there already, it's that survey's day.
+pub fn Forecast.warning_day(self, setback: Distance) -> Day? {
+  if @newest.position <= setback or @band_reaches(setback, @newest.day) { return @newest.day }
+  if not @band_reaches(setback, last_day) { return none }
+
+  // The landward edge only ever bends landward, so once it has crossed a line it never comes back.
+  var clear: Day = @newest.day, reached: Day = last_day
+  while reached - clear > 1 {
+    middle = clear + (reached - clear) / 2
+    if @band_reaches(setback, middle) { reached = middle } else { clear = middle }
+  }
+
+  reached
+}
+
+fn Forecast.band_reaches(self, setback: Distance, day: Day) -> Bool {
+  gap = @line.gap(setback, day)
+  gap <= 0 or square(gap).mul_int(@band.divisor).compare(@band.spread(day)) <= 0
+}
+
+// How far the central estimate is seaward of the setback, times `scale`.
+fn Line.gap(self, setback: Distance, day: Day) -> i128 {
+  @intercept + @slope * day - @scale * setback.units
+}
+
+fn Band.spread(self, day: Day) -> big.Integer {
+  offset = i128(@count) * day - @day_sum
+  @scatter.mul(wide(@waist + offset * offset))
+}
