@@ -1,34 +1,109 @@
-// The server's whole state. Nothing here waits or reads the clock.
+// The server's whole state: transects, and the parcels whose dates come from them. Nothing here
+// waits or reads the clock. The state machine undoes nothing, so each change checks before it
+// edits.
 import bytes { Bytes }
 import server/state_machine
+import ./parcels { Parcel, Parcels, Registration }
+import ./refusal { Refusal }
 import ./transect { Transect }
-import ./values { Name, Survey }
+import ./values { Day, Name, Survey }
 
-pub type Coast { pub readonly transects: Map<Name, Transect> = Map() }
+// A survey works out the date of each parcel on its transect while everyone else waits.
+const max_parcels_per_transect = 1_000
+
+pub type Coast {
+  pub readonly transects: Map<Name, Transect> = Map(),
+  pub readonly parcels: Parcels = Parcels.new(),
+}
 
 pub fn Coast.new() -> Coast { Coast {} }
 
-pub fn Coast.record_survey(edit self, transect: Name, survey: Survey) {
+fn date_for(transects: Map<Name, Transect>, registration: Registration) -> Day? {
+  transect = try transects.get(registration.transect)
+  (try transect.forecast).warning_day(registration.setback)
+}
+
+// ## Surveys
+
+// A parcel whose date was changed by a survey.
+pub data Move { parcel: Name, from: Day?, to: Day? }
+
+pub fn Coast.record_survey(edit self, transect: Name, survey: Survey) -> List<Move> {
   @transects.get_or_insert(transect, Transect.new()).record(survey)
+  update_dates(edit @parcels, @transects, transect)
+}
+
+fn update_dates(
+  edit parcels: Parcels,
+  transects: Map<Name, Transect>,
+  changed: Name,
+) -> List<Move> {
+  var moves = List<Move>()
+  for name in parcels.names_on(changed) {
+    from = parcels.by_name[name].date
+    to = date_for(transects, parcels.by_name[name].registration)
+    if to != from {
+      parcels.move_date(name, to)
+      moves.push(Move { parcel: name, from, to })
+    }
+  }
+
+  moves
 }
 
 pub fn Coast.survey_count(self, transect: Name) -> Size {
   @transects.get(transect)?.surveys.size else 0
 }
 
+// ## Parcels
+
+// Repeating a registration changes nothing, so an officer can safely send it again.
+pub fn Coast.register(edit self, name: Name, registration: Registration) {
+  if @parcels.by_name.get(name) is some(parcel) {
+    if parcel.registration != registration { fail Refusal.exists }
+    return
+  }
+
+  if @parcels.count_on(registration.transect) >= max_parcels_per_transect { fail Refusal.many }
+  @parcels.add(name, Parcel { registration, date: date_for(@transects, registration) })
+}
+
+pub fn Coast.withdraw(edit self, officer: Str, name: Name) {
+  @check_owner(officer, name)
+  @parcels.remove(name)
+}
+
+fn Coast.check_owner(self, officer: Str, name: Name) {
+  parcel = @parcels.by_name.get(name) else fail Refusal.missing
+  if parcel.registration.officer != officer { fail Refusal.denied }
+}
+
 // ## Snapshots
 
-pub type Row is Bytes = transect(name: Name, surveys: List<Survey>)
+// Forecasts and indexes aren't saved, and dates are worked out again as their rows are read.
+pub type Row is Bytes =
+  | transect(name: Name, surveys: List<Survey>)
+  | parcel(name: Name, parcel: Parcel)
 
 pub Coast is state_machine.InRows {
   Row = Row
 
   fn each_row(self, save: fn(take Row)) {
     for name, transect in @transects { save(:transect(name, transect.surveys)) }
+    for name, parcel in @parcels.by_name { save(:parcel(name, parcel)) }
   }
 
   fn restore(edit self, row: Row) {
-    :transect(name, surveys) = row
-    @transects[name] = Transect.of(surveys)
+    match row {
+      :transect(name, surveys) => {
+        @transects[name] = Transect.of(surveys)
+        _ = update_dates(edit @parcels, @transects, name)
+      }
+      :parcel(name, parcel) => {
+        @parcels.add(name, parcel)
+        date = date_for(@transects, parcel.registration)
+        if date != parcel.date { @parcels.move_date(name, date) }
+      }
+    }
   }
 }

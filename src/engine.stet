@@ -2,17 +2,43 @@
 // writes each command to its log before it's answered.
 import bytes { Bytes }
 import server/state_machine
-import ./coast { Coast }
+import ./coast { Coast, Move }
+import ./parcels { Registration }
 import ./refusal { Refusal }
-import ./values { Name, Survey }
+import ./values { Day, Name, Survey }
 
-pub type Command is Bytes = survey(transect: Name, survey: Survey)
-pub type Answer = surveyed(survey_count: Size)
+pub type Command is Bytes =
+  | survey(transect: Name, survey: Survey)
+  | register(parcel: Name, registration: Registration)
+  | withdraw(officer: Text, parcel: Name)
+
+pub type Answer =
+  | surveyed(transect: Name, survey_count: Size, moves: List<Move>)
+  | registered(date: Day?, survey_count: Size)
+  | done
 
 pub shared port Engine = state_machine.Machine<Coast, Command, (), Answer, Refusal, ()>
 
+pub fn config() -> state_machine.Config<Command> {
+  state_machine.Config<Command> { may_grow: adds_data(_) }
+}
+
+// When memory is short, only these commands are refused.
+fn adds_data(command: Command) -> Bool { command is :survey(_, _) | :register(_, _) }
+
 pub fn execute(edit coast: Coast, command: Command) -> Answer {
-  :survey(transect, survey) = command
-  coast.record_survey(transect, survey)
-  :surveyed(coast.survey_count(transect))
+  match command {
+    :survey(transect, survey) => {
+      moves = coast.record_survey(transect, survey)
+      :surveyed(transect, coast.survey_count(transect), moves)
+    }
+    :register(parcel, registration) => {
+      coast.register(parcel, registration)
+      :registered(coast.parcels.by_name[parcel].date, coast.survey_count(registration.transect))
+    }
+    :withdraw(officer, parcel) => {
+      coast.withdraw(officer, parcel)
+      :done
+    }
+  }
 }

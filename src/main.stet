@@ -40,6 +40,7 @@ fn main() {
       Engine,
       folder,
       Coast.new,
+      config: engine.config(),
       execute: engine.execute,
       look_up: (_, _) => (),
       serve: () => run_listener(options.listen, roster),

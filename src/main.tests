@@ -1,6 +1,7 @@
 // These tests run the real main on a simulated network, disk and clock. Each starts on 2027-03-01.
+import tasks
 import server/scenarios {
-  close, power_loss, send_sigterm, set_disk_fault, start, wait, write_bytes,
+  checkpoint, close, power_loss, send_sigterm, set_disk_fault, start, wait, write_bytes,
 }
 
 with scenarios
@@ -114,5 +115,64 @@ test "a survey that can't be saved isn't confirmed or kept" {
     wait(1m)
     reconnect("kim")
     expect send("kim", "SURVEY north 2021-01-01 1") == "OK 2"
+  })
+}
+
+// ## Parcels
+
+// Sends two surveys that have the shoreline at 100 m today, retreating 1 cm a day.
+fn survey_north() {
+  expect send("kim", "SURVEY north 2026-11-21 101") == "OK 1"
+  expect send("kim", "SURVEY north 2027-03-01 100") == "OK 2"
+}
+
+test "a parcel gets its date when it's registered" {
+  with_server(() => {
+    survey_north()
+    expect send("ann", "REGISTER inn north 99.7") == "OK 2027-03-31"
+    expect send("ann", "REGISTER hill north -100000") == "OK never"
+    expect send("ann", "REGISTER pier nroth 99.7") == "OK unsurveyed"
+  })
+}
+
+test "a survey moves the dates on its transect alone, and logs each move" {
+  with_server(() => {
+    survey_north()
+    expect send("ann", "REGISTER inn north 99.7") == "OK 2027-03-31"
+    expect send("ann", "REGISTER pier south 5") == "OK unsurveyed"
+
+    since = checkpoint()
+    expect send("kim", "SURVEY north 2026-11-21 103") == "OK 2"
+    expect send("kim", "SURVEY north 2026-11-21 103") == "OK 2"
+    expect send("kim", "SURVEY north 2026-11-21 99") == "OK 2"
+    expect since.log_lines() == [
+      `info: deadline moved parcel="inn" from="2027-03-31" to="2027-03-11" transect="north" crew="kim"`,
+      `info: deadline moved parcel="inn" from="2027-03-11" to="never" transect="north" crew="kim"`,
+    ]
+  })
+}
+
+test "only the officer who registered a parcel can withdraw it, even after a restart" {
+  with_server(() => {
+    survey_north()
+    expect send("ann", "REGISTER inn north 99.7") == "OK 2027-03-31"
+    send_sigterm()
+    restart()
+    expect send("ann", "REGISTER inn north 99.7") == "OK 2027-03-31"
+    expect send("ann", "REGISTER inn north 99") == "ERR exists"
+    expect send("bob", "REGISTER inn north 99.7") == "ERR exists"
+    expect send("bob", "WITHDRAW inn") == "ERR denied"
+    expect send("kim", "WITHDRAW inn") == "ERR denied"
+    expect send("kim", "REGISTER camp north 1") == "ERR denied"
+    expect send("ann", "WITHDRAW inn") == "OK"
+    expect send("ann", "WITHDRAW inn") == "ERR missing"
+  })
+}
+
+test "when two officers register one parcel at once, only one gets it" {
+  with_server(() => {
+    replies =
+      simulate(only: [], () => tasks.map(people[1..], name => send(name, "REGISTER inn north 1")))
+    expect replies.sorted() == ["ERR exists", "OK unsurveyed"]
   })
 }

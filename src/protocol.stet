@@ -1,24 +1,34 @@
-// Parses a line into a request. README.md lists the commands.
+// Parses a line into a request, if its caller may make it. README.md lists the commands.
 import time
+import ./engine { Command }
+import ./parcels { Registration }
 import ./refusal { Refusal }
-import ./sign_in { Role }
+import ./sign_in { Caller }
 import ./values { Day, Distance, Meters, Name, Survey }
 
-pub type Request = survey(transect: Name, survey: Survey)
+pub type Request = command(Command)
 
-pub fn Request.role_needed(self) -> Role {
-  match self {
-    :survey(_, _) => :crew
-  }
-}
-
-pub fn parse(line: [u8]) -> Request {
+pub fn parse(line: [u8], caller: Caller, today: Day) -> Request {
   text = line.utf8() else fail Refusal.unknown
   match text.words().list() {
-    ["SURVEY", transect, day, position] => :survey(parse_name(transect), Survey {
-      day: parse_day(day),
-      position: parse_distance(position),
-    })
+    ["SURVEY", transect, day, position] => {
+      caller.check_is_crew()
+      survey = Survey { day: parse_day(day), position: parse_distance(position) }
+
+      // Projections start at the newest survey, so a mistyped year would put off every warning.
+      if survey.day > today { fail Refusal.future }
+      :command(:survey(parse_name(transect), survey))
+    }
+    ["REGISTER", parcel, transect, setback] => {
+      registration = Registration {
+        officer: caller.officer_name(),
+        transect: parse_name(transect),
+        setback: parse_distance(setback),
+      }
+
+      :command(:register(parse_name(parcel), registration))
+    }
+    ["WITHDRAW", parcel] => :command(:withdraw(caller.officer_name(), parse_name(parcel)))
     else => fail Refusal.unknown
   }
 }

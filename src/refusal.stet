@@ -5,4 +5,6 @@ pub type Refusal =
   | denied   // The token is wrong, or the caller may not do that.
   | busy     // There are too many connections, or too many wrong tokens from this address.
   | future   // The survey is dated after today.
-  | many     // The transect has as many surveys as it can hold.
+  | many     // The transect has as many surveys or parcels as it can hold.
+  | exists   // The parcel is already registered, with other details or by another officer.
+  | missing  // There's no such parcel.

@@ -4,8 +4,17 @@ import server/auth_throttle
 import server/config
 import ./refusal { Refusal }
 
-pub type Role = crew | officer
-pub data Caller { role: Role, name: Text }
+type Role = crew | officer
+pub type Caller { role: Role, pub readonly name: Text }
+
+pub fn Caller.check_is_crew(self) {
+  if @role is not :crew { fail Refusal.denied }
+}
+
+pub fn Caller.officer_name(self) -> Text {
+  if @role is not :officer { fail Refusal.denied }
+  @name
+}
 
 pub type Roster { crews: config.Tokens, officers: config.Tokens }
 

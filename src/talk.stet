@@ -8,7 +8,9 @@ import ./engine { Engine }
 import ./protocol
 import ./refusal { Refusal }
 import ./sign_in { Caller, Roster }
-import ./values
+import ./values { Name }
+import ./replies
+import ./coast { Move }
 
 const max_line_size = 1_024
 
@@ -47,14 +49,23 @@ pub fn handle_connection(edit connection: listener.Connection, roster: Roster) {
 }
 
 fn respond(caller: Caller, line: [u8]) -> Text {
-  request = protocol.parse(line)
-  if request.role_needed() != caller.role { fail Refusal.denied }
-  :survey(transect, survey) = request
+  :command(command) = protocol.parse(line, caller, values.today())
+  answer = state_machine.execute(Engine, command)
+  if answer is :surveyed(transect, _, moves) {
+    for move in moves { log_move(caller, transect, move) }
+  }
 
-  // Projections start at the newest survey, so a mistyped year would put off every warning.
-  if survey.day > values.today() { fail Refusal.future }
-  :surveyed(survey_count) = state_machine.execute(Engine, :survey(transect, survey))
-  "OK {survey_count}"
+  replies.for_answer(answer)
+}
+
+fn log_move(crew: Caller, transect: Name, move: Move) {
+  logging.info("deadline moved", [
+    ("parcel", "{move.parcel}"),
+    ("from", "{replies.date_or_never(move.from)}"),
+    ("to", "{replies.date_or_never(move.to)}"),
+    ("transect", "{transect}"),
+    ("crew", "{crew.name}"),
+  ])
 }
 
 // The listener calls this whenever a connection ends, unless handle_connection returned normally.

@@ -1,0 +1,18 @@
+// The lines that clients are sent. README.md describes them.
+import ./engine { Answer }
+import ./values { Day, date_of }
+
+pub fn for_answer(answer: Answer) -> Text {
+  match answer {
+    :surveyed(_, survey_count, _) => "OK {survey_count}"
+    :registered(date, survey_count) => "OK {parcel_date(date, survey_count)}"
+    :done => "OK"
+  }
+}
+
+pub fn date_or_never(day: Day?) -> Text { "{date_of(day else return "never")}" }
+
+// A mistyped transect mustn't look like a safe one.
+fn parcel_date(day: Day?, survey_count: Size) -> Text {
+  if survey_count == 0 { "unsurveyed" } else { date_or_never(day) }
+}
