@@ -3,9 +3,11 @@
 import bytes { Bytes }
 import server/state_machine
 import ./coast { Coast, Move }
-import ./parcels { Registration }
+import ./parcels { Deadline, Registration }
 import ./refusal { Refusal }
 import ./values { Day, Name, Survey }
+
+const page_size = 100
 
 pub type Command is Bytes =
   | survey(transect: Name, survey: Survey)
@@ -17,7 +19,10 @@ pub type Answer =
   | registered(date: Day?, survey_count: Size)
   | done
 
-pub shared port Engine = state_machine.Machine<Coast, Command, (), Answer, Refusal, ()>
+pub type Query = queue(after: Deadline)
+pub type Finding = deadlines(List<Deadline>)
+
+pub shared port Engine = state_machine.Machine<Coast, Command, Query, Answer, Refusal, Finding>
 
 pub fn config() -> state_machine.Config<Command> {
   state_machine.Config<Command> { may_grow: adds_data(_) }
@@ -40,5 +45,11 @@ pub fn execute(edit coast: Coast, command: Command) -> Answer {
       coast.withdraw(officer, parcel)
       :done
     }
+  }
+}
+
+pub fn look_up(coast: Coast, query: Query) -> Finding {
+  match query {
+    :queue(after) => :deadlines(coast.parcels.deadlines_after(after, page_size))
   }
 }

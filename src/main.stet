@@ -42,7 +42,7 @@ fn main() {
       Coast.new,
       config: engine.config(),
       execute: engine.execute,
-      look_up: (_, _) => (),
+      look_up: engine.look_up,
       serve: () => run_listener(options.listen, roster),
     )
   }

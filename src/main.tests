@@ -176,3 +176,38 @@ test "when two officers register one parcel at once, only one gets it" {
     expect replies.sorted() == ["ERR exists", "OK unsurveyed"]
   })
 }
+
+// ## The queue
+
+test "an officer's queue has that officer's parcels by date, and a survey reorders it" {
+  with_server(() => {
+    survey_north()
+    expect send("kim", "SURVEY south 2027-03-01 50") == "OK 1"
+    expect send("ann", "REGISTER inn north 99.7") == "OK 2027-03-31"
+    expect send("ann", "REGISTER camp north 99.9") == "OK 2027-03-11"
+    expect send("ann", "REGISTER pier south 49") == "OK never"
+    expect send("bob", "REGISTER farm north 99.8") == "OK 2027-03-21"
+    expect send("ann", "QUEUE") == "OK 2\n2027-03-11 camp\n2027-03-31 inn"
+
+    expect send("kim", "SURVEY south 2027-02-28 50.5") == "OK 2"
+    expect send("ann", "QUEUE") == "OK 3\n2027-03-03 pier\n2027-03-11 camp\n2027-03-31 inn"
+    expect send("kim", "SURVEY south 2027-02-28 50.05") == "OK 2"
+    expect send("ann", "WITHDRAW camp") == "OK"
+    expect send("ann", "QUEUE") == "OK 2\n2027-03-21 pier\n2027-03-31 inn"
+    expect send("bob", "QUEUE") == "OK 1\n2027-03-21 farm"
+    expect send("kim", "QUEUE") == "ERR denied"
+  })
+}
+
+test "a long queue comes in pages, and parcels that share a date are in order of name" {
+  with_server(() => {
+    survey_north()
+    for i in reverse 100..202 {
+      expect send("ann", "REGISTER lot-{i} north 99.7") == "OK 2027-03-31"
+    }
+
+    page = send("ann", "QUEUE")
+    expect page.starts_with("OK 100\n2027-03-31 lot-100\n") and page.ends_with(" lot-199")
+    expect send("ann", "QUEUE 2027-03-31 lot-199") == "OK 2\n2027-03-31 lot-200\n2027-03-31 lot-201"
+  })
+}

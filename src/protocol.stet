@@ -1,12 +1,12 @@
 // Parses a line into a request, if its caller may make it. README.md lists the commands.
 import time
-import ./engine { Command }
-import ./parcels { Registration }
+import ./engine { Command, Query }
+import ./parcels { Deadline, Registration }
 import ./refusal { Refusal }
 import ./sign_in { Caller }
 import ./values { Day, Distance, Meters, Name, Survey }
 
-pub type Request = command(Command)
+pub type Request = command(Command) | query(Query)
 
 pub fn parse(line: [u8], caller: Caller, today: Day) -> Request {
   text = line.utf8() else fail Refusal.unknown
@@ -29,8 +29,14 @@ pub fn parse(line: [u8], caller: Caller, today: Day) -> Request {
       :command(:register(parse_name(parcel), registration))
     }
     ["WITHDRAW", parcel] => :command(:withdraw(caller.officer_name(), parse_name(parcel)))
+    ["QUEUE"] => :query(:queue(parcels.start_of_queue(caller.officer_name())))
+    ["QUEUE", date, parcel] => :query(:queue(parse_deadline(caller, date, parcel)))
     else => fail Refusal.unknown
   }
+}
+
+fn parse_deadline(caller: Caller, date: Str, parcel: Str) -> Deadline {
+  Deadline { officer: caller.officer_name(), date: parse_day(date), parcel: parse_name(parcel) }
 }
 
 fn parse_name(word: Str) -> Name { Name.of(word) else fail Refusal.bad }

@@ -1,5 +1,5 @@
 // The lines that clients are sent. README.md describes them.
-import ./engine { Answer }
+import ./engine { Answer, Finding }
 import ./values { Day, date_of }
 
 pub fn for_answer(answer: Answer) -> Text {
@@ -8,6 +8,18 @@ pub fn for_answer(answer: Answer) -> Text {
     :registered(date, survey_count) => "OK {parcel_date(date, survey_count)}"
     :done => "OK"
   }
+}
+
+pub fn for_finding(finding: Finding) -> Text {
+  match finding {
+    :deadlines(page) => listing(page.map(deadline => "{date_of(deadline.date)} {deadline.parcel}"))
+  }
+}
+
+fn listing(lines: [Text]) -> Text {
+  var reply = "OK {lines.size}"
+  for line in lines { reply.add("\n{line}") }
+  reply
 }
 
 pub fn date_or_never(day: Day?) -> Text { "{date_of(day else return "never")}" }

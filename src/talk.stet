@@ -4,7 +4,7 @@ import logging
 import net
 import server/listener
 import server/state_machine
-import ./engine { Engine }
+import ./engine { Command, Engine }
 import ./protocol
 import ./refusal { Refusal }
 import ./sign_in { Caller, Roster }
@@ -49,7 +49,13 @@ pub fn handle_connection(edit connection: listener.Connection, roster: Roster) {
 }
 
 fn respond(caller: Caller, line: [u8]) -> Text {
-  :command(command) = protocol.parse(line, caller, values.today())
+  match protocol.parse(line, caller, values.today()) {
+    :command(command) => run_command(caller, command)
+    :query(query) => replies.for_finding(state_machine.look_up(Engine, query))
+  }
+}
+
+fn run_command(caller: Caller, command: Command) -> Text {
   answer = state_machine.execute(Engine, command)
   if answer is :surveyed(transect, _, moves) {
     for move in moves { log_move(caller, transect, move) }
