@@ -73,6 +73,13 @@ pub fn Coast.withdraw(edit self, officer: Str, name: Name) {
   @parcels.remove(name)
 }
 
+// The date has to match, so that a late reply to one warning can't silence a newer one.
+pub fn Coast.acknowledge(edit self, officer: Str, name: Name, date: Day) {
+  @check_owner(officer, name)
+  if @parcels.by_name[name].date != date { fail Refusal.stale }
+  @parcels.acknowledge(name)
+}
+
 fn Coast.check_owner(self, officer: Str, name: Name) {
   parcel = @parcels.by_name.get(name) else fail Refusal.missing
   if parcel.registration.officer != officer { fail Refusal.denied }

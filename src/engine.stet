@@ -13,14 +13,15 @@ pub type Command is Bytes =
   | survey(transect: Name, survey: Survey)
   | register(parcel: Name, registration: Registration)
   | withdraw(officer: Text, parcel: Name)
+  | acknowledge(officer: Text, parcel: Name, date: Day)
 
 pub type Answer =
   | surveyed(transect: Name, survey_count: Size, moves: List<Move>)
   | registered(date: Day?, survey_count: Size)
   | done
 
-pub type Query = queue(after: Deadline)
-pub type Finding = deadlines(List<Deadline>)
+pub type Query = queue(after: Deadline) | next_due(officer: Text, today: Day)
+pub type Finding = deadlines(List<Deadline>) | due(Deadline?)
 
 pub shared port Engine = state_machine.Machine<Coast, Command, Query, Answer, Refusal, Finding>
 
@@ -45,11 +46,16 @@ pub fn execute(edit coast: Coast, command: Command) -> Answer {
       coast.withdraw(officer, parcel)
       :done
     }
+    :acknowledge(officer, parcel, date) => {
+      coast.acknowledge(officer, parcel, date)
+      :done
+    }
   }
 }
 
 pub fn look_up(coast: Coast, query: Query) -> Finding {
   match query {
     :queue(after) => :deadlines(coast.parcels.deadlines_after(after, page_size))
+    :next_due(officer, today) => :due(coast.parcels.next_due(officer, today))
   }
 }

@@ -10,6 +10,7 @@ import server/listener
 import server/state_machine
 import ./coast { Coast }
 import ./engine { Engine }
+import ./feed
 import ./sign_in { Roster }
 import ./talk
 
@@ -26,6 +27,7 @@ fn run_listener(address: net.Address, roster: Roster) {
     port => Console.line("listening on {address.line_with_port(port)}"),
     connection => talk.handle_connection(edit connection, roster),
     talk.send_goodbye,
+    background: feed.watch_calendar,
   )
   if not has_listened { tasks.quit(1) }
 }

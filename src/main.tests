@@ -1,7 +1,8 @@
 // These tests run the real main on a simulated network, disk and clock. Each starts on 2027-03-01.
 import tasks
 import server/scenarios {
-  checkpoint, close, power_loss, send_sigterm, set_disk_fault, start, wait, write_bytes,
+  checkpoint, day, move_clock, close, power_loss, send_sigterm, set_disk_fault, start, wait,
+  write_bytes,
 }
 
 with scenarios
@@ -209,5 +210,119 @@ test "a long queue comes in pages, and parcels that share a date are in order of
     page = send("ann", "QUEUE")
     expect page.starts_with("OK 100\n2027-03-31 lot-100\n") and page.ends_with(" lot-199")
     expect send("ann", "QUEUE 2027-03-31 lot-199") == "OK 2\n2027-03-31 lot-200\n2027-03-31 lot-201"
+  })
+}
+
+// ## Warnings
+
+fn receive(connection: Str) -> Text {
+  write_bytes(connection, "", 15s).bytes().utf8_lossy().trim_end()
+}
+
+// Gives ann three parcels, which are due on March 11, 21 and 31.
+fn register_three() {
+  survey_north()
+  expect send("ann", "REGISTER inn north 99.7") == "OK 2027-03-31"
+  expect send("ann", "REGISTER camp north 99.9") == "OK 2027-03-11"
+  expect send("ann", "REGISTER farm north 99.8") == "OK 2027-03-21"
+}
+
+test "a warning goes to its officer on its date and not before, and is logged" {
+  with_server(() => {
+    register_three()
+    for name in ["ann", "bob"] { expect send(name, "WATCH") == "OK" }
+    expect send("kim", "WATCH") == "ERR denied"
+    expect send("ann", "ACK 2027-03-11 camp") == "ERR future"
+
+    since = checkpoint()
+    move_clock(day * 9)
+    expect receive("ann") == ""
+    move_clock(day)
+    expect receive("ann") == "WARNING 2027-03-11 camp"
+    expect receive("ann") == "" and receive("bob") == ""
+    expect since.log_lines() == [`info: warning sent parcel="camp" date="2027-03-11" officer="ann"`]
+
+    expect send("bob", "ACK 2027-03-11 camp") == "ERR denied"
+    for _ in 0..2 { expect send("ann", "ACK 2027-03-11 camp") == "OK" }
+    expect send("ann", "QUEUE") == "OK 2\n2027-03-21 farm\n2027-03-31 inn"
+  })
+}
+
+test "an officer who was away gets the warnings in order, but none for a withdrawn parcel" {
+  with_server(() => {
+    register_three()
+    move_clock(day * 40)
+    expect send("ann", "WITHDRAW farm") == "OK"
+    expect send("ann", "WATCH") == "OK\nWARNING 2027-03-11 camp"
+    expect send("ann", "ACK 2027-03-11 camp") == "OK\nWARNING 2027-03-31 inn"
+    expect send("ann", "WITHDRAW inn") == "OK"
+    reconnect("ann")
+    expect send("ann", "WATCH") == "OK"
+  })
+}
+
+test "a warning is sent again until it's acknowledged, across restarts" {
+  with_server(() => {
+    register_three()
+    move_clock(day * 20)
+    expect send("ann", "WATCH") == "OK\nWARNING 2027-03-11 camp"
+    for is_clean in [false, true] {
+      if is_clean { send_sigterm() } else { power_loss() }
+      restart()
+      expect send("ann", "WATCH") == "OK\nWARNING 2027-03-11 camp"
+    }
+
+    expect send("ann", "ACK 2027-03-11 camp") == "OK\nWARNING 2027-03-21 farm"
+    for is_clean in [false, true] {
+      if is_clean { send_sigterm() } else { power_loss() }
+      restart()
+      expect send("ann", "WATCH") == "OK\nWARNING 2027-03-21 farm"
+    }
+  })
+}
+
+test "a survey can bring a warning due, put it off, or raise it again" {
+  with_server(() => {
+    survey_north()
+    expect send("ann", "REGISTER inn north 99.7") == "OK 2027-03-31"
+    expect send("ann", "WATCH") == "OK"
+    expect send("kim", "SURVEY north 2027-03-01 99") == "OK 2"
+    expect receive("ann") == "WARNING 2027-03-01 inn"
+
+    expect send("kim", "SURVEY north 2027-03-01 100") == "OK 2"
+    expect send("ann", "ACK 2027-03-01 inn") == "ERR stale"
+    expect send("kim", "SURVEY north 2027-03-01 99") == "OK 2"
+    expect receive("ann") == "WARNING 2027-03-01 inn"
+    expect send("ann", "ACK 2027-03-01 inn") == "OK"
+
+    // This survey leaves the date as it was, and the next one moves it.
+    expect send("kim", "SURVEY north 2027-03-01 98") == "OK 2"
+    expect receive("ann") == ""
+    move_clock(day)
+    expect send("kim", "SURVEY north 2027-03-02 98") == "OK 3"
+    expect receive("ann") == "WARNING 2027-03-02 inn"
+  })
+}
+
+test "a date that turns up late goes ahead of every warning that's waiting" {
+  with_server(() => {
+    register_three()
+    move_clock(day * 40)
+    expect send("ann", "WATCH") == "OK\nWARNING 2027-03-11 camp"
+    expect send("ann", "ACK 2027-03-11 camp") == "OK\nWARNING 2027-03-21 farm"
+    expect send("ann", "REGISTER pier north 100") == "OK 2027-03-01\nWARNING 2027-03-01 pier"
+    expect send("ann", "ACK 2027-03-01 pier") == "OK\nWARNING 2027-03-21 farm"
+  })
+}
+
+test "a watching officer may stay silent, and doesn't hold up a shutdown" {
+  with_server(() => {
+    expect send("ann", "WATCH") == "OK"
+    wait(11m, jumps: 10)
+    expect send("ann", "QUEUE") == "OK 0"
+    since = checkpoint()
+    send_sigterm()
+    expect since.exit_codes() == [0]
+    expect checkpoint().at - since.at < 1_000
   })
 }

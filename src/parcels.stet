@@ -7,12 +7,13 @@ import ./values { Day, Distance, Name, first_day }
 pub data Registration is Bytes { officer: Text, transect: Name, setback: Distance }
 
 // It has no date if its transect has no surveys, or if the band never reaches its setback.
-pub data Parcel is Bytes { registration: Registration, date: Day? }
+pub data Parcel is Bytes { registration: Registration, date: Day?, is_acknowledged: Bool = false }
 
 // A place in the queue. Each officer's deadlines are together, in order of date and then of name.
 pub data Deadline is Ordered { officer: Text, date: Day, parcel: Text }
 
 fn Parcel.deadline(self, name: Name) -> Deadline? {
+  if @is_acknowledged { return none }
   Deadline { officer: @registration.officer, date: try @date, parcel: name }
 }
 
@@ -53,13 +54,30 @@ pub fn Parcels.remove(edit self, name: Name) {
   @by_name.swap_remove(name)
 }
 
+// A new date is a new warning, even if the officer acknowledged the last one.
 pub fn Parcels.move_date(edit self, name: Name, date: Day?) {
   require @by_name.has(name)
 
   edit parcel = @by_name[name]
   if parcel.deadline(name) is some(deadline) { _ = @queue.remove(deadline) }
   parcel.date = date
+  parcel.is_acknowledged = false
   if parcel.deadline(name) is some(deadline) { _ = @queue.put(deadline, ()) }
+}
+
+pub fn Parcels.acknowledge(edit self, name: Name) {
+  require @by_name.has(name)
+
+  edit parcel = @by_name[name]
+  if parcel.deadline(name) is some(deadline) { _ = @queue.remove(deadline) }
+  parcel.is_acknowledged = true
+}
+
+// Returns the warning that the officer should be sent now.
+pub fn Parcels.next_due(self, officer: Str, today: Day) -> Deadline? {
+  var entries = @queue.iter().at_least(start_of_queue(officer))
+  front = (try entries.next()).key
+  if front.officer == officer and front.date <= today { front } else { none }
 }
 
 // Returns the next deadlines of the officer that `after` names.

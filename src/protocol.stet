@@ -6,17 +6,14 @@ import ./refusal { Refusal }
 import ./sign_in { Caller }
 import ./values { Day, Distance, Meters, Name, Survey }
 
-pub type Request = command(Command) | query(Query)
+pub type Request = command(Command) | query(Query) | watch(officer: Text)
 
 pub fn parse(line: [u8], caller: Caller, today: Day) -> Request {
   text = line.utf8() else fail Refusal.unknown
   match text.words().list() {
     ["SURVEY", transect, day, position] => {
       caller.check_is_crew()
-      survey = Survey { day: parse_day(day), position: parse_distance(position) }
-
-      // Projections start at the newest survey, so a mistyped year would put off every warning.
-      if survey.day > today { fail Refusal.future }
+      survey = Survey { day: parse_past_day(day, today), position: parse_distance(position) }
       :command(:survey(parse_name(transect), survey))
     }
     ["REGISTER", parcel, transect, setback] => {
@@ -31,6 +28,9 @@ pub fn parse(line: [u8], caller: Caller, today: Day) -> Request {
     ["WITHDRAW", parcel] => :command(:withdraw(caller.officer_name(), parse_name(parcel)))
     ["QUEUE"] => :query(:queue(parcels.start_of_queue(caller.officer_name())))
     ["QUEUE", date, parcel] => :query(:queue(parse_deadline(caller, date, parcel)))
+    ["WATCH"] => :watch(caller.officer_name())
+    ["ACK", date, parcel] =>
+      :command(:acknowledge(caller.officer_name(), parse_name(parcel), parse_past_day(date, today)))
     else => fail Refusal.unknown
   }
 }
@@ -42,6 +42,14 @@ fn parse_deadline(caller: Caller, date: Str, parcel: Str) -> Deadline {
 fn parse_name(word: Str) -> Name { Name.of(word) else fail Refusal.bad }
 
 fn parse_day(word: Str) -> Day { (time.Date.read(word) else fail Refusal.bad).day_number() }
+
+// Projections start at the newest survey, so one from the future would put off every warning. An
+// ACK from the future would silence a warning before it's sent.
+fn parse_past_day(word: Str, today: Day) -> Day {
+  day = parse_day(word)
+  if day > today { fail Refusal.future }
+  day
+}
 
 fn parse_distance(word: Str) -> Distance {
   Distance.of(Meters.read(word) else fail Refusal.bad) else fail Refusal.bad

@@ -1,5 +1,6 @@
 // The lines that clients are sent. README.md describes them.
 import ./engine { Answer, Finding }
+import ./parcels { Deadline }
 import ./values { Day, date_of }
 
 pub fn for_answer(answer: Answer) -> Text {
@@ -12,9 +13,14 @@ pub fn for_answer(answer: Answer) -> Text {
 
 pub fn for_finding(finding: Finding) -> Text {
   match finding {
-    :deadlines(page) => listing(page.map(deadline => "{date_of(deadline.date)} {deadline.parcel}"))
+    :deadlines(page) => listing(page.map(deadline_line))
+    :due(_) => panic("only a feed asks what's due")
   }
 }
+
+pub fn warning(deadline: Deadline) -> Text { "WARNING {deadline_line(deadline)}" }
+
+fn deadline_line(deadline: Deadline) -> Text { "{date_of(deadline.date)} {deadline.parcel}" }
 
 fn listing(lines: [Text]) -> Text {
   var reply = "OK {lines.size}"

@@ -5,6 +5,8 @@ import net
 import server/listener
 import server/state_machine
 import ./engine { Command, Engine }
+import ./feed { Feed }
+import ./parcels { Deadline }
 import ./protocol
 import ./refusal { Refusal }
 import ./sign_in { Caller, Roster }
@@ -29,29 +31,49 @@ pub fn handle_connection(edit connection: listener.Connection, roster: Roster) {
   }
 
   connection.send("OK {caller.name}\n")
+  serve_requests(edit connection, caller) catch error.Error(failure) {
+    logging.error("a request failed", [("reason", "{failure}")])
+    connection.send("ERR down\n")
+  }
+}
+
+fn serve_requests(edit connection: listener.Connection, caller: Caller) {
+  var feed: Feed? = none
   loop {
-    connection.mark_idle()  // A shutdown doesn't wait for a connection that is between requests.
-    line = connection.read_line(max_line_size)
-    reply = respond(caller, line) catch e {
-      match e {
-        // The client may be speaking another protocol, so its later lines mustn't run as commands.
-        Refusal(:unknown) => return connection.send("ERR unknown\n")
-        Refusal(reason) => "ERR {reason.name}"
-        error.Error(failure) => {
-          logging.error("a request failed", [("reason", "{failure}")])
-          return connection.send("ERR down\n")
-        }
-      }
+    line = read_request(edit connection, edit feed)
+    reply = respond(caller, line, edit feed) catch Refusal(reason) {
+      // The client may be speaking another protocol, so its later lines mustn't run as commands.
+      if reason is :unknown { return connection.send("ERR unknown\n") }
+      "ERR {reason.name}"
     }
 
     connection.send("{reply}\n")
   }
 }
 
-fn respond(caller: Caller, line: [u8]) -> Text {
+fn read_request(edit connection: listener.Connection, edit feed: Feed?) -> List<u8> {
+  connection.mark_idle()  // A shutdown doesn't wait for a connection that is between requests.
+  edit warnings = feed else return connection.read_line(max_line_size)
+
+  // A warning may be years away. TCP keepalive drops a dead peer.
+  connection.idle_timeout = forever
+  warnings.read_line(edit connection, max_line_size)
+}
+
+fn respond(caller: Caller, line: [u8], edit feed: Feed?) -> Text {
   match protocol.parse(line, caller, values.today()) {
-    :command(command) => run_command(caller, command)
+    :command(command) => {
+      if command is :acknowledge(officer, parcel, date) and edit feed is some(warnings) {
+        warnings.note_answered(Deadline { officer, date, parcel })
+      }
+
+      run_command(caller, command)
+    }
     :query(query) => replies.for_finding(state_machine.look_up(Engine, query))
+    :watch(officer) => {
+      feed = Feed.new(officer)
+      "OK"
+    }
   }
 }
 

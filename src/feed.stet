@@ -1,0 +1,63 @@
+// Sends an officer's warnings as they come due.
+//
+// There's no outbox. A warning stays in the queue until it's acknowledged, and only the front of
+// the queue is ever sent. So one that's withdrawn, moved or overtaken while it waits needs no
+// recalling, and one that a crash interrupts is just sent again.
+import logging
+import tasks
+import server/listener
+import server/state_machine
+import ./engine { Engine }
+import ./parcels { Deadline }
+import ./replies
+import ./values { date_of }
+
+const calendar_check_interval = 10s
+
+// One connection's warnings. `offered` is the one that its client has and hasn't answered.
+pub type Feed { officer: Text, offered: Deadline? = none }
+
+pub fn Feed.new(officer: Str) -> Feed { Feed { officer } }
+
+// Returns the client's next line, and sends warnings until it comes.
+pub fn Feed.read_line(edit self, edit connection: listener.Connection, max_size: Int) -> List<u8> {
+  changes = state_machine.on_change()
+  loop {
+    // The watch begins before the queue is read, so that no change can slip in between.
+    line = changes.watch(watch => {
+      connection.flush()
+      @offer_front(edit connection)
+      connection.mark_idle()
+      connection.read_line_or(max_size, changes, () => watch.was_woken())
+    })
+
+    return line else continue
+  }
+}
+
+fn Feed.offer_front(edit self, edit connection: listener.Connection) {
+  :due(front) = state_machine.look_up(Engine, :next_due(@officer, values.today()))
+    else panic("that query finds what's due")
+  if front == @offered { return }
+  @offered = front
+
+  warning = front else return
+  connection.send("{replies.warning(warning)}\n")
+  connection.flush()
+  logging.info("warning sent", [
+    ("parcel", "{warning.parcel}"),
+    ("date", "{date_of(warning.date)}"),
+    ("officer", "{warning.officer}"),
+  ])
+}
+
+// The client is done with this warning, whether or not its ACK is accepted. So if the same one is
+// at the front later, as when a survey is corrected and then put back, it has to be sent again.
+pub fn Feed.note_answered(edit self, warning: Deadline) {
+  if @offered == warning { @offered = none }
+}
+
+// Has every feed look at the date now and then. Sleeping until midnight would miss a clock change.
+pub fn watch_calendar() {
+  while tasks.sleep(calendar_check_interval) is :woke { state_machine.on_change().wake_all() }
+}
