@@ -3,6 +3,7 @@
 // edits.
 import bytes { Bytes }
 import server/state_machine
+import ./explanation { Explanation }
 import ./parcels { Parcel, Parcels, Registration }
 import ./refusal { Refusal }
 import ./transect { Transect }
@@ -83,6 +84,11 @@ pub fn Coast.acknowledge(edit self, officer: Str, name: Name, date: Day) {
 fn Coast.check_owner(self, officer: Str, name: Name) {
   parcel = @parcels.by_name.get(name) else fail Refusal.missing
   if parcel.registration.officer != officer { fail Refusal.denied }
+}
+
+pub fn Coast.explain(self, name: Name) -> Explanation? {
+  parcel = try @parcels.by_name.get(name)
+  Explanation { parcel, forecast: @transects.get(parcel.registration.transect)?.forecast }
 }
 
 // ## Snapshots

@@ -3,6 +3,7 @@
 import bytes { Bytes }
 import server/state_machine
 import ./coast { Coast, Move }
+import ./explanation { Explanation }
 import ./parcels { Deadline, Registration }
 import ./refusal { Refusal }
 import ./values { Day, Name, Survey }
@@ -20,8 +21,8 @@ pub type Answer =
   | registered(date: Day?, survey_count: Size)
   | done
 
-pub type Query = queue(after: Deadline) | next_due(officer: Text, today: Day)
-pub type Finding = deadlines(List<Deadline>) | due(Deadline?)
+pub type Query = queue(after: Deadline) | next_due(officer: Text, today: Day) | why(parcel: Name)
+pub type Finding = deadlines(List<Deadline>) | due(Deadline?) | explanation(Explanation?)
 
 pub shared port Engine = state_machine.Machine<Coast, Command, Query, Answer, Refusal, Finding>
 
@@ -57,5 +58,6 @@ pub fn look_up(coast: Coast, query: Query) -> Finding {
   match query {
     :queue(after) => :deadlines(coast.parcels.deadlines_after(after, page_size))
     :next_due(officer, today) => :due(coast.parcels.next_due(officer, today))
+    :why(parcel) => :explanation(coast.explain(parcel))
   }
 }

@@ -102,6 +102,16 @@ pub fn Forecast.warning_day(self, setback: Distance) -> Day? {
   reached
 }
 
+// Returns the first day, from the newest survey's on, on which the central estimate is at or behind
+// the setback.
+pub fn Forecast.central_day(self, setback: Distance) -> Day? {
+  gap = @line.gap(setback, @newest.day)
+  if gap <= 0 { return @newest.day }
+  if @line.gap(setback, last_day) > 0 { return none }
+  days_left = (gap - 1) / -@line.slope + 1
+  Int(@newest.day + days_left)
+}
+
 fn Forecast.band_reaches(self, setback: Distance, day: Day) -> Bool {
   gap = @line.gap(setback, day)
   gap <= 0 or square(gap).mul_int(@band.divisor).compare(@band.spread(day)) <= 0
@@ -115,4 +125,25 @@ fn Line.gap(self, setback: Distance, day: Day) -> i128 {
 fn Band.spread(self, day: Day) -> big.Integer {
   offset = i128(@count) * day - @day_sum
   @scatter.mul(wide(@waist + offset * offset))
+}
+
+// ## Figures to show
+// These are floats, and no date depends on them.
+
+pub fn Forecast.survey_count(self) -> Size { @band.count }
+
+// It's in meters, and is negative for a beach that's growing.
+pub fn Forecast.retreat_per_year(self) -> F64 {
+  ratio(wide(-@line.slope), @line.scale) * 365.25 / 1_000.0
+}
+
+// Returns the central estimate for a day and the band's half-width, in meters.
+pub fn Forecast.estimate(self, day: Day) -> (F64, F64) {
+  central = ratio(wide(@line.gap(0, day)), @line.scale)
+  half_width = ratio(@band.spread(day), @band.divisor).sqrt() / ratio(wide(@line.scale), 1)
+  (central / 1_000.0, half_width / 1_000.0)
+}
+
+fn ratio(numerator: big.Integer, denominator: i128) -> F64 {
+  numerator.divide_to_float(wide(denominator)) else panic("a forecast's numbers fit in a float")
 }

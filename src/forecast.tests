@@ -12,6 +12,15 @@ test "an eroding beach has the reference dates" {
   expect forecast.warning_day(50) == day_of("2053-08-31")
 }
 
+test "the central estimate alone has the reference dates" {
+  forecast = fit(eroding_beach())
+  expect forecast.central_day(99) == day_of("2026-06-08")
+  expect forecast.central_day(97) == day_of("2027-03-30")
+  expect forecast.central_day(90) == day_of("2032-02-21")
+  expect forecast.central_day(50) == day_of("2060-02-17")
+  expect forecast.central_day(-100_000) is none
+}
+
 test "without surveys there's no forecast" { expect Forecast.of([]) is none }
 
 test "one survey warns only of a setback that it has reached" {
@@ -24,6 +33,7 @@ test "touching the setback counts as reaching it" {
   forecast = fit([Survey { day: 0, position: 100 }, Survey { day: 300, position: 99.9 }])
   expect forecast.warning_day(99) == 3_000
   expect forecast.warning_day(98.999) == 3_003
+  expect forecast.central_day(99) == 3_000
 }
 
 test "a growing beach is warned of only if the band widens faster" {
@@ -46,7 +56,10 @@ test "the most surveys, at the ends of every range, don't overflow" {
   late: Distance = each(-100_000, 99_999)
   surveys = List.filled_by(half, i => Survey { day: first_day + i, position: early })
     + List.filled_by(half, i => Survey { day: last_day - 1 - i, position: late })
-  expect (fit(surveys).warning_day(-100_000) is none) == (late > 0)
+  forecast = fit(surveys)
+  expect (forecast.warning_day(-100_000) is none) == (late > 0)
+  expect (forecast.central_day(0) is none) == (late > 0)
+  expect (forecast.estimate(last_day).0 > 0.0) == (late > 0)
 }
 
 // The textbook's formula for the band's landward edge, in floats.

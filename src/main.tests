@@ -4,6 +4,8 @@ import server/scenarios {
   checkpoint, day, move_clock, close, power_loss, send_sigterm, set_disk_fault, start, wait,
   write_bytes,
 }
+import ./samples
+import ./values
 
 with scenarios
 
@@ -324,5 +326,56 @@ test "a watching officer may stay silent, and doesn't hold up a shutdown" {
     send_sigterm()
     expect since.exit_codes() == [0]
     expect checkpoint().at - since.at < 1_000
+  })
+}
+
+// ## Explanations
+
+test "any officer can ask why a parcel has its date" {
+  with_server(() => {
+    for survey in samples.eroding_beach() {
+      _ = send("kim", "SURVEY north {values.date_of(survey.day)} {survey.position}")
+    }
+
+    expect send("ann", "REGISTER inn north 90") == "OK 2029-10-04"
+    expect send("bob", "WHY inn") == """
+      OK 11
+      officer ann
+      transect north
+      setback 90.000
+      date 2029-10-04
+      reason the band's landward edge reaches the setback
+      acknowledged no
+      central-date 2032-02-21
+      surveys 6
+      newest-survey 2026-06-08 97.600
+      retreat-per-year 1.429
+      band 2029-10-04 89.999 93.402 96.805
+      """
+    expect send("bob", "WHY pier") == "ERR missing"
+    expect send("kim", "WHY inn") == "ERR denied"
+  })
+}
+
+test "the reason for a date says how little it rests on" {
+  with_server(() => {
+    expect send("ann", "REGISTER inn north 90") == "OK unsurveyed"
+    expect send("ann", "WHY inn").ends_with("date unsurveyed\nreason the transect has no surveys")
+    for (survey, reason) in [
+      ("2020-01-01 100", "one survey gives no retreat rate"),
+      ("2021-01-01 99", "the central estimate reaches the setback, and two surveys give no band"),
+      (
+        "2021-01-01 101",
+        "the central estimate never reaches the setback, and two surveys give no band",
+      ),
+      ("2022-01-01 102", "the band's landward edge never reaches the setback"),
+      ("2023-01-01 90", "the newest survey found the shoreline at or behind the setback"),
+    ] {
+      _ = send("kim", "SURVEY north {survey}")
+      expect send("ann", "WHY inn").contains("\nreason {reason}\n")
+    }
+
+    expect send("ann", "ACK 2023-01-01 inn") == "OK"
+    expect send("ann", "WHY inn").contains("\nacknowledged yes\n")
   })
 }

@@ -12,7 +12,7 @@ pub fn parse(line: [u8], caller: Caller, today: Day) -> Request {
   text = line.utf8() else fail Refusal.unknown
   match text.words().list() {
     ["SURVEY", transect, day, position] => {
-      caller.check_is_crew()
+      caller.check_is(:crew)
       survey = Survey { day: parse_past_day(day, today), position: parse_distance(position) }
       :command(:survey(parse_name(transect), survey))
     }
@@ -28,6 +28,10 @@ pub fn parse(line: [u8], caller: Caller, today: Day) -> Request {
     ["WITHDRAW", parcel] => :command(:withdraw(caller.officer_name(), parse_name(parcel)))
     ["QUEUE"] => :query(:queue(parcels.start_of_queue(caller.officer_name())))
     ["QUEUE", date, parcel] => :query(:queue(parse_deadline(caller, date, parcel)))
+    ["WHY", parcel] => {
+      caller.check_is(:officer)
+      :query(:why(parse_name(parcel)))
+    }
     ["WATCH"] => :watch(caller.officer_name())
     ["ACK", date, parcel] =>
       :command(:acknowledge(caller.officer_name(), parse_name(parcel), parse_past_day(date, today)))

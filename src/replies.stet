@@ -1,7 +1,8 @@
 // The lines that clients are sent. README.md describes them.
 import ./engine { Answer, Finding }
 import ./parcels { Deadline }
-import ./values { Day, date_of }
+import ./values { Day, date_of, date_or_never }
+import ./refusal { Refusal }
 
 pub fn for_answer(answer: Answer) -> Text {
   match answer {
@@ -14,6 +15,7 @@ pub fn for_answer(answer: Answer) -> Text {
 pub fn for_finding(finding: Finding) -> Text {
   match finding {
     :deadlines(page) => listing(page.map(deadline_line))
+    :explanation(found) => listing((found else fail Refusal.missing).lines())
     :due(_) => panic("only a feed asks what's due")
   }
 }
@@ -27,8 +29,6 @@ fn listing(lines: [Text]) -> Text {
   for line in lines { reply.add("\n{line}") }
   reply
 }
-
-pub fn date_or_never(day: Day?) -> Text { "{date_of(day else return "never")}" }
 
 // A mistyped transect mustn't look like a safe one.
 fn parcel_date(day: Day?, survey_count: Size) -> Text {

@@ -4,15 +4,15 @@ import server/auth_throttle
 import server/config
 import ./refusal { Refusal }
 
-type Role = crew | officer
+pub type Role = crew | officer
 pub type Caller { role: Role, pub readonly name: Text }
 
-pub fn Caller.check_is_crew(self) {
-  if @role is not :crew { fail Refusal.denied }
+pub fn Caller.check_is(self, role: Role) {
+  if @role != role { fail Refusal.denied }
 }
 
 pub fn Caller.officer_name(self) -> Text {
-  if @role is not :officer { fail Refusal.denied }
+  @check_is(:officer)
   @name
 }
 

@@ -10,7 +10,7 @@ import ./parcels { Deadline }
 import ./protocol
 import ./refusal { Refusal }
 import ./sign_in { Caller, Roster }
-import ./values { Name }
+import ./values { Name, date_or_never }
 import ./replies
 import ./coast { Move }
 
@@ -89,8 +89,8 @@ fn run_command(caller: Caller, command: Command) -> Text {
 fn log_move(crew: Caller, transect: Name, move: Move) {
   logging.info("deadline moved", [
     ("parcel", "{move.parcel}"),
-    ("from", "{replies.date_or_never(move.from)}"),
-    ("to", "{replies.date_or_never(move.to)}"),
+    ("from", "{date_or_never(move.from)}"),
+    ("to", "{date_or_never(move.to)}"),
     ("transect", "{transect}"),
     ("crew", "{crew.name}"),
   ])

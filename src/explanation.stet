@@ -1,0 +1,46 @@
+// Why a parcel has its date.
+import ./forecast { Forecast }
+import ./parcels { Parcel }
+import ./values { Day, Distance, date_of, date_or_never }
+
+// It has no forecast if the parcel's transect has no surveys.
+pub data Explanation { parcel: Parcel, forecast: Forecast? }
+
+// Each line is a key, a space and a value.
+pub fn Explanation.lines(self) -> List<Text> {
+  registration = @parcel.registration
+  facts: List<Text> = [
+    "officer {registration.officer}",
+    "transect {registration.transect}",
+    "setback {registration.setback}",
+  ]
+  forecast = @forecast else return facts + ["date unsurveyed", "reason the transect has no surveys"]
+
+  date = @parcel.date
+  band_day = date else forecast.newest.day
+  (central, half_width) = forecast.estimate(band_day)
+  band = [central - half_width, central, central + half_width].map(edge => edge.to_fixed(3))
+  facts + [
+    "date {date_or_never(date)}",
+    "reason {reason(forecast, registration.setback, date)}",
+    "acknowledged {if @parcel.is_acknowledged { "yes" } else { "no" }}",
+    "central-date {date_or_never(forecast.central_day(registration.setback))}",
+    "surveys {forecast.survey_count()}",
+    "newest-survey {date_of(forecast.newest.day)} {forecast.newest.position}",
+    "retreat-per-year {forecast.retreat_per_year().to_fixed(3)}",
+    "band {date_of(band_day)} {band.join(" ")}",
+  ]
+}
+
+fn reason(forecast: Forecast, setback: Distance, date: Day?) -> Text {
+  if forecast.newest.position <= setback {
+    return "the newest survey found the shoreline at or behind the setback"
+  }
+
+  verb = if date is none { "never reaches" } else { "reaches" }
+  match forecast.survey_count() {
+    1 => "one survey gives no retreat rate"
+    2 => "the central estimate {verb} the setback, and two surveys give no band"
+    else => "the band's landward edge {verb} the setback"
+  }
+}
