@@ -34,6 +34,14 @@ pub fn Coast.record_survey(edit self, transect: Name, survey: Survey) -> List<Mo
   update_dates(edit @parcels, @transects, transect)
 }
 
+// A survey that was sent with the wrong day or transect would otherwise skew the dates for good.
+pub fn Coast.retract_survey(edit self, transect: Name, day: Day) -> List<Move> {
+  if not @transects.has(transect) { fail Refusal.missing }
+  @transects[transect].retract(day)
+  if @transects[transect].surveys.is_empty() { @transects.swap_remove(transect) }
+  update_dates(edit @parcels, @transects, transect)
+}
+
 fn update_dates(
   edit parcels: Parcels,
   transects: Map<Name, Transect>,

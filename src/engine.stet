@@ -12,6 +12,7 @@ const page_size = 100
 
 pub type Command is Bytes =
   | survey(transect: Name, survey: Survey)
+  | retract(transect: Name, day: Day)
   | register(parcel: Name, registration: Registration)
   | withdraw(officer: Text, parcel: Name)
   | acknowledge(officer: Text, parcel: Name, date: Day)
@@ -37,6 +38,10 @@ pub fn execute(edit coast: Coast, command: Command) -> Answer {
   match command {
     :survey(transect, survey) => {
       moves = coast.record_survey(transect, survey)
+      :surveyed(transect, coast.survey_count(transect), moves)
+    }
+    :retract(transect, day) => {
+      moves = coast.retract_survey(transect, day)
       :surveyed(transect, coast.survey_count(transect), moves)
     }
     :register(parcel, registration) => {

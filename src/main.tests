@@ -155,6 +155,21 @@ test "a survey moves the dates on its transect alone, and logs each move" {
   })
 }
 
+test "retracting a survey with a mistyped year puts the dates back" {
+  with_server(() => {
+    survey_north()
+    expect send("ann", "REGISTER inn north 99.7") == "OK 2027-03-31"
+    expect send("kim", "SURVEY north 1026-12-01 100.9") == "OK 3"
+    expect send("ann", "QUEUE") == "OK 1\n2027-03-01 inn"
+
+    expect send("ann", "RETRACT north 1026-12-01") == "ERR denied"
+    expect send("kim", "RETRACT south 1026-12-01") == "ERR missing"
+    expect send("kim", "RETRACT north 1026-12-01") == "OK 2"
+    expect send("kim", "RETRACT north 1026-12-01") == "ERR missing"
+    expect send("ann", "QUEUE") == "OK 1\n2027-03-31 inn"
+  })
+}
+
 test "only the officer who registered a parcel can withdraw it, even after a restart" {
   with_server(() => {
     survey_north()

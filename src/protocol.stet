@@ -16,6 +16,10 @@ pub fn parse(line: [u8], caller: Caller, today: Day) -> Request {
       survey = Survey { day: parse_past_day(day, today), position: parse_distance(position) }
       :command(:survey(parse_name(transect), survey))
     }
+    ["RETRACT", transect, day] => {
+      caller.check_is(:crew)
+      :command(:retract(parse_name(transect), parse_day(day)))
+    }
     ["REGISTER", parcel, transect, setback] => {
       registration = Registration {
         officer: caller.officer_name(),

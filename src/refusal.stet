@@ -7,5 +7,5 @@ pub type Refusal =
   | future   // The survey, or the warning that an ACK names, is dated after today.
   | many     // The transect has as many surveys or parcels as it can hold.
   | exists   // The parcel is already registered, with other details or by another officer.
-  | missing  // There's no such parcel.
+  | missing  // There's no such parcel or survey.
   | stale    // The parcel doesn't have the date that the ACK names.

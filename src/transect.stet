@@ -1,7 +1,7 @@
 // One transect's surveys, and the forecast that they give.
 import ./forecast { Forecast, max_surveys }
 import ./refusal { Refusal }
-import ./values { Survey }
+import ./values { Day, Survey }
 
 pub type Transect {
   // They're in order of their days, with at most one for each day.
@@ -21,6 +21,12 @@ pub fn Transect.record(edit self, survey: Survey) {
     @surveys.insert(at, survey)
   }
 
+  @forecast = Forecast.of(@surveys)
+}
+
+pub fn Transect.retract(edit self, day: Day) {
+  at = @surveys.find_where(survey => survey.day == day) else fail Refusal.missing
+  _ = @surveys.remove(at)
   @forecast = Forecast.of(@surveys)
 }
 
