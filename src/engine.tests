@@ -1,0 +1,153 @@
+// Compares the engine with a plain model, which keeps no forecasts, indexes or queue, and works
+// each date out afresh. It shares Forecast with the engine, which forecast.tests checks.
+import ./coast { Row }
+import ./forecast { Forecast, max_surveys }
+import ./parcels { start_of_queue }
+import ./values { Distance, Meters }
+
+// There are few of each thing, so that random steps often meet.
+type Beach = north | south
+type Lot = inn | camp | farm
+type Officer = ann | bob
+type Week = Int where 0 <= it <= 4
+type Level = Int where 0 <= it <= 5
+
+type Step =
+  | survey(Beach, Week, Level)
+  | retract(Beach, Week)
+  | register(Officer, Lot, Beach, Level)
+  | withdraw(Officer, Lot)
+  | acknowledge(Officer, Lot, is_current: Bool)
+  | restart
+
+data Plot { registration: Registration, has_heard: Bool = false }
+data Model { surveys: Map<(Name, Day), Distance> = Map(), plots: Map<Name, Plot> = Map() }
+
+// The surveys are in the order that they came, unlike the engine's.
+fn Model.date(self, lot: Name) -> Day? {
+  registration = (try @plots.get(lot)).registration
+  var surveys = List<Survey>()
+  for (beach, day), position in @surveys {
+    if beach == registration.transect { surveys.push(Survey { day, position }) }
+  }
+
+  (try Forecast.of(surveys)).warning_day(registration.setback)
+}
+
+fn Model.queue(self, officer: Str) -> List<(Day, Text)> {
+  var queue = List<(Day, Text)>()
+  for lot, plot in @plots {
+    if plot.registration.officer == officer and not plot.has_heard and @date(lot) is some(date) {
+      queue.push((date, lot))
+    }
+  }
+
+  queue.sorted()
+}
+
+fn Model.owns(self, officer: Str, lot: Name) -> Bool {
+  @plots.get(lot)?.registration.officer == officer
+}
+
+// Returns whether the command is accepted.
+fn Model.apply(edit self, command: Command) -> Bool {
+  match command {
+    :survey(beach, survey) => @surveys[(beach, survey.day)] = survey.position
+    :retract(beach, day) => return @surveys.swap_remove((beach, day)) is not none
+    :register(lot, registration) =>
+      return @plots.get_or_insert(lot, Plot { registration }).registration == registration
+    :withdraw(officer, lot) => {
+      if not @owns(officer, lot) { return false }
+      @plots.swap_remove(lot)
+    }
+    :acknowledge(officer, lot, date) => {
+      if not @owns(officer, lot) or @date(lot) != date { return false }
+      @plots[lot].has_heard = true
+    }
+  }
+
+  true
+}
+
+fn Step.command(self, model: Model) -> Command? {
+  match self {
+    :survey(beach, week, level) =>
+      :survey(beach.name, Survey { day: 7 * week, position: Meters.units(20 + level - 2 * week) })
+    :retract(beach, week) => :retract(beach.name, 7 * week)
+    :register(officer, lot, beach, level) => :register(lot.name, Registration {
+      officer: officer.name,
+      transect: beach.name,
+      setback: Meters.units(4 * level),
+    })
+    :withdraw(officer, lot) => :withdraw(officer.name, lot.name)
+    :acknowledge(officer, lot, is_current) => :acknowledge(
+      officer.name,
+      lot.name,
+      (model.date(lot.name) else 0) - if is_current { 0 } else { 1 },
+    )
+    :restart => none
+  }
+}
+
+fn from_snapshot(coast: Coast) -> Coast {
+  var restored = Coast.new()
+  coast.each_row(row => {
+    restored.restore(bytes.try_decode<Row>(bytes.encode(row)) else panic("a row reads back"))
+  })
+
+  restored
+}
+
+fn expect_same_state(coast: Coast, model: Model) {
+  for lot in Lot.all {
+    expect coast.parcels.by_name.get(lot.name)?.date == model.date(lot.name)
+  }
+
+  for officer in Officer.all {
+    queue = model.queue(officer.name)
+    listed = coast.parcels.deadlines_after(start_of_queue(officer.name), page_size)
+    expect listed.map(deadline => (deadline.date, deadline.parcel)) == queue
+    for today in [0, 14, 28, 60] {
+      due = coast.parcels.next_due(officer.name, today)
+      expect due?.parcel == queue.first_where(((date, _)) => date <= today)?.1
+    }
+  }
+}
+
+test "the engine agrees with a plain model" (steps: List<Step>) {
+  var coast = Coast.new(), model = Model {}
+  for step in steps {
+    if step.command(model) is some(command) {
+      before = copy model
+      was_accepted = model.apply(command)
+      moved = before.plots.keys()
+        .filter(lot => model.plots.has(lot) and model.date(lot) != before.date(lot))
+      for lot in moved { model.plots[lot].has_heard = false }
+
+      answer: Answer? = execute(edit coast, command) catch _ { none }
+      expect (answer is not none) == was_accepted
+      if answer is some(:surveyed(_, _, moves)) {
+        expect moves.sorted_by(move => move.parcel[..]) == moved.sorted()
+          .map(lot => Move { parcel: lot, from: before.date(lot), to: model.date(lot) })
+      }
+    } else {
+      coast = from_snapshot(coast)
+    }
+
+    expect_same_state(coast, model)
+  }
+}
+
+test "a full transect refuses more, and can still be corrected" {
+  var coast = Coast.new()
+  coast.restore(:transect("north", List.filled_by(max_surveys, day => Survey { day, position: 9 })))
+  expect execute(edit coast, :survey("north", Survey { day: -1, position: 9 })) fails :many
+  expect execute(edit coast, :survey("north", Survey { day: 0, position: 8 }))
+    is :surveyed(_, 100_000, _)
+
+  registration = Registration { officer: "ann", transect: "north", setback: 9 }
+  for i in 0..1_000 { coast.register("lot-{i}", registration) }
+  expect coast.register("inn", registration) fails :many
+  coast.withdraw("ann", "lot-7")
+  coast.register("inn", registration)
+}
