@@ -2,7 +2,7 @@
 import tasks
 import server/scenarios {
   checkpoint, day, move_clock, close, power_loss, send_sigterm, set_disk_fault, start, wait,
-  write_bytes,
+  write_bytes, write_bytes_until,
 }
 import ./samples
 import ./values
@@ -392,5 +392,78 @@ test "the reason for a date says how little it rests on" {
 
     expect send("ann", "ACK 2023-01-01 inn") == "OK"
     expect send("ann", "WHY inn").contains("\nacknowledged yes\n")
+  })
+}
+
+// ## Races and faults
+
+test "when a survey races a registration, the parcel ends with the new survey's date" {
+  with_server(() => {
+    survey_north()
+    expect send("ann", "WATCH") == "OK"
+    _ = simulate(
+      only: [],
+      () => tasks.all(
+        () => send("kim", "SURVEY north 2026-11-21 103"),
+        () => send("ann", "REGISTER inn north 99.7"),
+      ),
+    )
+    expect send("ann", "QUEUE") == "OK 1\n2027-03-11 inn"
+  })
+}
+
+test "when a survey races a withdrawal, no warning follows the withdrawal's reply" {
+  with_server(() => {
+    register_three()
+    expect send("ann", "WATCH") == "OK"
+    (_, heard) = simulate(
+      only: [],
+      () => tasks.all(
+        () => send("kim", "SURVEY north 2027-03-01 99.85"),
+        () => [send("ann", "WITHDRAW camp"), receive("ann")].filter(text => text != "").join("\n"),
+      ),
+    )
+    expect heard is "OK" | "WARNING 2027-03-01 camp\nOK"
+  })
+}
+
+test "a watcher hears of a survey that races its WATCH" {
+  with_server(() => {
+    register_three()
+    (_, heard) = simulate(
+      only: [],
+      () => tasks.all(
+        () => send("kim", "SURVEY north 2027-03-01 99.85"),
+        () => write_bytes_until("ann", "WATCH\n", 2s, reply => reply.bytes().contains("camp")),
+      ),
+    )
+    expect heard.bytes() == "OK\nWARNING 2027-03-01 camp\n"
+  })
+}
+
+// These run many times, each with a crash, a power loss, a full disk or a failed sync at another
+// point inside `simulate`.
+test "whatever fails, a survey moves all of its dates or none, and a confirmed one is kept" {
+  with_server(() => {
+    register_three()
+    reply = simulate(() => send("kim", "SURVEY north 2026-11-21 102"))
+    reconnect("ann")
+    queue = send("ann", "QUEUE")
+    was_saved = queue == "OK 3\n2027-03-06 camp\n2027-03-11 farm\n2027-03-16 inn"
+    was_dropped = queue == "OK 3\n2027-03-11 camp\n2027-03-21 farm\n2027-03-31 inn"
+    expect was_saved or (was_dropped and reply != "OK 2")
+  })
+}
+
+test "whatever fails, a confirmed withdrawal or ACK holds, and no other warning is lost" {
+  with_server(() => {
+    register_three()
+    move_clock(day * 40)
+    request = each("WITHDRAW camp", "ACK 2027-03-11 camp")
+    reply = simulate(() => send("ann", request))
+    reconnect("ann")
+    heard = send("ann", "WATCH")
+    expect heard == "OK\nWARNING 2027-03-21 farm"
+      or (heard == "OK\nWARNING 2027-03-11 camp" and reply != "OK")
   })
 }
