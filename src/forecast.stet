@@ -3,6 +3,8 @@
 //
 // The arithmetic is exact, in millimeters and days. Fractions are multiplied out and square roots
 // are squared, so no date depends on how a number was rounded.
+part proofs/forecast
+
 import big
 import ./values { Day, Distance, Survey, last_day }
 
@@ -84,19 +86,68 @@ const t_up_to_30 = [
   2_080, 2_074, 2_069, 2_064, 2_060, 2_056, 2_052, 2_048, 2_045, 2_042,
 ]
 
+// ## What it means to reach a setback
+
+spec fn Line.exact_gap(self, setback: Distance, day: Int) -> Int {
+  @intercept + @slope * day - @scale * setback.units
+}
+
+spec fn Band.exact_offset(self, day: Int) -> Int { @count * day - @day_sum }
+
+// The gap is positive, and wider than half of the band.
+spec fn is_in_cone(divisor: Int, scatter: Int, waist: Int, gap: Int, offset: Int) -> Bool {
+  gap > 0 and divisor * gap * gap > scatter * (waist + offset * offset)
+}
+
+pub spec fn Forecast.center_reaches(self, setback: Distance, day: Int) -> Bool {
+  @line.exact_gap(setback, day) <= 0
+}
+
+pub spec fn Forecast.edge_reaches(self, setback: Distance, day: Int) -> Bool {
+  not is_in_cone(
+    @band.divisor,
+    @band.scatter.value(),
+    @band.waist,
+    @line.exact_gap(setback, day),
+    @band.exact_offset(day),
+  )
+}
+
 // ## Dates
 
 // Returns the first day, from the newest survey's on, on which the band's landward edge is at or
 // behind the setback. If that survey found the shoreline there already, it's that survey's day.
 pub fn Forecast.warning_day(self, setback: Distance) -> Day? {
+  claim if @newest.position <= setback { result == @newest.day }
+  claim if @newest.position > setback and result is some(date) {
+    date >= @newest.day and @edge_reaches(setback, date)
+  }
+
+  claim every day in @newest.day..=last_day {
+    if @edge_reaches(setback, day) { result is some(date) and date <= day }
+  }
+
   if @newest.position <= setback or @band_reaches(setback, @newest.day) { return @newest.day }
-  if not @band_reaches(setback, last_day) { return none }
+  if not @band_reaches(setback, last_day) {
+    prove every day in @newest.day..=last_day { not @edge_reaches(setback, day) } by {
+      clear_between(self, setback, @newest.day, day, last_day)
+    }
+
+    return none
+  }
 
   // The landward edge only ever bends landward, so once it has crossed a line it never comes back.
   var clear: Day = @newest.day, reached: Day = last_day
   while reached - clear > 1 {
+    invariant @newest.day <= clear < reached
+    invariant not @edge_reaches(setback, clear) and @edge_reaches(setback, reached)
+
     middle = clear + (reached - clear) / 2
     if @band_reaches(setback, middle) { reached = middle } else { clear = middle }
+  }
+
+  prove every day in @newest.day..=clear { not @edge_reaches(setback, day) } by {
+    clear_between(self, setback, @newest.day, day, clear)
   }
 
   reached
@@ -105,6 +156,11 @@ pub fn Forecast.warning_day(self, setback: Distance) -> Day? {
 // Returns the first day, from the newest survey's on, on which the central estimate is at or behind
 // the setback.
 pub fn Forecast.central_day(self, setback: Distance) -> Day? {
+  claim if result is some(date) { date >= @newest.day and @center_reaches(setback, date) }
+  claim every day in @newest.day..=last_day {
+    if @center_reaches(setback, day) { result is some(date) and date <= day }
+  }
+
   gap = @line.gap(setback, @newest.day)
   if gap <= 0 { return @newest.day }
   if @line.gap(setback, last_day) > 0 { return none }
@@ -112,7 +168,16 @@ pub fn Forecast.central_day(self, setback: Distance) -> Day? {
   Int(@newest.day + days_left)
 }
 
+// The band never makes a warning later, or takes one away.
+pub proof fn never_later_than_central(forecast: Forecast, setback: Distance) {
+  claim if forecast.central_day(setback) is some(central) {
+    forecast.warning_day(setback) is some(warning) and warning <= central
+  }
+}
+
 fn Forecast.band_reaches(self, setback: Distance, day: Day) -> Bool {
+  claim result == @edge_reaches(setback, day)
+
   gap = @line.gap(setback, day)
   gap <= 0 or square(gap).mul_int(@band.divisor).compare(@band.spread(day)) <= 0
 }
