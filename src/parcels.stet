@@ -27,10 +27,47 @@ pub type Parcels {
   by_transect: Map<Name, Set<Name>> = Map(),
   queue: sorted.SortedMap<Deadline, ()> = sorted.SortedMap.new(),
 }
+  claim @queue.is_valid()
+
+  // The queue holds just the warnings that are still owed.
+  claim every name, parcel in @by_name {
+    if parcel.deadline(name) is some(deadline) { @queue.has(deadline) }
+  }
+  claim every entry in @queue.entries() {
+    @by_name.get(entry.key.parcel) is some(parcel)
+      and parcel.is_owed(entry.key.officer, entry.key.date)
+  }
+
+  // Each parcel is listed under its own transect, and no other.
+  claim every name, parcel in @by_name {
+    @by_transect.get(parcel.registration.transect) is some(names) and names.has(name)
+  }
+  claim every transect, names in @by_transect {
+    every name in names {
+      @by_name.get(name) is some(parcel) and parcel.registration.transect == transect
+    }
+  }
+
+// The parcel is this officer's, it has this date, and the officer hasn't acknowledged that.
+pub spec fn Parcel.is_owed(self, officer: Str, date: Int) -> Bool {
+  @registration.officer == officer and @date is some(own) and own == date and not @is_acknowledged
+}
+
+pub spec fn Parcels.differs_only_in(self, other: Parcels, name: Name) -> Bool {
+  every each: Name {
+    each == name or @by_name.get(each) == other.by_name.get(each)
+  }
+}
 
 pub fn Parcels.new() -> Parcels { Parcels {} }
 
 pub fn Parcels.names_on(self, transect: Name) -> List<Name> {
+  claim every name, parcel in @by_name {
+    if parcel.registration.transect == transect { result.has(name) }
+  }
+
+  claim every name in result { @by_name.has(name) }
+
   @by_transect.get(transect)?.keys() else []
 }
 
@@ -39,6 +76,8 @@ pub fn Parcels.count_on(self, transect: Name) -> Size { @by_transect.get(transec
 pub fn Parcels.add(edit self, name: Name, parcel: Parcel) {
   require not @by_name.has(name)
 
+  claim @by_name.get(name) == parcel and @differs_only_in(old self, name)
+
   @by_name[name] = parcel
   @by_transect.get_or_insert(parcel.registration.transect, Set()).add(name)
   if parcel.deadline(name) is some(deadline) { _ = @queue.put(deadline, ()) }
@@ -46,6 +85,8 @@ pub fn Parcels.add(edit self, name: Name, parcel: Parcel) {
 
 pub fn Parcels.remove(edit self, name: Name) {
   require @by_name.has(name)
+
+  claim not @by_name.has(name) and @differs_only_in(old self, name)
 
   if @by_name[name].deadline(name) is some(deadline) { _ = @queue.remove(deadline) }
   transect = @by_name[name].registration.transect
@@ -58,6 +99,9 @@ pub fn Parcels.remove(edit self, name: Name) {
 pub fn Parcels.move_date(edit self, name: Name, date: Day?) {
   require @by_name.has(name)
 
+  claim @by_name.get(name) == Parcel { ..(old @by_name)[name], date, is_acknowledged: false }
+  claim @differs_only_in(old self, name)
+
   edit parcel = @by_name[name]
   if parcel.deadline(name) is some(deadline) { _ = @queue.remove(deadline) }
   parcel.date = date
@@ -68,6 +112,9 @@ pub fn Parcels.move_date(edit self, name: Name, date: Day?) {
 pub fn Parcels.acknowledge(edit self, name: Name) {
   require @by_name.has(name)
 
+  claim @by_name.get(name) == Parcel { ..(old @by_name)[name], is_acknowledged: true }
+  claim @differs_only_in(old self, name)
+
   edit parcel = @by_name[name]
   if parcel.deadline(name) is some(deadline) { _ = @queue.remove(deadline) }
   parcel.is_acknowledged = true
@@ -75,6 +122,21 @@ pub fn Parcels.acknowledge(edit self, name: Name) {
 
 // Returns the warning that the officer should be sent now.
 pub fn Parcels.next_due(self, officer: Str, today: Day) -> Deadline? {
+  // It's for a parcel that's still registered, with the date that it has now, and it isn't early.
+  claim if result is some(warning) {
+    warning.officer == officer
+      and warning.date <= today
+      and @by_name.get(warning.parcel) is some(parcel)
+      and parcel.is_owed(officer, warning.date)
+  }
+
+  // If any warning is due then one is offered, and none that's owed is earlier.
+  claim every _, parcel in @by_name {
+    if parcel.date is some(date) and date <= today and parcel.is_owed(officer, date) {
+      result is some(warning) and warning.date <= date
+    }
+  }
+
   var entries = @queue.iter().at_least(start_of_queue(officer))
   front = (try entries.next()).key
   if front.officer == officer and front.date <= today { front } else { none }
