@@ -4,6 +4,7 @@
 import bytes { Bytes }
 import server/state_machine
 import ./explanation { Explanation }
+import ./forecast { max_surveys }
 import ./parcels { Parcel, Parcels, Registration }
 import ./refusal { Refusal }
 import ./transect { Transect }
@@ -15,6 +16,16 @@ const max_parcels_per_transect = 1_000
 pub type Coast {
   pub readonly transects: Map<Name, Transect> = Map(),
   pub readonly parcels: Parcels = Parcels.new(),
+}
+  // No parcel has a date from older data.
+  claim every _, parcel in @parcels.by_name { is_current(parcel, @transects) }
+
+spec fn is_current(parcel: Parcel, transects: Map<Name, Transect>) -> Bool {
+  if transects.get(parcel.registration.transect)?.forecast is some(forecast) {
+    parcel.date == forecast.warning_day(parcel.registration.setback)
+  } else {
+    parcel.date is none
+  }
 }
 
 pub fn Coast.new() -> Coast { Coast {} }
@@ -30,6 +41,12 @@ fn date_for(transects: Map<Name, Transect>, registration: Registration) -> Day? 
 pub data Move { parcel: Name, from: Day?, to: Day? }
 
 pub fn Coast.record_survey(edit self, transect: Name, survey: Survey) -> List<Move> {
+  claim if succeeds {
+    @transects.get(transect) is some(after) and after.surveys.has(survey)
+  }
+
+  claim if fails { (old @transects).get(transect)?.surveys.size == max_surveys }
+
   @transects.get_or_insert(transect, Transect.new()).record(survey)
   update_dates(edit @parcels, @transects, transect)
 }
@@ -47,8 +64,20 @@ fn update_dates(
   transects: Map<Name, Transect>,
   changed: Name,
 ) -> List<Move> {
+  proved require every _, parcel in parcels.by_name {
+    parcel.registration.transect == changed or is_current(parcel, transects)
+  }
+
+  claim every _, parcel in parcels.by_name { is_current(parcel, transects) }
+
   var moves = List<Move>()
-  for name in parcels.names_on(changed) {
+  names = parcels.names_on(changed)
+  for at, name in names {
+    invariant every each in names { parcels.by_name.has(each) }
+    invariant every each, parcel in parcels.by_name {
+      names[at..].has(each) or is_current(parcel, transects)
+    }
+
     from = parcels.by_name[name].date
     to = date_for(transects, parcels.by_name[name].registration)
     if to != from {
@@ -78,6 +107,10 @@ pub fn Coast.register(edit self, name: Name, registration: Registration) {
 }
 
 pub fn Coast.withdraw(edit self, officer: Str, name: Name) {
+  claim succeeds == ((old @parcels.by_name).get(name)?.registration.officer == officer)
+  claim if succeeds { not @parcels.by_name.has(name) }
+  claim @parcels.differs_only_in(old @parcels, name)
+
   @check_owner(officer, name)
   @parcels.remove(name)
 }
@@ -121,9 +154,12 @@ pub Coast is state_machine.InRows {
         _ = update_dates(edit @parcels, @transects, name)
       }
       :parcel(name, parcel) => {
-        @parcels.add(name, parcel)
         date = date_for(@transects, parcel.registration)
-        if date != parcel.date { @parcels.move_date(name, date) }
+        @parcels.add(name, Parcel {
+          ..parcel,
+          date,
+          is_acknowledged: parcel.is_acknowledged and date == parcel.date,
+        })
       }
     }
   }

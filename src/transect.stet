@@ -4,15 +4,33 @@ import ./refusal { Refusal }
 import ./values { Day, Survey }
 
 pub type Transect {
-  // They're in order of their days, with at most one for each day.
   pub readonly surveys: List<Survey> = [],
   pub readonly forecast: Forecast? = none,
 } where surveys.size <= max_surveys
+  // There's at most one survey for each day, and their order doesn't depend on how they arrived.
+  claim is_in_order(@surveys)
+  claim @forecast == Forecast.of(@surveys)
+
+spec fn is_in_order(surveys: [Survey]) -> Bool {
+  every j in 0..surveys.size {
+    every i in 0..j { surveys[i].day < surveys[j].day }
+  }
+}
 
 pub fn Transect.new() -> Transect { Transect {} }
 
 // A survey replaces any other of the same day, so a crew can correct one, or safely send it again.
 pub fn Transect.record(edit self, survey: Survey) {
+  claim if succeeds {
+    @surveys.has(survey)
+  } else {
+    old @surveys.size == max_surveys and self == old self
+  }
+
+  claim every other: Survey {
+    other.day == survey.day or @surveys.has(other) == (old @surveys).has(other)
+  }
+
   at = @surveys.partition_point(each => each.day < survey.day)
   if @surveys.get(at)?.day == survey.day {
     @surveys[at] = survey
@@ -25,6 +43,11 @@ pub fn Transect.record(edit self, survey: Survey) {
 }
 
 pub fn Transect.retract(edit self, day: Day) {
+  claim if fails { self == old self }
+  claim every survey: Survey {
+    @surveys.has(survey) == (survey.day != day and (old @surveys).has(survey))
+  }
+
   at = @surveys.find_where(survey => survey.day == day) else fail Refusal.missing
   _ = @surveys.remove(at)
   @forecast = Forecast.of(@surveys)
@@ -32,5 +55,35 @@ pub fn Transect.retract(edit self, day: Day) {
 
 // Rebuilds a transect from what its `surveys` held.
 pub fn Transect.of(take surveys: List<Survey>) -> Transect {
+  require surveys.size <= max_surveys
+  require every i in 1..surveys.size { surveys[i - 1].day < surveys[i].day }
+
   Transect { forecast: Forecast.of(surveys), surveys }
+}
+
+// The same surveys give the same forecast, however they arrived.
+pub proof fn history_is_ignored(a: Transect, b: Transect) {
+  require every survey in a.surveys { b.surveys.has(survey) }
+  require every survey in b.surveys { a.surveys.has(survey) }
+
+  claim a.forecast == b.forecast
+
+  only_one_order(a.surveys, b.surveys)
+}
+
+proof fn only_one_order(a: [Survey], b: [Survey]) {
+  require is_in_order(a), is_in_order(b)
+  require every survey in a { b.has(survey) }
+  require every survey in b { a.has(survey) }
+
+  claim a == b
+
+  if a.size > 0 {
+    prove b.has(a[0])
+    prove a.has(b[0])
+    prove a[0] == b[0]
+    only_one_order(a[1..], b[1..])
+  } else {
+    prove if b.size > 0 { a.has(b[0]) }
+  }
 }
