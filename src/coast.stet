@@ -59,6 +59,15 @@ pub fn Coast.retract_survey(edit self, transect: Name, day: Day) -> List<Move> {
   update_dates(edit @parcels, @transects, transect)
 }
 
+spec fn only_dates_moved(before: Parcels, after: Parcels) -> Bool {
+  (every name, _ in after.by_name { before.by_name.has(name) })
+    and every name, was in before.by_name {
+      after.by_name.get(name) is some(now)
+        and now.registration == was.registration
+        and (now == was or not now.is_acknowledged)
+    }
+}
+
 fn update_dates(
   edit parcels: Parcels,
   transects: Map<Name, Transect>,
@@ -69,10 +78,12 @@ fn update_dates(
   }
 
   claim every _, parcel in parcels.by_name { is_current(parcel, transects) }
+  claim only_dates_moved(old parcels, parcels)
 
   var moves = List<Move>()
   names = parcels.names_on(changed)
   for at, name in names {
+    invariant only_dates_moved(old parcels, parcels)
     invariant every each in names { parcels.by_name.has(each) }
     invariant every each, parcel in parcels.by_name {
       names[at..].has(each) or is_current(parcel, transects)

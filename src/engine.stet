@@ -4,7 +4,7 @@ import bytes { Bytes }
 import server/state_machine
 import ./coast { Coast, Move }
 import ./explanation { Explanation }
-import ./parcels { Deadline, Registration }
+import ./parcels { Deadline, Parcel, Registration }
 import ./refusal { Refusal }
 import ./values { Day, Name, Survey }
 
@@ -34,7 +34,32 @@ pub fn config() -> state_machine.Config<Command> {
 // When memory is short, only these commands are refused.
 fn adds_data(command: Command) -> Bool { command is :survey(_, _) | :register(_, _) }
 
+spec fn Command.acknowledges(self, name: Name, parcel: Parcel) -> Bool {
+  self is :acknowledge(officer, named, date)
+    and officer == parcel.registration.officer
+    and named == name
+    and parcel.date == date
+}
+
 pub fn execute(edit coast: Coast, command: Command) -> Answer {
+  spec before = old coast.parcels.by_name
+
+  // A parcel that has been withdrawn stays out until it's registered again.
+  claim if succeeds and command is :withdraw(_, name) { not coast.parcels.by_name.has(name) }
+  claim every name, _ in coast.parcels.by_name {
+    before.has(name) or (command is :register(registered, _) and registered == name)
+  }
+
+  // Nothing silences a parcel but its own officer, who withdraws it or acknowledges that very date.
+  claim every name, was in before {
+    if coast.parcels.by_name.get(name) is some(now) {
+      now.registration == was.registration
+        and (not now.is_acknowledged or now == was or command.acknowledges(name, now))
+    } else {
+      command == :withdraw(was.registration.officer, name)
+    }
+  }
+
   match command {
     :survey(transect, survey) => {
       moves = coast.record_survey(transect, survey)
