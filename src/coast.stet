@@ -1,6 +1,8 @@
 // The server's whole state: transects, and the parcels whose dates come from them. Nothing here
 // waits or reads the clock. The state machine undoes nothing, so each change checks before it
 // edits.
+must only panic explicitly
+
 import bytes { Bytes }
 import server/state_machine
 import ./explanation { Explanation }
@@ -165,6 +167,7 @@ pub Coast is state_machine.InRows {
         _ = update_dates(edit @parcels, @transects, name)
       }
       :parcel(name, parcel) => {
+        if @parcels.by_name.has(name) { panic("a snapshot has one row for each parcel") }
         date = date_for(@transects, parcel.registration)
         @parcels.add(name, Parcel {
           ..parcel,

@@ -1,5 +1,7 @@
 // The commands and queries that reach the Coast. A state machine runs them one at a time, and
 // writes each command to its log before it's answered.
+must only panic explicitly
+
 import bytes { Bytes }
 import server/state_machine
 import ./coast { Coast, Move }

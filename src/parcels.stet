@@ -1,4 +1,6 @@
 // The registered parcels, and the queue of their warning dates.
+must only panic explicitly
+
 import bytes { Bytes }
 import sorted
 import ./values { Day, Distance, Name, first_day }

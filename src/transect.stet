@@ -1,4 +1,6 @@
 // One transect's surveys, and the forecast that they give.
+must only panic explicitly
+
 import ./forecast { Forecast, max_surveys }
 import ./refusal { Refusal }
 import ./values { Day, Survey }
@@ -55,9 +57,8 @@ pub fn Transect.retract(edit self, day: Day) {
 
 // Rebuilds a transect from what its `surveys` held.
 pub fn Transect.of(take surveys: List<Survey>) -> Transect {
-  require surveys.size <= max_surveys
-  require every i in 1..surveys.size { surveys[i - 1].day < surveys[i].day }
-
+  is_rising = every i in 1..surveys.size { surveys[i - 1].day < surveys[i].day }
+  if not is_rising or surveys.size > max_surveys { panic("no transect held these surveys") }
   Transect { forecast: Forecast.of(surveys), surveys }
 }
 
