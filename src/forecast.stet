@@ -140,6 +140,8 @@ pub fn Forecast.warning_day(self, setback: Distance) -> Day? {
   var clear: Day = @newest.day, reached: Day = last_day
   while reached - clear > 1 {
     invariant @newest.day <= clear < reached
+
+    // The first day that's reached is always between the two.
     invariant not @edge_reaches(setback, clear) and @edge_reaches(setback, reached)
 
     middle = clear + (reached - clear) / 2

@@ -79,12 +79,5 @@ proof fn only_one_order(a: [Survey], b: [Survey]) {
 
   claim a == b
 
-  if a.size > 0 {
-    prove b.has(a[0])
-    prove a.has(b[0])
-    prove a[0] == b[0]
-    only_one_order(a[1..], b[1..])
-  } else {
-    prove if b.size > 0 { a.has(b[0]) }
-  }
+  if a.size > 0 { only_one_order(a[1..], b[1..]) }
 }

@@ -19,8 +19,6 @@ proof fn clear_between(forecast: Forecast, setback: Distance, first: Int, day: I
     b = day - first
     g = line.exact_gap(setback, day)
     u = band.exact_offset(day)
-    prove (a + b) * g == a * g1 + b * g2
-    prove (a + b) * u == a * u1 + b * u2
     cone_is_convex(band.divisor, band.scatter.value(), band.waist, g1, u1, g2, u2, a, b, g, u)
   }
 }
@@ -47,18 +45,14 @@ proof fn cone_is_convex(
 
   cross_term(q, k, c, g1, u1, g2, u2)
   w = a + b
-  prove a * g1 > 0 and b * g2 > 0
-  prove g > 0
   e1 = q * g1 * g1 - k * (c + u1 * u1)
   e2 = q * g2 * g2 - k * (c + u2 * u2)
   cross = q * g1 * g2 - k * (c + u1 * u2)
   e = q * g * g - k * (c + u * u)
-  prove w * w * e == q * (w * g) * (w * g) - k * (c * w * w + (w * u) * (w * u))
   prove w * w * e == a * a * e1 + b * b * e2 + 2 * a * b * cross
   prove a * a * e1 > 0
   prove b * b * e2 > 0
   prove a * b * cross >= 0
-  prove e > 0
 }
 
 // This is the Cauchy-Schwarz inequality.
@@ -74,11 +68,11 @@ proof fn cross_term(q: Int, k: Int, c: Int, g1: Int, u1: Int, g2: Int, u2: Int) 
   right = k * (c + u1 * u2)
   prove r1 >= 0 and r2 >= 0
   product_grows(r1, r2, q * g1 * g1, q * g2 * g2)
-  prove left * left >= r1 * r2
   d = k * (u1 - u2)
+
+  // So right² is at most r1 * r2, which is at most left².
   prove r1 * r2 - right * right == c * (d * d)
   prove c * (d * d) >= 0
-  prove left > 0
   smaller_square(right, left)
 }
 
