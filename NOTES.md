@@ -17,8 +17,25 @@
 1. My warnings reach me in order of their dates: none is sent while an earlier one is waiting.
 2. I'm never warned about a parcel whose setback I've withdrawn.
 3. After a survey arrives, no parcel on its transect keeps a date from older data.
-4. My parcel's date is the first day on which the band reaches its setback, so it's never later
-   than the date from the central estimate alone.
+4. My parcel's date is the first day on which the band reaches its setback, unless the newest survey
+   found the shoreline there already. It's never later than the central estimate's date.
 5. The same surveys give the same dates, whenever and in whatever order they arrive.
 6. I miss no warning: once it's due, it's offered to me until I acknowledge it.
 7. Whatever the server has confirmed is still there after a restart.
+
+## Other rules
+- A parcel whose band has already arrived has the newest survey's date. So each newer survey moves
+  that date, and warns its officer again.
+- A date that stays the same through a survey stays acknowledged.
+- If a survey puts off a warning that was sent but not acknowledged, no line recalls it. Its `ACK`
+  gets `ERR stale`.
+- A warning that was already on its way can cross with a `WITHDRAW` on another connection. On the
+  connection that withdrew the parcel, none follows the `OK`.
+- Each of an officer's watching connections is sent the front of the queue, and any may acknowledge
+  it. Parcels that share a date go in order of name.
+- A warning that comes due at midnight is sent within ten seconds.
+- Parcels belong to a name in `OFFICER_TOKENS`. To hand them to someone else, give that name a new
+  token.
+- A connection that's silent for ten minutes is closed, unless it has sent `WATCH`.
+- A survey's moves are logged once it's on disk, so a crash just then can lose those log lines.
+- Past 32 surveys, the band uses a slightly larger t than the exact one, by under 1.1%.

@@ -4,15 +4,15 @@ import logging
 import net
 import server/listener
 import server/state_machine
+import ./coast { Move }
 import ./engine { Command, Engine }
 import ./feed { Feed }
 import ./parcels { Deadline }
 import ./protocol
 import ./refusal { Refusal }
+import ./replies
 import ./sign_in { Caller, Roster }
 import ./values { Name, date_or_never }
-import ./replies
-import ./coast { Move }
 
 const max_line_size = 1_024
 
