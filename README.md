@@ -90,13 +90,15 @@ write may or may not have been saved, and it's safe to send it again.
 - Transects with the same surveys have the same line and band, however those surveys arrived.
 - The warning that the queue picks for an officer is due, and is for a registered parcel of theirs, with
   its current date. None of their unacknowledged dates is earlier, and if any is due, one is picked.
-- A withdrawn parcel stays out until it's registered again. No command silences a parcel, except its own
-  officer's withdrawal, or their `ACK` of its current date.
+- A withdrawn parcel stays out until it's registered again. No command removes a parcel but its own
+  officer's `WITHDRAW`, and none marks it acknowledged but their `ACK` of its current date.
 
 ## What's only tested
 - That the line and the band are the right statistics, against the textbook's formulas and dates worked
   out separately. Their arithmetic is exact. It's checked for overflow as it runs, and tested at the
   ends of every range.
+- That commands add just the surveys and parcels that they name, and that a snapshot brings them back,
+  against a plain model.
 - Parsing, sign-in and roles, the replies, the log, and sending the picked warning to the connection.
 - That confirmed writes survive shutdowns, kills, power failures and disk faults, and that clients can
   act at the same time.
