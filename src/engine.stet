@@ -87,6 +87,25 @@ pub fn execute(edit coast: Coast, command: Command) -> Answer {
 }
 
 pub fn look_up(coast: Coast, query: Query) -> Finding {
+  // QUEUE lists the officer's next 100 unacknowledged dates, in order, and skips none.
+  claim if query is :queue(after) {
+    result is :deadlines(page) and coast.parcels.is_page(after, 100, page)
+  }
+
+  // A feed is given the officer's earliest warning that's due, and never a withdrawn parcel's.
+  claim if query is :next_due(officer, today) {
+    result is :due(offer) and coast.parcels.is_next_due(officer, today, offer)
+  }
+
+  // WHY is answered from the parcel as it stands, and from its own transect's forecast.
+  claim if query is :why(name) {
+    result is :explanation(found)
+      and found?.parcel == coast.parcels.by_name.get(name)
+      and if found is some(why) {
+        why.forecast == coast.transects.get(why.parcel.registration.transect)?.forecast
+      }
+  }
+
   match query {
     :queue(after) => :deadlines(coast.parcels.deadlines_after(after, page_size))
     :next_due(officer, today) => :due(coast.parcels.next_due(officer, today))

@@ -105,10 +105,16 @@ fn expect_same_state(coast: Coast, model: Model) {
 
   for officer in Officer.all {
     queue = model.queue(officer.name)
-    listed = coast.parcels.deadlines_after(start_of_queue(officer.name), page_size)
+    :deadlines(listed) =
+      look_up(coast, :queue(start_of_queue(officer.name))) else panic("that query finds a page")
     expect listed.map(deadline => (deadline.date, deadline.parcel)) == queue
+    for at, deadline in listed {
+      expect coast.parcels.deadlines_after(deadline, 1) == listed[at + 1..].first_items(1)
+    }
+
     for today in [0, 14, 28, 60] {
-      due = coast.parcels.next_due(officer.name, today)
+      :due(due) =
+        look_up(coast, :next_due(officer.name, today)) else panic("that query finds what's due")
       expect due?.parcel == queue.first_where(((date, _)) => date <= today)?.1
     }
   }

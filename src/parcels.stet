@@ -19,8 +19,17 @@ fn Parcel.deadline(self, name: Name) -> Deadline? {
   Deadline { officer: @registration.officer, date: try @date, parcel: name }
 }
 
-// It sorts ahead of all the officer's deadlines.
+// An officer's warnings go in order of date, and then of name.
+pub spec fn Deadline.is_ahead_of(self, date: Int, parcel: Str) -> Bool {
+  @date < date or (@date == date and @parcel < parcel)
+}
+
 pub fn start_of_queue(officer: Str) -> Deadline {
+  claim result.officer == officer
+  claim every date: Day {
+    every name: Name { result.is_ahead_of(date, name) }
+  }
+
   Deadline { officer, date: first_day, parcel: "" }
 }
 
@@ -122,22 +131,49 @@ pub fn Parcels.acknowledge(edit self, name: Name) {
   parcel.is_acknowledged = true
 }
 
+// ## Reading the queue
+// These rules speak only of the parcels, so they'd catch a queue that had drifted from them.
+
+// The warning is this officer's, for a parcel that's still registered, with the date it has now.
+pub spec fn Parcels.owes(self, officer: Str, warning: Deadline) -> Bool {
+  warning.officer == officer
+    and @by_name.get(warning.parcel) is some(parcel)
+    and parcel.is_owed(officer, warning.date)
+}
+
+// The offer is owed and isn't early. If any warning is due then one is offered, ahead of the rest.
+pub spec fn Parcels.is_next_due(self, officer: Str, today: Day, offer: Deadline?) -> Bool {
+  (if offer is some(warning) { @owes(officer, warning) and warning.date <= today })
+    and every name, parcel in @by_name {
+      if parcel.date is some(date) and date <= today and parcel.is_owed(officer, date) {
+        offer is some(first) and (first.parcel == name or first.is_ahead_of(date, name))
+      }
+    }
+}
+
+// The page lists warnings that are owed, in order. It leaves out only those that come before
+// `after`, and those that come after a full page.
+pub spec fn Parcels.is_page(self, after: Deadline, max_count: Int, page: [Deadline]) -> Bool {
+  page.size <= max_count
+    and (every line in page {
+      @owes(after.officer, line) and after.is_ahead_of(line.date, line.parcel)
+    })
+    and (every j in 0..page.size {
+      every i in 0..j { page[i].is_ahead_of(page[j].date, page[j].parcel) }
+    })
+    and every name, parcel in @by_name {
+      if parcel.date is some(date)
+          and parcel.is_owed(after.officer, date)
+          and after.is_ahead_of(date, name) {
+        page.has(Deadline { officer: after.officer, date, parcel: name })
+          or (page.size == max_count and every line in page { line.is_ahead_of(date, name) })
+      }
+    }
+}
+
 // Returns the warning that the officer should be sent now.
 pub fn Parcels.next_due(self, officer: Str, today: Day) -> Deadline? {
-  // It's for a parcel that's still registered, with the date that it has now, and it isn't early.
-  claim if result is some(warning) {
-    warning.officer == officer
-      and warning.date <= today
-      and @by_name.get(warning.parcel) is some(parcel)
-      and parcel.is_owed(officer, warning.date)
-  }
-
-  // If any warning is due then one is offered, and none that's owed is earlier.
-  claim every _, parcel in @by_name {
-    if parcel.date is some(date) and date <= today and parcel.is_owed(officer, date) {
-      result is some(warning) and warning.date <= date
-    }
-  }
+  claim @is_next_due(officer, today, result)
 
   var entries = @queue.iter().at_least(start_of_queue(officer))
   front = (try entries.next()).key
@@ -146,10 +182,36 @@ pub fn Parcels.next_due(self, officer: Str, today: Day) -> Deadline? {
 
 // Returns the next deadlines of the officer that `after` names.
 pub fn Parcels.deadlines_after(self, after: Deadline, max_count: Size) -> List<Deadline> {
+  claim @is_page(after, max_count, result)
+
   var page = List<Deadline>()
+  spec later = @queue.iter().greater_than(after).entries()
+  proof @queue.iter().greater_than(after).is_ascending_when_valid()
+  prove every j in 0..later.size {
+    every i in 0..j { later[i].key < later[j].key }
+  }
+
+  prove every entry in @queue.entries() {
+    if after < entry.key { later.has(entry) }
+  }
+
+  prove every entry in later { after < entry.key }
   for entry in @queue.iter().greater_than(after) {
+    invariant page.size <= max_count and page.size <= later.size
+    invariant _rest.entries() == later[page.size..]
+    invariant every i, line in page { line == later[i].key and line.officer == after.officer }
+
     if entry.key.officer != after.officer or page.size == max_count { break }
     page.push(entry.key)
+  }
+
+  prove page.size == later.size
+    or page.size == max_count
+    or later[page.size].key.officer != after.officer
+  prove every entry in later {
+    if entry.key.officer == after.officer {
+      page.has(entry.key) or (page.size == max_count and every line in page { line < entry.key })
+    }
   }
 
   page
