@@ -61,12 +61,13 @@ pub fn Coast.retract_survey(edit self, transect: Name, day: Day) -> List<Move> {
   update_dates(edit @parcels, @transects, transect)
 }
 
-spec fn only_dates_moved(before: Parcels, after: Parcels) -> Bool {
+// The parcels are the same, and one loses its acknowledgment just if its date has moved.
+pub spec fn only_dates_moved(before: Parcels, after: Parcels) -> Bool {
   (every name, _ in after.by_name { before.by_name.has(name) })
     and every name, was in before.by_name {
       after.by_name.get(name) is some(now)
         and now.registration == was.registration
-        and (now == was or not now.is_acknowledged)
+        and now.is_acknowledged == (was.is_acknowledged and now.date == was.date)
     }
 }
 
@@ -87,6 +88,10 @@ fn update_dates(
   for at, name in names {
     invariant only_dates_moved(old parcels, parcels)
     invariant every each in names { parcels.by_name.has(each) }
+    invariant every each, parcel in parcels.by_name {
+      (old parcels).by_name.get(each) == parcel or is_current(parcel, transects)
+    }
+
     invariant every each, parcel in parcels.by_name {
       names[at..].has(each) or is_current(parcel, transects)
     }

@@ -4,7 +4,7 @@ must only panic explicitly
 
 import bytes { Bytes }
 import server/state_machine
-import ./coast { Coast, Move }
+import ./coast { Coast, Move, only_dates_moved }
 import ./explanation { Explanation }
 import ./parcels { Deadline, Parcel, Registration }
 import ./refusal { Refusal }
@@ -45,6 +45,15 @@ spec fn Command.acknowledges(self, name: Name, parcel: Parcel) -> Bool {
 
 pub fn execute(edit coast: Coast, command: Command) -> Answer {
   spec before = old coast.parcels.by_name
+
+  // The state machine undoes nothing, so a refused command has to leave everything as it was.
+  claim if fails { identical(coast, old coast) }
+
+  // A survey or a retraction keeps every parcel, and clears an acknowledgment just if its date
+  // moves.
+  claim if command is :survey(_, _) | :retract(_, _) {
+    only_dates_moved(old coast.parcels, coast.parcels)
+  }
 
   // A parcel that has been withdrawn stays out until it's registered again.
   claim if succeeds and command is :withdraw(_, name) { not coast.parcels.by_name.has(name) }
