@@ -39,6 +39,10 @@ fn date_for(transects: Map<Name, Transect>, registration: Registration) -> Day? 
 
 // ## Surveys
 
+pub spec fn Coast.has_survey(self, transect: Name, survey: Survey) -> Bool {
+  @transects.get(transect) is some(found) and found.surveys.has(survey)
+}
+
 // A parcel whose date was changed by a survey.
 pub data Move { parcel: Name, from: Day?, to: Day? }
 

@@ -36,6 +36,15 @@ pub fn config() -> state_machine.Config<Command> {
 // When memory is short, only these commands are refused.
 fn adds_data(command: Command) -> Bool { command is :survey(_, _) | :register(_, _) }
 
+// Whether a transect has this survey once the command has been accepted.
+spec fn Command.leaves_survey(self, before: Coast, transect: Name, survey: Survey) -> Bool {
+  match self {
+    :survey(named, sent) if named == transect and sent.day == survey.day => sent == survey
+    :retract(named, day) if named == transect and day == survey.day => false
+    else => before.has_survey(transect, survey)
+  }
+}
+
 spec fn Command.acknowledges(self, name: Name, parcel: Parcel) -> Bool {
   self is :acknowledge(officer, named, date)
     and officer == parcel.registration.officer
@@ -48,6 +57,30 @@ pub fn execute(edit coast: Coast, command: Command) -> Answer {
 
   // The state machine undoes nothing, so a refused command has to leave everything as it was.
   claim if fails { identical(coast, old coast) }
+
+  // A survey is refused only if it would be its transect's 100,001st, and a retraction only if
+  // there's no such survey.
+  claim if command is :survey(name, survey) {
+    fails
+      == ((old coast.transects).get(name) is some(transect)
+        and transect.surveys.size == 100_000
+        and not transect.was_surveyed_on(survey.day))
+  }
+
+  claim if command is :retract(name, day) {
+    succeeds
+      == ((old coast.transects).get(name) is some(transect) and transect.was_surveyed_on(day))
+  }
+
+  // An accepted survey is recorded in place of any of its day, and a retracted one is gone. No
+  // other survey is lost or made up, on any transect.
+  claim if succeeds {
+    every transect: Name {
+      every survey: Survey {
+        coast.has_survey(transect, survey) == command.leaves_survey(old coast, transect, survey)
+      }
+    }
+  }
 
   // A survey or a retraction keeps every parcel, and clears an acknowledgment just if its date
   // moves.

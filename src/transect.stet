@@ -19,15 +19,16 @@ spec fn is_in_order(surveys: [Survey]) -> Bool {
   }
 }
 
+pub spec fn Transect.was_surveyed_on(self, day: Day) -> Bool {
+  any survey in @surveys { survey.day == day }
+}
+
 pub fn Transect.new() -> Transect { Transect {} }
 
 // A survey replaces any other of the same day, so a crew can correct one, or safely send it again.
 pub fn Transect.record(edit self, survey: Survey) {
-  claim if succeeds {
-    @surveys.has(survey)
-  } else {
-    old @surveys.size == max_surveys and self == old self
-  }
+  claim succeeds == (old @surveys.size < max_surveys or (old self).was_surveyed_on(survey.day))
+  claim if succeeds { @surveys.has(survey) } else { self == old self }
 
   claim every other: Survey {
     other.day == survey.day or @surveys.has(other) == (old @surveys).has(other)
@@ -45,6 +46,7 @@ pub fn Transect.record(edit self, survey: Survey) {
 }
 
 pub fn Transect.retract(edit self, day: Day) {
+  claim succeeds == (old self).was_surveyed_on(day)
   claim if fails { self == old self }
   claim every survey: Survey {
     @surveys.has(survey) == (survey.day != day and (old @surveys).has(survey))
