@@ -6,7 +6,7 @@ import bytes { Bytes }
 import server/state_machine
 import ./coast { Coast, Move, only_dates_moved }
 import ./explanation { Explanation }
-import ./parcels { Deadline, Parcel, Registration }
+import ./parcels { Deadline, Parcel, Registration, registered_on }
 import ./refusal { Refusal }
 import ./values { Day, Name, Survey }
 
@@ -88,8 +88,41 @@ pub fn execute(edit coast: Coast, command: Command) -> Answer {
     only_dates_moved(old coast.parcels, coast.parcels)
   }
 
-  // A parcel that has been withdrawn stays out until it's registered again.
-  claim if succeeds and command is :withdraw(_, name) { not coast.parcels.by_name.has(name) }
+  // A new parcel is accepted if its transect has under 1,000, and starts unacknowledged. A repeated
+  // registration is accepted too, and changes nothing.
+  claim if command is :register(name, registration) {
+    if before.get(name) is some(was) {
+      succeeds == (was.registration == registration) and identical(coast, old coast)
+    } else {
+      succeeds == (registered_on(before, registration.transect) < 1_000)
+        and if succeeds {
+          coast.parcels.by_name.get(name) is some(now)
+            and now.registration == registration
+            and not now.is_acknowledged
+        }
+    }
+  }
+
+  // A parcel's own officer can always acknowledge its current date, and nobody else can.
+  claim if command is :acknowledge(_, name, _) {
+    succeeds == (before.get(name) is some(was) and command.acknowledges(name, was))
+      and if succeeds {
+        coast.parcels.by_name.get(name) == Parcel { ..before[name], is_acknowledged: true }
+      }
+  }
+
+  // Its own officer can always withdraw it, and it then stays out until it's registered again.
+  claim if command is :withdraw(officer, name) {
+    succeeds == (before.get(name)?.registration.officer == officer)
+      and if succeeds { not coast.parcels.by_name.has(name) }
+  }
+
+  // An officer's command touches no parcel but the one that it names.
+  claim if command is :register(name, _) | :withdraw(_, name) | :acknowledge(_, name, _) {
+    coast.parcels.differs_only_in(old coast.parcels, name)
+  }
+
+  // No parcel appears unless it's registered.
   claim every name, _ in coast.parcels.by_name {
     before.has(name) or (command is :register(registered, _) and registered == name)
   }

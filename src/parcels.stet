@@ -59,6 +59,15 @@ pub type Parcels {
     }
   }
 
+  // So the lists' sizes can be trusted for the limit on a transect's parcels.
+  claim every transect: Name {
+    (@by_transect.get(transect)?.size else 0) == registered_on(@by_name, transect)
+  }
+
+pub spec fn registered_on(by_name: Map<Name, Parcel>, transect: Name) -> Int {
+  by_name.entry_list().count(entry => entry.value.registration.transect == transect)
+}
+
 // The parcel is this officer's, it has this date, and the officer hasn't acknowledged that.
 pub spec fn Parcel.is_owed(self, officer: Str, date: Int) -> Bool {
   @registration.officer == officer and @date is some(own) and own == date and not @is_acknowledged
@@ -82,7 +91,11 @@ pub fn Parcels.names_on(self, transect: Name) -> List<Name> {
   @by_transect.get(transect)?.keys() else []
 }
 
-pub fn Parcels.count_on(self, transect: Name) -> Size { @by_transect.get(transect)?.size else 0 }
+pub fn Parcels.count_on(self, transect: Name) -> Size {
+  claim result == registered_on(@by_name, transect)
+
+  @by_transect.get(transect)?.size else 0
+}
 
 pub fn Parcels.add(edit self, name: Name, parcel: Parcel) {
   require not @by_name.has(name)
