@@ -75,6 +75,20 @@ pub spec fn only_dates_moved(before: Parcels, after: Parcels) -> Bool {
     }
 }
 
+// The moves are true, and each date that has changed is among them, once.
+pub spec fn are_the_moves(moves: [Move], before: Parcels, after: Parcels) -> Bool {
+  (every move in moves {
+    move.from != move.to
+      and before.by_name.get(move.parcel) is some(was)
+      and was.date == move.from
+      and after.by_name.get(move.parcel) is some(now)
+      and now.date == move.to
+  })
+    and every name, was in before.by_name {
+      after.by_name.get(name)?.date == was.date or moves.count(move => move.parcel == name) == 1
+    }
+}
+
 fn update_dates(
   edit parcels: Parcels,
   transects: Map<Name, Transect>,
@@ -86,11 +100,13 @@ fn update_dates(
 
   claim every _, parcel in parcels.by_name { is_current(parcel, transects) }
   claim only_dates_moved(old parcels, parcels)
+  claim are_the_moves(result, old parcels, parcels)
 
   var moves = List<Move>()
   names = parcels.names_on(changed)
   for at, name in names {
     invariant only_dates_moved(old parcels, parcels)
+    invariant are_the_moves(moves, old parcels, parcels)
     invariant every each in names { parcels.by_name.has(each) }
     invariant every each, parcel in parcels.by_name {
       (old parcels).by_name.get(each) == parcel or is_current(parcel, transects)

@@ -4,7 +4,7 @@ must only panic explicitly
 
 import bytes { Bytes }
 import server/state_machine
-import ./coast { Coast, Move, only_dates_moved }
+import ./coast { Coast, Move, are_the_moves, only_dates_moved }
 import ./explanation { Explanation }
 import ./parcels { Deadline, Parcel, Registration, registered_on }
 import ./refusal { Refusal }
@@ -135,6 +135,21 @@ pub fn execute(edit coast: Coast, command: Command) -> Answer {
     } else {
       command == :withdraw(was.registration.officer, name)
     }
+  }
+
+  // A crew's answer has its transect's number of surveys, and each date that moved, for the log.
+  claim if succeeds and command is :survey(name, _) | :retract(name, _) {
+    result is :surveyed(transect, count, moves)
+      and transect == name
+      and count == (coast.transects.get(name)?.surveys.size else 0)
+      and are_the_moves(moves, old coast.parcels, coast.parcels)
+  }
+
+  // A registration's answer has the date that the parcel was given.
+  claim if succeeds and command is :register(name, registration) {
+    result is :registered(date, count)
+      and date == coast.parcels.by_name.get(name)?.date
+      and count == (coast.transects.get(registration.transect)?.surveys.size else 0)
   }
 
   match command {
