@@ -3,7 +3,9 @@
 //
 // The arithmetic is exact, in millimeters and days. Fractions are multiplied out and square roots
 // are squared, so no date depends on how a number was rounded.
-part proofs/forecast
+must only panic explicitly
+
+part proofs/fit, proofs/forecast
 
 import big
 import ./values { Day, Distance, Survey, last_day }
@@ -11,19 +13,36 @@ import ./values { Day, Distance, Survey, last_day }
 pub const max_surveys = 100_000
 
 // The central estimate for a day is `(intercept + slope * day) / scale`.
-data Line { intercept: i128, slope: i128, scale: i128 } where scale > 0
+// The limits follow from the ranges of days and distances, and leave room to work out any day's.
+data Line { intercept: i128, slope: i128, scale: i128 }
+  where -max_intercept <= intercept <= max_intercept
+    and -max_slope <= slope <= max_slope
+    and 0 < scale <= max_scale
+
+const max_intercept: i128 = 1 << 124
+const max_slope: i128 = 1 << 101
+const max_scale: i128 = 1 << 96
 
 // The band's half-width for a day, times the line's scale, is the square root of
 // `scatter * (waist + (count * day - day_sum)²) / divisor`. So it's narrowest on the mean survey
 // day.
 data Band { scatter: big.Integer, divisor: Int, waist: i128, count: Size, day_sum: Int }
-  where not scatter.negative and divisor > 0 and waist >= 0
+  where not scatter.negative and divisor > 0 and 0 <= waist <= max_scale and count <= max_surveys
 
 pub type Forecast { pub readonly newest: Survey, line: Line, band: Band }
+
+pub spec fn are_on_different_days(surveys: [Survey]) -> Bool {
+  every j in 0..surveys.size {
+    every i in 0..j { surveys[i].day != surveys[j].day }
+  }
+}
 
 // One survey gives a level line, and it takes three to give the band any width.
 pub fn Forecast.of(surveys: [Survey]) -> Forecast? {
   require surveys.size <= max_surveys
+  proved require are_on_different_days(surveys)
+
+  proof sums_are_bounded(surveys)
 
   newest = try surveys.max_by(survey => survey.day)
   count = surveys.size
@@ -41,6 +60,10 @@ pub fn Forecast.of(surveys: [Survey]) -> Forecast? {
 
   // The slope is `products / run`. With one survey, both sums are 0.
   run: i128 = if count == 1 { 1 } else { days_squared }
+  prove day_sum == sum_x(surveys) and position_sum == sum_y(surveys)
+  prove run == run_of(surveys) and products == spread_xy(surveys)
+  prove positions_squared == spread_yy(surveys)
+  proof line_is_in_range(surveys)
   line = Line {
     intercept: position_sum * run - products * day_sum,
     slope: products * count,
@@ -51,8 +74,13 @@ pub fn Forecast.of(surveys: [Survey]) -> Forecast? {
   residual = wide(positions_squared).mul(wide(run)).sub(square(products))
   degrees_of_freedom = max(count - 2, 1)
   t = student_t_thousandths(degrees_of_freedom)
+  scatter = residual.mul_int(t * t)
+  proof residual_is_not_negative(surveys)
+  prove residual.value() == residual_of(surveys)
+  prove scatter.value() >= 0
+  proof sign_follows_value(scatter)
   band = Band {
-    scatter: residual.mul_int(t * t),
+    scatter,
     divisor: degrees_of_freedom * 1_000 * 1_000,
     waist: run * (count + 1),
     count,
