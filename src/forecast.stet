@@ -5,7 +5,7 @@
 // are squared, so no date depends on how a number was rounded.
 must only panic explicitly
 
-part proofs/fit, proofs/forecast
+part proofs/fit, proofs/forecast, proofs/textbook
 
 import big
 import ./values { Day, Distance, Survey, last_day }
@@ -41,6 +41,9 @@ pub spec fn are_on_different_days(surveys: [Survey]) -> Bool {
 pub fn Forecast.of(surveys: [Survey]) -> Forecast? {
   require surveys.size <= max_surveys
   proved require are_on_different_days(surveys)
+
+  claim (result is none) == surveys.is_empty()
+  claim if result is some(forecast) { forecast.is_fit_to(surveys) }
 
   proof sums_are_bounded(surveys)
 
@@ -87,6 +90,7 @@ pub fn Forecast.of(surveys: [Survey]) -> Forecast? {
     day_sum,
   }
 
+  proof line_is_least_squares(surveys, line)
   Forecast { newest, line, band }
 }
 
@@ -139,6 +143,52 @@ pub spec fn Forecast.edge_reaches(self, setback: Distance, day: Int) -> Bool {
     @line.exact_gap(setback, day),
     @band.exact_offset(day),
   )
+}
+
+// ## What it means to fit the surveys
+// These follow the textbook, and share no arithmetic with `Forecast.of`.
+
+pub spec fn Forecast.is_fit_to(self, surveys: [Survey]) -> Bool {
+  surveys.has(@newest)
+    and (every survey in surveys { survey.day <= @newest.day })
+    and @band.count == surveys.size
+    and @line.is_least_squares(surveys)
+}
+
+spec fn squared(n: Int) -> Int { n * n }
+
+// How far the line passes seaward of a survey, times `scale`.
+spec fn Line.miss(self, survey: Survey) -> Int { @exact_gap(survey.position, survey.day) }
+
+spec fn Line.squared_misses(self, surveys: [Survey]) -> Int {
+  surveys.sum(survey => squared(@miss(survey)))
+}
+
+// The normal equations: the misses cancel out, and have no trend. Any line through a lone survey
+// meets them, so that one has to be level.
+spec fn Line.is_least_squares(self, surveys: [Survey]) -> Bool {
+  surveys.sum(survey => @miss(survey)) == 0
+    and surveys.sum(survey => survey.day * @miss(survey)) == 0
+    and (surveys.size > 1 or @slope == 0)
+}
+
+// No line `(intercept + slope * day) / scale` has a smaller sum of squared misses.
+pub proof fn no_line_fits_better(
+  surveys: [Survey],
+  forecast: Forecast,
+  intercept: Int,
+  slope: Int,
+  scale: Int,
+) {
+  require forecast.is_fit_to(surveys), scale > 0
+
+  spec ours = forecast.line
+  spec theirs =
+    surveys.sum(survey => squared(intercept + slope * survey.day - scale * survey.position.units))
+  claim ours.squared_misses(surveys) * squared(scale) <= theirs * squared(ours.scale)
+
+  prove theirs == sum_of_squares(surveys, intercept, slope, -scale)
+  least_squares_is_least(surveys, ours, intercept, slope, scale)
 }
 
 // ## Dates
