@@ -10,7 +10,7 @@ import ./forecast { max_surveys }
 import ./parcels { Parcel, Parcels, Registration }
 import ./refusal { Refusal }
 import ./transect { Transect }
-import ./values { Day, Name, Survey }
+import ./values { Day, Name, Survey, last_day }
 
 // A survey works out the date of each parcel on its transect while everyone else waits.
 const max_parcels_per_transect = 1_000
@@ -27,6 +27,25 @@ spec fn is_current(parcel: Parcel, transects: Map<Name, Transect>) -> Bool {
     parcel.date == forecast.warning_day(parcel.registration.setback)
   } else {
     parcel.date is none
+  }
+}
+
+// This joins the pieces. Once a parcel's transect has surveys, their own line and band decide its
+// date, and no officer is warned after the day on which either reaches the setback.
+pub proof fn no_warning_is_late(coast: Coast, name: Name, parcel: Parcel, transect: Transect) {
+  require coast.parcels.by_name.get(name) == parcel
+  require coast.transects.has(parcel.registration.transect)
+  require identical(coast.transects[parcel.registration.transect], transect)
+
+  spec setback = parcel.registration.setback
+  claim (transect.forecast is none) == transect.surveys.is_empty()
+  claim if transect.forecast is some(forecast) { forecast.is_fit_to(transect.surveys) }
+  claim if transect.forecast is some(forecast) and forecast.warning_day(setback) returns _ {
+    every day in forecast.newest.day..=last_day {
+      if forecast.center_reaches(setback, day) or forecast.edge_reaches(setback, day) {
+        parcel.date is some(date) and date <= day
+      }
+    }
   }
 }
 

@@ -90,7 +90,7 @@ pub fn Forecast.of(surveys: [Survey]) -> Forecast? {
     day_sum,
   }
 
-  proof line_is_least_squares(surveys, line)
+  proof sums_give_the_fit(surveys, line, band)
   Forecast { newest, line, band }
 }
 
@@ -131,18 +131,22 @@ spec fn is_in_cone(divisor: Int, scatter: Int, waist: Int, gap: Int, offset: Int
   gap > 0 and divisor * gap * gap > scatter * (waist + offset * offset)
 }
 
+spec fn Band.reaches(self, line: Line, setback: Distance, day: Int) -> Bool {
+  not is_in_cone(
+    @divisor,
+    @scatter.value(),
+    @waist,
+    line.exact_gap(setback, day),
+    @exact_offset(day),
+  )
+}
+
 pub spec fn Forecast.center_reaches(self, setback: Distance, day: Int) -> Bool {
   @line.exact_gap(setback, day) <= 0
 }
 
 pub spec fn Forecast.edge_reaches(self, setback: Distance, day: Int) -> Bool {
-  not is_in_cone(
-    @band.divisor,
-    @band.scatter.value(),
-    @band.waist,
-    @line.exact_gap(setback, day),
-    @band.exact_offset(day),
-  )
+  @band.reaches(@line, setback, day)
 }
 
 // ## What it means to fit the surveys
@@ -153,6 +157,11 @@ pub spec fn Forecast.is_fit_to(self, surveys: [Survey]) -> Bool {
     and (every survey in surveys { survey.day <= @newest.day })
     and @band.count == surveys.size
     and @line.is_least_squares(surveys)
+    and every setback: Distance {
+      every day: Day {
+        @edge_reaches(setback, day) == @line.prediction_band_reaches(surveys, setback, day)
+      }
+    }
 }
 
 spec fn squared(n: Int) -> Int { n * n }
@@ -170,6 +179,27 @@ spec fn Line.is_least_squares(self, surveys: [Survey]) -> Bool {
   surveys.sum(survey => @miss(survey)) == 0
     and surveys.sum(survey => survey.day * @miss(survey)) == 0
     and (surveys.size > 1 or @slope == 0)
+}
+
+// Under three surveys give no band, so then only the line itself can reach the setback.
+spec fn Line.prediction_band_reaches(self, surveys: [Survey], setback: Distance, day: Int) -> Bool {
+  n = surveys.size
+  gap = @exact_gap(setback, day)
+  if gap <= 0 { return true }
+  if n < 3 or n > max_surveys { return false }
+
+  t = student_t_thousandths(n - 2)
+  day_sum = surveys.sum(survey => survey.day)
+  spread = surveys.sum(survey => squared(n * survey.day - day_sum))
+  is_in_half_width(gap, n, t, @squared_misses(surveys), spread, n * day - day_sum)
+}
+
+// This is multiplied out from the prediction band's formula, with t in thousandths:
+//
+//     gap² <= t² * misses / (n - 2) * (1 + 1/n + offset² / spread)
+spec fn is_in_half_width(gap: Int, n: Int, t: Int, misses: Int, spread: Int, offset: Int) -> Bool {
+  squared(1_000 * gap) * (n - 2) * n * spread
+    <= squared(t) * misses * ((n + 1) * spread + n * squared(offset))
 }
 
 // No line `(intercept + slope * day) / scale` has a smaller sum of squared misses.

@@ -12,6 +12,7 @@ pub type Transect {
   // There's at most one survey for each day, and their order doesn't depend on how they arrived.
   claim is_in_order(@surveys)
   claim @forecast == Forecast.of(@surveys)
+  claim (@forecast is none) == @surveys.is_empty()
 
 spec fn is_in_order(surveys: [Survey]) -> Bool {
   every j in 0..surveys.size {
