@@ -3,6 +3,8 @@
 // edits.
 must only panic explicitly
 
+part proofs/snapshot
+
 import bytes { Bytes }
 import server/state_machine
 import ./explanation { Explanation }
@@ -205,6 +207,23 @@ pub Coast is state_machine.InRows {
   }
 
   fn restore(edit self, row: Row) {
+    claim if row is :transect(name, surveys) {
+      @transects.get(name)?.surveys == surveys
+        and only_dates_moved(old @parcels, @parcels)
+        and every other: Name {
+          other == name or @transects.get(other) == (old @transects).get(other)
+        }
+    }
+
+    // If other rules give the parcel another date, that's a new warning.
+    claim if row is :parcel(name, was) {
+      identical(@transects, old @transects)
+        and @parcels.differs_only_in(old @parcels, name)
+        and @parcels.by_name.get(name) is some(now)
+        and now.registration == was.registration
+        and now.is_acknowledged == (was.is_acknowledged and now.date == was.date)
+    }
+
     match row {
       :transect(name, surveys) => {
         @transects[name] = Transect.of(surveys)
@@ -221,4 +240,18 @@ pub Coast is state_machine.InRows {
       }
     }
   }
+}
+
+// A snapshot brings back every survey and every parcel, with its date and its acknowledgment, and
+// nothing else. The server doesn't call this. It's here to be proved.
+pub fn survives_snapshot(coast: Coast) -> ProofOnly<Bool> {
+  claim result
+
+  restored = restore_rows(rows_of(coast), coast)
+  proof_only(
+    every name: Name {
+      restored.transects.get(name) == coast.transects.get(name)
+        and restored.parcels.by_name.get(name) == coast.parcels.by_name.get(name)
+    }
+  )
 }

@@ -60,6 +60,8 @@ pub fn Transect.retract(edit self, day: Day) {
 
 // Rebuilds a transect from what its `surveys` held.
 pub fn Transect.of(take surveys: List<Survey>) -> Transect {
+  claim result.surveys == surveys
+
   is_rising = every i in 1..surveys.size { surveys[i - 1].day < surveys[i].day }
   if not is_rising or surveys.size > max_surveys { panic("no transect held these surveys") }
   Transect { forecast: Forecast.of(surveys), surveys }
