@@ -3,6 +3,7 @@
 must only panic explicitly
 
 import bytes { Bytes }
+import sorted
 import server/state_machine
 import ./coast { Coast, Move, are_the_moves, only_dates_moved }
 import ./explanation { Explanation }
@@ -54,6 +55,11 @@ spec fn Command.acknowledges(self, name: Name, parcel: Parcel) -> Bool {
 
 pub fn execute(edit coast: Coast, command: Command) -> Answer {
   spec before = old coast.parcels.by_name
+
+  // A panic here would end the server, and again at each restart. The exceptions are far out of
+  // reach: a queue of 2^48 dates, and the recursion that multiplies very long numbers.
+  claim never panics except ["deep recursion", sorted.SortedMap.count_one_more]
+  claim terminates
 
   // The state machine undoes nothing, so a refused command has to leave everything as it was.
   claim if fails { identical(coast, old coast) }
@@ -177,6 +183,9 @@ pub fn execute(edit coast: Coast, command: Command) -> Answer {
 }
 
 pub fn look_up(coast: Coast, query: Query) -> Finding {
+  claim never panics
+  claim terminates
+
   // QUEUE lists the officer's next 100 unacknowledged dates, in order, and skips none.
   claim if query is :queue(after) {
     result is :deadlines(page) and coast.parcels.is_page(after, 100, page)
