@@ -7,8 +7,10 @@ import logging
 import tasks
 import server/listener
 import server/state_machine
-import ./engine { Engine }
+import ./coast { Coast }
+import ./engine { Answer, Command, Engine, Finding, Query }
 import ./parcels { Deadline }
+import ./refusal { Refusal }
 import ./replies
 import ./values { date_of }
 
@@ -36,6 +38,28 @@ pub fn Feed.read_line(edit self, edit connection: listener.Connection, max_size:
 }
 
 fn Feed.offer_front(edit self, edit connection: listener.Connection) {
+  // The only line that's sent is the warning that the engine has just found due for this officer.
+  claim before listener.Connection.send(_, line) {
+    last state_machine.look_up<Coast, Command, Query, Answer, Refusal, Finding>(
+      _, query,
+    ) returned found
+      and query is :next_due(officer, day)
+      and officer == old @officer
+      and last values.today returned today
+      and today == day
+      and found is :due(some(warning))
+      and line == "{replies.warning(warning)}\n".bytes
+  }
+
+  // What's due is sent and logged, unless the client has it already.
+  claim if succeeds {
+    last state_machine.look_up<Coast, Command, Query, Answer, Refusal, Finding>(_, _) returned found
+      and found == :due(@offered)
+      and if @offered is not none and @offered != old @offered {
+        listener.Connection.send returned _ and logging.info called
+      }
+  }
+
   :due(front) = state_machine.look_up(Engine, :next_due(@officer, values.today()))
     else panic("that query finds what's due")
   if front == @offered { return }

@@ -8,7 +8,26 @@ import ./values { Day, Distance, Meters, Name, Survey }
 
 pub type Request = command(Command) | query(Query) | watch(officer: Text)
 
+spec fn is_officer(caller: Caller, name: Str) -> Bool {
+  caller.role is :officer and caller.name == name
+}
+
 pub fn parse(line: [u8], caller: Caller, today: Day) -> Request {
+  // Only a crew changes surveys, and an officer acts and listens only in their own name. No survey
+  // or ACK is dated after today.
+  claim if succeeds {
+    match result {
+      :command(:survey(_, survey)) => caller.role is :crew and survey.day <= today
+      :command(:retract(_, _)) => caller.role is :crew
+      :command(:register(_, registration)) => is_officer(caller, registration.officer)
+      :command(:withdraw(officer, _)) | :watch(officer) => is_officer(caller, officer)
+      :command(:acknowledge(officer, _, date)) => is_officer(caller, officer) and date <= today
+      :query(:queue(after)) => is_officer(caller, after.officer)
+      :query(:why(_)) => caller.role is :officer
+      :query(:next_due(_, _)) => false
+    }
+  }
+
   text = line.utf8() else fail Refusal.unknown
   match text.words().list() {
     ["SURVEY", transect, day, position] => {

@@ -5,7 +5,7 @@ import server/config
 import ./refusal { Refusal }
 
 pub type Role = crew | officer
-pub type Caller { role: Role, pub readonly name: Text }
+pub type Caller { pub readonly role: Role, pub readonly name: Text }
 
 pub fn Caller.check_is(self, role: Role) {
   if @role != role { fail Refusal.denied }

@@ -4,8 +4,8 @@ import logging
 import net
 import server/listener
 import server/state_machine
-import ./coast { Move }
-import ./engine { Command, Engine }
+import ./coast { Coast, Move }
+import ./engine { Answer, Command, Engine, Query }
 import ./feed { Feed }
 import ./parcels { Deadline }
 import ./protocol
@@ -61,6 +61,21 @@ fn read_request(edit connection: listener.Connection, edit feed: Feed?) -> List<
 }
 
 fn respond(caller: Caller, line: [u8], edit feed: Feed?) -> Text {
+  // The engine is only given the command that was parsed from this caller's line, and only once.
+  claim before state_machine.execute<Coast, Command, Query, Answer>(_, command) {
+    last protocol.parse(parsed, by, _) returned request
+      and parsed == line
+      and by == caller
+      and request == :command(command)
+  }
+
+  claim state_machine.execute.calls.size <= 1
+
+  // A command gets its OK only once the state machine has run and saved it.
+  claim if succeeds {
+    after protocol.parse(_, _, _) returned :command(_) { state_machine.execute returned _ }
+  }
+
   match protocol.parse(line, caller, values.today()) {
     :command(command) => {
       if command is :acknowledge(officer, parcel, date) and edit feed is some(warnings) {
