@@ -36,6 +36,7 @@
 - A warning that comes due at midnight is sent within ten seconds.
 - Parcels belong to a name in `OFFICER_TOKENS`. To hand them to someone else, give that name a new
   token.
+- Wrong tokens are only slowed down if they're under 16 bytes and come from a public address.
 - A connection that's silent for ten minutes is closed, unless it has sent `WATCH`.
 - A survey's moves are logged once it's on disk, so a crash just then can lose those log lines.
 - Past 32 surveys, the band uses a slightly larger t than the exact one, by under 1.1%.

@@ -157,3 +157,27 @@ test "a full transect refuses more, and can still be corrected" {
   coast.withdraw("ann", "lot-7")
   coast.register("inn", registration)
 }
+
+test "when memory is short, only a survey or a registration is refused" {
+  registration = Registration { officer: "ann", transect: "north", setback: 9 }
+  expect adds_data(:survey("north", Survey { day: 0, position: 9 }))
+  expect adds_data(:register("inn", registration))
+  expect not adds_data(:retract("north", 0))
+  expect not adds_data(:withdraw("ann", "inn"))
+  expect not adds_data(:acknowledge("ann", "inn", 0))
+}
+
+// WHY's figures are floats, which no proof covers.
+test "a parcel can be explained whatever its surveys are" (
+  surveys: List<Survey>,
+  setback: Distance,
+) {
+  var coast = Coast.new()
+  coast.register("inn", Registration { officer: "ann", transect: "north", setback })
+  for survey in surveys {
+    _ = coast.record_survey("north", survey)
+    lines = (try coast.explain("inn")).lines()
+    expect lines.size == 11
+    expect lines[9..].all(line => not line.contains("NaN") and not line.contains("inf"))
+  }
+}

@@ -59,6 +59,35 @@ test "a wrong token, or any other first line, closes the connection" {
   })
 }
 
+test "a line that isn't UTF-8 is refused, and closes the connection" {
+  with_server(() => {
+    for (connection, refusal) in [("stranger", "ERR denied\n"), ("kim", "ERR unknown\n")] {
+      reply = write_bytes(connection, [0xff, '\n'], 1s)
+      expect reply.bytes() == refusal and reply.is_closed()
+    }
+  })
+}
+
+test "no token reaches the log, whether it's right or wrong" {
+  with_server(() => {
+    since = checkpoint()
+    expect send("stranger", "CREW the-long-token-of-ann") == "ERR denied"
+    reconnect("ann")
+    expect send("ann", "OFFICER the-long-token-of-ann") == "ERR unknown"
+    expect not since.log_lines().any(line => line.contains("the-long-token"))
+  })
+}
+
+test "a connection that isn't watching is closed after ten silent minutes" {
+  with_server(() => {
+    wait(9m, jumps: 10)
+    expect send("ann", "QUEUE") == "OK 0"
+    wait(2m, jumps: 10)
+    expect write_bytes("bob", "", 1s).is_closed()
+    expect send("ann", "QUEUE") == "OK 0"
+  })
+}
+
 test "surveys survive a power failure and a shutdown" {
   with_server(() => {
     expect send("kim", "SURVEY north 2020-01-01 100") == "OK 1"
@@ -184,6 +213,18 @@ test "only the officer who registered a parcel can withdraw it, even after a res
     expect send("kim", "REGISTER camp north 1") == "ERR denied"
     expect send("ann", "WITHDRAW inn") == "OK"
     expect send("ann", "WITHDRAW inn") == "ERR missing"
+  })
+}
+
+test "a name's parcels go to whoever has its new token" {
+  with_server(() => {
+    expect send("ann", "REGISTER inn north 1") == "OK unsurveyed"
+    send_sigterm()
+    start(["OFFICER_TOKENS=ann:the-long-token-of-eve"])
+    close("ann")
+    expect send("ann", "OFFICER the-long-token-of-ann") == "ERR denied"
+    expect send("eve", "OFFICER the-long-token-of-eve") == "OK ann"
+    expect send("eve", "WITHDRAW inn") == "OK"
   })
 }
 
@@ -332,6 +373,24 @@ test "a date that turns up late goes ahead of every warning that's waiting" {
   })
 }
 
+// Opens another connection for ann, and returns all that it's sent once it watches.
+fn watch_as_ann(connection: Str) -> Text {
+  expect send(connection, "OFFICER the-long-token-of-ann") == "OK ann"
+  send(connection, "WATCH")
+}
+
+test "a warning that's still owed isn't lost when the clock is set back" {
+  with_server(() => {
+    register_three()
+    move_clock(day * 10)
+    expect send("ann", "WATCH") == "OK\nWARNING 2027-03-11 camp"
+    move_clock(-day)
+    expect send("ann", "ACK 2027-03-11 camp") == "ERR future"
+    move_clock(day)
+    expect receive("ann") == "WARNING 2027-03-11 camp"
+  })
+}
+
 test "a watching officer may stay silent, and doesn't hold up a shutdown" {
   with_server(() => {
     expect send("ann", "WATCH") == "OK"
@@ -438,6 +497,21 @@ test "a watcher hears of a survey that races its WATCH" {
       ),
     )
     expect heard.bytes() == "OK\nWARNING 2027-03-01 camp\n"
+  })
+}
+
+test "when two of an officer's watchers acknowledge at once, each gets just the next warning" {
+  with_server(() => {
+    register_three()
+    move_clock(day * 40)
+    desks: List<Text> = ["desk", "phone"]
+    for desk in desks { expect watch_as_ann(desk) == "OK\nWARNING 2027-03-11 camp" }
+    replies = simulate(only: [], () => tasks.map(desks, desk => send(desk, "ACK 2027-03-11 camp")))
+    for reply in replies {
+      expect reply.lines().sorted() == ["OK", "WARNING 2027-03-21 farm"]
+    }
+
+    expect send("ann", "QUEUE") == "OK 2\n2027-03-21 farm\n2027-03-31 inn"
   })
 }
 
@@ -560,12 +634,6 @@ fn Model.act(edit self, action: Action) {
       restart()
     }
   }
-}
-
-// Opens another connection for ann, and returns all that it's sent once it watches.
-fn watch_as_ann(connection: Str) -> Text {
-  expect send(connection, "OFFICER the-long-token-of-ann") == "OK ann"
-  send(connection, "WATCH")
 }
 
 test "a watcher hears of each warning that comes to the front, and of no other" (actions: Actions) {
