@@ -247,8 +247,6 @@ pub fn Forecast.warning_day(self, setback: Distance) -> Day? {
   // The landward edge only ever bends landward, so once it has crossed a line it never comes back.
   var clear: Day = @newest.day, reached: Day = last_day
   while reached - clear > 1 {
-    invariant @newest.day <= clear < reached
-
     // The first day that's reached is always between the two.
     invariant not @edge_reaches(setback, clear) and @edge_reaches(setback, reached)
 

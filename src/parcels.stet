@@ -198,14 +198,12 @@ pub fn Parcels.deadlines_after(self, after: Deadline, max_count: Size) -> List<D
   claim @is_page(after, max_count, result)
 
   var page = List<Deadline>()
+
+  // The page is a prefix of these, which are in order and so have the officer's first.
   spec later = @queue.iter().greater_than(after).entries()
   proof @queue.iter().greater_than(after).is_ascending_when_valid()
   prove every j in 0..later.size {
     every i in 0..j { later[i].key < later[j].key }
-  }
-
-  prove every entry in @queue.entries() {
-    if after < entry.key { later.has(entry) }
   }
 
   prove every entry in later { after < entry.key }
@@ -218,9 +216,6 @@ pub fn Parcels.deadlines_after(self, after: Deadline, max_count: Size) -> List<D
     page.push(entry.key)
   }
 
-  prove page.size == later.size
-    or page.size == max_count
-    or later[page.size].key.officer != after.officer
   prove every entry in later {
     if entry.key.officer == after.officer {
       page.has(entry.key) or (page.size == max_count and every line in page { line < entry.key })

@@ -35,12 +35,6 @@ spec fn residual_of(surveys: [Survey]) -> Int {
 
 spec fn is_within(n: Int, limit: Int) -> Bool { -limit <= n <= limit }
 
-proof fn product_is_within(a: Int, b: Int, limit_a: Int, limit_b: Int) {
-  require is_within(a, limit_a), is_within(b, limit_b)
-
-  claim is_within(a * b, limit_a * limit_b)
-}
-
 proof fn sums_are_bounded(surveys: [Survey]) {
   claim is_within(sum_x(surveys), surveys.size * (1 << 22))
   claim is_within(sum_y(surveys), surveys.size * (1 << 27))
@@ -68,10 +62,6 @@ proof fn line_is_in_range(surveys: [Survey]) {
 
   spreads_are_bounded(surveys)
   days_vary(surveys)
-  product_is_within(sum_y(surveys), run_of(surveys), 1 << 44, 1 << 79)
-  product_is_within(spread_xy(surveys), sum_x(surveys), 1 << 84, 1 << 39)
-  product_is_within(spread_xy(surveys), surveys.size, 1 << 84, max_surveys)
-  product_is_within(run_of(surveys), surveys.size + 1, 1 << 79, max_surveys + 1)
 }
 
 // ## Signs
@@ -106,13 +96,13 @@ proof fn days_vary(surveys: [Survey]) {
   if n >= 2 {
     a = -sum_x(surveys)
     expand_squares(surveys, a, n, 0)
-    expand_squares(surveys[2..], a, n, 0)
     p = plane(a, n, 0, surveys[0])
     q = plane(a, n, 0, surveys[1])
     prove surveys[0].day != surveys[1].day
     prove p != q
     prove p * p + q * q > 0
-    prove sum_of_squares(surveys, a, n, 0) == p * p + q * q + sum_of_squares(surveys[2..], a, n, 0)
+
+    // Two of the squares can't both be 0, so this is positive.
     prove sum_of_squares(surveys, a, n, 0) == n * spread_xx(surveys)
   }
 }

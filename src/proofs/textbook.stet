@@ -66,14 +66,6 @@ proof fn least_squares_is_least(
   expand_squares(surveys, ours.intercept, ours.slope, -ours.scale)
   expand_squares(surveys, intercept, slope, -scale)
   expand_squares(surveys, a, b, 0)
-  level = ours.intercept * surveys.size + ours.slope * sum_x(surveys) - ours.scale * sum_y(surveys)
-  trend =
-    ours.intercept * sum_x(surveys) + ours.slope * sum_xx(surveys) - ours.scale * sum_xy(surveys)
-  prove theirs * squared(ours.scale)
-    == ours.squared_misses(surveys) * squared(scale)
-      + sum_of_squares(surveys, a, b, 0)
-      + 2 * scale * (a * level + b * trend)
-  prove level == 0 and trend == 0
 }
 
 // ## The band
@@ -92,11 +84,9 @@ proof fn band_is_the_textbooks(
 
   n = surveys.size
   gap = line.exact_gap(setback, day)
-  days_vary(surveys)
   if n < 3 {
     no_residual(surveys)
     prove band.scatter.value() == 0
-    prove if gap > 0 { band.divisor * gap * gap > 0 }
   } else {
     run = run_of(surveys)
     day_sum = sum_x(surveys)
@@ -104,12 +94,12 @@ proof fn band_is_the_textbooks(
     squared_misses(surveys)
     spread_of_days(surveys, n, day_sum)
     spread = surveys.sum(survey => squared(n * survey.day - day_sum))
-    prove spread == n * run
-    prove line.squared_misses(surveys) == n * run * residual_of(surveys)
     t = student_t_thousandths(n - 2)
     offset = n * day - day_sum
     prove band.exact_offset(day) == offset
-    prove band.scatter.value() == residual_of(surveys) * squared(t)
+
+    // The textbook's two sums are multiples of the code's.
+    prove spread == n * run and line.squared_misses(surveys) == n * run * residual_of(surveys)
     factor_cancels(
       band,
       n,
@@ -137,9 +127,6 @@ proof fn no_residual(surveys: [Survey]) {
     prove sum_xx(surveys) == x1 * x1 + x2 * x2
     prove sum_xy(surveys) == x1 * y1 + x2 * y2
     prove sum_yy(surveys) == y1 * y1 + y2 * y2
-    prove spread_xx(surveys) == squared(x2 - x1)
-    prove spread_yy(surveys) == squared(y2 - y1)
-    prove spread_xy(surveys) == (x2 - x1) * (y2 - y1)
   } else {
     days_vary(surveys)
   }
@@ -178,7 +165,6 @@ proof fn factor_cancels(
   textbook_left = squared(1_000 * gap) * (n - 2) * n * spread
   textbook_right = squared(t) * misses * ((n + 1) * spread + n * squared(offset))
   factor = n * n * run
-  prove factor > 0
   prove textbook_left == left * factor
   prove textbook_right == right * factor
   scaling_keeps_order(left, right, factor)
