@@ -84,26 +84,64 @@ the connection after those two, after `unknown` and after a failed sign-in. Afte
 write may or may not have been saved, and it's safe to send it again.
 
 ## What's proved
-- Given a transect's line and band, a parcel's date is the one described at the top. It's never later
-  than the central estimate's date, and it's only `never` if that is too.
+The proofs take it that memory doesn't run out, and rely on the claims of Stet's own libraries.
+
+**Dates**
+- A transect's line is the least-squares line of its surveys, and is level if there's only one. Its band
+  is the textbook's prediction band for them, with the t from the program's table. The table itself is
+  only tested.
+- A parcel's date is the one described at the top. It's never later than the central estimate's date,
+  and it's only `never` if that is too.
 - After any change, every parcel's date comes from the surveys that its transect has now.
 - Transects with the same surveys have the same line and band, however those surveys arrived.
-- The warning that the queue picks for an officer is due, and is for a registered parcel of theirs, with
-  its current date. None of their unacknowledged dates is earlier, and if any is due, one is picked.
+
+**Commands,** from when they're parsed until the engine answers
+- A survey is recorded unless its transect is full, and a retraction removes the one that it names. No
+  other survey is lost or made up. The answer lists each date that moved, once.
+- A new parcel is registered unless its transect is full. Its own officer's `WITHDRAW`, or `ACK` of its
+  current date, is accepted and takes effect. None of the three touches another parcel.
 - A withdrawn parcel stays out until it's registered again. No command removes a parcel but its own
-  officer's `WITHDRAW`, and none marks it acknowledged but their `ACK` of its current date.
+  officer's `WITHDRAW`, and none marks it acknowledged but their `ACK`. It then stays acknowledged until
+  its date moves, and no longer.
+- A refused command changes nothing.
+- Only a crew changes surveys, and an officer acts only in their own name, given who signed in. No
+  survey or `ACK` that's dated after today gets through.
+- A command gets its `OK` only after the state machine has run and saved it.
+- No command or query overflows, panics or runs forever in the engine. That leaves out a queue of 2^48
+  dates, and running out of stack in the library that multiplies big numbers.
+
+**Warnings**
+- The warning that the engine finds for an officer is due, and is for a registered parcel of theirs,
+  with its current date. It's the first of their unacknowledged dates, with ties in order of name, and if
+  any is due, one is found.
+- Each time that a watching connection looks, it sends that warning unless it has it on offer already,
+  and it sends no other. When it looks is only tested, and a change on another connection can come
+  between the look and the send.
+- The engine's page for `QUEUE` has the officer's next 100 unacknowledged dates, in that order, and
+  skips none. `WHY` is answered from the parcel and its transect's current forecast.
+
+**Snapshots**
+- Restoring a snapshot's rows gives the same surveys, parcels, dates and acknowledgments, and nothing
+  else. Writing those rows to the disk and reading them back is only tested.
+
+## What's checked as it runs
+- Names, dates and distances are checked against their ranges as they're read, from a client or the disk.
+- A snapshot with a parcel twice, or with a transect's surveys out of order or over the limit, stops the
+  server from starting. That the server's own snapshots pass this check is only tested.
 
 ## What's only tested
-- That the line and the band are the right statistics, against the textbook's formulas and dates worked
-  out separately. Their arithmetic is exact. It's checked for overflow as it runs, and tested at the
-  ends of every range.
-- That commands add just the surveys and parcels that they name, and that a snapshot brings them back,
-  against a plain model.
-- Parsing, sign-in and roles, the replies, the log, and sending the picked warning to the connection.
+- That each t in the table covers 95%, and the rounded figures that `WHY` shows.
+- That a request's words become the right names, dates and distances, that sign-in finds the right
+  caller, and the wording of the replies, the warnings and the log, including which `ERR` is sent.
+- That main joins these parts together, and that a watcher looks again after each change and each
+  midnight. The whole server is compared with a plain model, across restarts.
 - That confirmed writes survive shutdowns, kills, power failures and disk faults, and that clients can
   act at the same time.
+- The largest sizes. test/run.py has a transect with 1,000 parcels, and slow/full_transect.sh, which
+  you run by hand, also gives it 100,000 surveys.
 
 ## The code
 forecast.stet has the statistics, transect.stet the surveys, and parcels.stet the queue. coast.stet joins
 them into one state, which engine.stet runs from a log. talk.stet serves a connection, and feed.stet
-sends its warnings.
+sends its warnings. The claims on `execute` and `look_up` in engine.stet state most of the rules, and
+src/proofs/ has the longer proofs.
