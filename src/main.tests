@@ -529,6 +529,25 @@ test "whatever fails, a survey moves all of its dates or none, and a confirmed o
   })
 }
 
+// A warning waits for any write that's still being synced, so it can come well after the OK.
+fn watch_for_warning(connection: Str) -> Text {
+  write_bytes_until(connection, "WATCH\n", 5s, reply => reply.bytes().contains("WARNING"))
+    .bytes()
+    .utf8_lossy()
+    .trim_end()
+}
+
+test "a withdrawal that's still being synced when its connection breaks gets no warning" {
+  with_server(() => {
+    register_three()
+    move_clock(day * 40)
+    set_disk_fault(:slow(700ms))
+    expect write_bytes("ann", "WITHDRAW camp\n", 10ms).bytes().is_empty()
+    reconnect("ann")
+    expect watch_for_warning("ann") == "OK\nWARNING 2027-03-21 farm"
+  })
+}
+
 test "whatever fails, a confirmed withdrawal or ACK holds, and no other warning is lost" {
   with_server(() => {
     register_three()
@@ -536,7 +555,7 @@ test "whatever fails, a confirmed withdrawal or ACK holds, and no other warning 
     request = each("WITHDRAW camp", "ACK 2027-03-11 camp")
     reply = simulate(() => send("ann", request))
     reconnect("ann")
-    heard = send("ann", "WATCH")
+    heard = watch_for_warning("ann")
     expect heard == "OK\nWARNING 2027-03-21 farm"
       or (heard == "OK\nWARNING 2027-03-11 camp" and reply != "OK")
   })
