@@ -515,6 +515,40 @@ test "when two of an officer's watchers acknowledge at once, each gets just the 
   })
 }
 
+// Sends each request on a new connection while the disk is slow, so that they all run, in order,
+// before any watcher has looked at the queue again.
+fn send_during_one_sync(requests: [Str]) {
+  for at, request in requests {
+    is_from_crew = request.starts_with("SURVEY") or request.starts_with("RETRACT")
+    line = if is_from_crew { "CREW the-long-token-of-kim" } else { "OFFICER the-long-token-of-ann" }
+    expect send("extra-{at}", line).starts_with("OK")
+  }
+
+  set_disk_fault(:slow(700ms))
+  expect write_bytes("kim", "SURVEY south 2020-01-01 1\n", 10ms).bytes().is_empty()
+  for at, request in requests {
+    expect write_bytes("extra-{at}", "{request}\n", 10ms).bytes().is_empty()
+  }
+
+  wait(5s)
+  set_disk_fault(:ok)
+}
+
+test "a warning that's acknowledged elsewhere and at once raised again is sent again" {
+  with_server(() => {
+    register_three()
+    move_clock(day * 40)
+    expect watch_as_ann("desk") == "OK\nWARNING 2027-03-11 camp"
+    send_during_one_sync([
+      "ACK 2027-03-11 camp",
+      "SURVEY north 2026-11-21 102",
+      "SURVEY north 2026-11-21 101",
+    ])
+    expect send("ann", "QUEUE").starts_with("OK 3\n2027-03-11 camp\n")
+    expect receive("desk") == "WARNING 2027-03-11 camp"
+  })
+}
+
 // These run many times, each with a crash, a power loss, a full disk or a failed sync at another
 // point inside `simulate`.
 test "whatever fails, a survey moves all of its dates or none, and a confirmed one is kept" {
