@@ -549,6 +549,31 @@ test "a warning that's acknowledged elsewhere and at once raised again is sent a
   })
 }
 
+// The first four take camp's warning out of the queue, and the last two can put it back.
+const changes_to_camp: List<Text> = [
+  "ACK 2027-03-11 camp",
+  "WITHDRAW camp",
+  "RETRACT north 2026-11-21",
+  "SURVEY north 2026-11-21 102",
+  "SURVEY north 2026-11-21 101",
+  "REGISTER camp north 99.9",
+]
+
+test "whatever happens between two looks, a watcher is sent the front of the queue if it's new" {
+  picks = [each(0..6), each(0..6), each(0..6)]
+  with_server(() => {
+    register_three()
+    move_clock(day * 40)
+    expect watch_as_ann("desk") == "OK\nWARNING 2027-03-11 camp"
+    send_during_one_sync(picks.map(pick => changes_to_camp[pick][..]))
+
+    // Every date has passed, so whatever is at the front is due.
+    front = send("ann", "QUEUE").lines().get(1).map(line => "WARNING {line}") else ""
+    has_left_queue = picks.any(pick => pick < 4)
+    expect receive("desk") == if has_left_queue { front } else { "" }
+  })
+}
+
 // These run many times, each with a crash, a power loss, a full disk or a failed sync at another
 // point inside `simulate`.
 test "whatever fails, a survey moves all of its dates or none, and a confirmed one is kept" {
