@@ -7,7 +7,7 @@ import sorted
 import server/state_machine
 import ./coast { Coast, Move, are_the_moves, only_dates_moved }
 import ./explanation { Explanation }
-import ./parcels { Deadline, Parcel, Registration, registered_on }
+import ./parcels { Deadline, Parcel, Registration, Warning, registered_on }
 import ./refusal { Refusal }
 import ./values { Day, Name, Survey }
 
@@ -26,7 +26,7 @@ pub type Answer =
   | done
 
 pub type Query = queue(after: Deadline) | next_due(officer: Text, today: Day) | why(parcel: Name)
-pub type Finding = deadlines(List<Deadline>) | due(Deadline?) | explanation(Explanation?)
+pub type Finding = deadlines(List<Deadline>) | due(Warning?) | explanation(Explanation?)
 
 pub shared port Engine = state_machine.Machine<Coast, Command, Query, Answer, Refusal, Finding>
 
@@ -193,7 +193,7 @@ pub fn look_up(coast: Coast, query: Query) -> Finding {
 
   // A feed is given the officer's earliest warning that's due, and never a withdrawn parcel's.
   claim if query is :next_due(officer, today) {
-    result is :due(offer) and coast.parcels.is_next_due(officer, today, offer)
+    result is :due(offer) and coast.parcels.is_next_due(officer, today, offer?.deadline)
   }
 
   // WHY is answered from the parcel as it stands, and from its own transect's forecast.

@@ -115,7 +115,7 @@ fn expect_same_state(coast: Coast, model: Model) {
     for today in [0, 14, 28, 60] {
       :due(due) =
         look_up(coast, :next_due(officer.name, today)) else panic("that query finds what's due")
-      expect due?.parcel == queue.first_where(((date, _)) => date <= today)?.1
+      expect due?.deadline.parcel == queue.first_where(((date, _)) => date <= today)?.1
     }
   }
 }

@@ -9,15 +9,16 @@ import server/listener
 import server/state_machine
 import ./coast { Coast }
 import ./engine { Answer, Command, Engine, Finding, Query }
-import ./parcels { Deadline }
+import ./parcels { Warning }
 import ./refusal { Refusal }
 import ./replies
 import ./values { date_of }
 
 const calendar_check_interval = 10s
 
-// One connection's warnings. `offered` is the one that its client has and hasn't answered.
-pub type Feed { officer: Text, offered: Deadline? = none }
+// One connection's warnings. `offered` is what was due at the last look, and its client has that.
+// Any number of commands can run between two looks, so only its serial shows that it's still there.
+pub type Feed { officer: Text, offered: Warning? = none }
 
 pub fn Feed.new(officer: Str) -> Feed { Feed { officer } }
 
@@ -48,7 +49,7 @@ fn Feed.offer_front(edit self, edit connection: listener.Connection) {
       and last values.today returned today
       and today == day
       and found is :due(some(warning))
-      and line == "{replies.warning(warning)}\n".bytes
+      and line == "{replies.warning(warning.deadline)}\n".bytes
   }
 
   // What's due is sent and logged, unless the client has it already.
@@ -65,7 +66,7 @@ fn Feed.offer_front(edit self, edit connection: listener.Connection) {
   if front == @offered { return }
   @offered = front
 
-  warning = front else return
+  warning = front?.deadline else return
   connection.send("{replies.warning(warning)}\n")
   connection.flush()
   logging.info("warning sent", [
@@ -73,12 +74,6 @@ fn Feed.offer_front(edit self, edit connection: listener.Connection) {
     ("date", "{date_of(warning.date)}"),
     ("officer", "{warning.officer}"),
   ])
-}
-
-// The client is done with this warning, whether or not its ACK is accepted. So if the same one is
-// at the front later, as when a survey is corrected and then put back, it has to be sent again.
-pub fn Feed.note_answered(edit self, warning: Deadline) {
-  if @offered == warning { @offered = none }
 }
 
 // Has every feed look at the date now and then. Sleeping until midnight would miss a clock change.

@@ -14,6 +14,10 @@ pub data Parcel is Bytes { registration: Registration, date: Day?, is_acknowledg
 // A place in the queue. Each officer's deadlines are together, in order of date and then of name.
 pub data Deadline is Ordered { officer: Text, date: Day, parcel: Text }
 
+// A deadline gets a new serial number each time that it joins the queue. So one that has left and
+// come back can be told from one that never left. The numbers aren't saved.
+pub data Warning { deadline: Deadline, serial: u64 }
+
 fn Parcel.deadline(self, name: Name) -> Deadline? {
   if @is_acknowledged { return none }
   Deadline { officer: @registration.officer, date: try @date, parcel: name }
@@ -36,7 +40,8 @@ pub fn start_of_queue(officer: Str) -> Deadline {
 pub type Parcels {
   pub readonly by_name: Map<Name, Parcel> = Map(),
   by_transect: Map<Name, Set<Name>> = Map(),
-  queue: sorted.SortedMap<Deadline, ()> = sorted.SortedMap.new(),
+  queue: sorted.SortedMap<Deadline, u64> = sorted.SortedMap.new(),  // Its values are serials.
+  last_serial: u64 = 0,
 }
   claim @queue.is_valid()
 
@@ -97,6 +102,12 @@ pub fn Parcels.count_on(self, transect: Name) -> Size {
   @by_transect.get(transect)?.size else 0
 }
 
+// Serials are only compared for equality, so it would do no harm if they wrapped.
+fn next_serial(edit last: u64) -> u64 {
+  last = last +% 1
+  last
+}
+
 pub fn Parcels.add(edit self, name: Name, parcel: Parcel) {
   require not @by_name.has(name)
 
@@ -104,7 +115,9 @@ pub fn Parcels.add(edit self, name: Name, parcel: Parcel) {
 
   @by_name[name] = parcel
   @by_transect.get_or_insert(parcel.registration.transect, Set()).add(name)
-  if parcel.deadline(name) is some(deadline) { _ = @queue.put(deadline, ()) }
+  if parcel.deadline(name) is some(deadline) {
+    _ = @queue.put(deadline, next_serial(edit @last_serial))
+  }
 }
 
 pub fn Parcels.remove(edit self, name: Name) {
@@ -130,7 +143,9 @@ pub fn Parcels.move_date(edit self, name: Name, date: Day?) {
   if parcel.deadline(name) is some(deadline) { _ = @queue.remove(deadline) }
   parcel.date = date
   parcel.is_acknowledged = false
-  if parcel.deadline(name) is some(deadline) { _ = @queue.put(deadline, ()) }
+  if parcel.deadline(name) is some(deadline) {
+    _ = @queue.put(deadline, next_serial(edit @last_serial))
+  }
 }
 
 pub fn Parcels.acknowledge(edit self, name: Name) {
@@ -185,12 +200,13 @@ pub spec fn Parcels.is_page(self, after: Deadline, max_count: Int, page: [Deadli
 }
 
 // Returns the warning that the officer should be sent now.
-pub fn Parcels.next_due(self, officer: Str, today: Day) -> Deadline? {
-  claim @is_next_due(officer, today, result)
+pub fn Parcels.next_due(self, officer: Str, today: Day) -> Warning? {
+  claim @is_next_due(officer, today, result?.deadline)
 
   var entries = @queue.iter().at_least(start_of_queue(officer))
-  front = (try entries.next()).key
-  if front.officer == officer and front.date <= today { front } else { none }
+  front = try entries.next()
+  if front.key.officer != officer or front.key.date > today { return none }
+  Warning { deadline: front.key, serial: front.value }
 }
 
 // Returns the next deadlines of the officer that `after` names.

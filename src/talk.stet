@@ -7,7 +7,6 @@ import server/state_machine
 import ./coast { Coast, Move }
 import ./engine { Answer, Command, Engine, Query }
 import ./feed { Feed }
-import ./parcels { Deadline }
 import ./protocol
 import ./refusal { Refusal }
 import ./replies
@@ -77,13 +76,7 @@ fn respond(caller: Caller, line: [u8], edit feed: Feed?) -> Text {
   }
 
   match protocol.parse(line, caller, values.today()) {
-    :command(command) => {
-      if command is :acknowledge(officer, parcel, date) and edit feed is some(warnings) {
-        warnings.note_answered(Deadline { officer, date, parcel })
-      }
-
-      run_command(caller, command)
-    }
+    :command(command) => run_command(caller, command)
     :query(query) => replies.for_finding(state_machine.look_up(Engine, query))
     :watch(officer) => {
       feed = Feed.new(officer)
