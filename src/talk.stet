@@ -60,12 +60,15 @@ fn read_request(edit connection: listener.Connection, edit feed: Feed?) -> List<
 }
 
 fn respond(caller: Caller, line: [u8], edit feed: Feed?) -> Text {
-  // The engine is only given the command that was parsed from this caller's line, and only once.
+  // The engine is only given the command that was parsed from this caller's line, with today's
+  // date, and only once.
   claim before state_machine.execute<Coast, Command, Query, Answer>(_, command) {
-    last protocol.parse(parsed, by, _) returned request
+    last protocol.parse(parsed, by, day) returned request
       and parsed == line
       and by == caller
       and request == :command(command)
+      and last values.today returned today
+      and today == day
   }
 
   claim state_machine.execute.calls.size <= 1
