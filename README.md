@@ -91,7 +91,7 @@ The proofs take it that memory doesn't run out, and rely on the claims of Stet's
   is the textbook's prediction band for them, with the t from the program's table. The table itself is
   only tested.
 - A parcel's date is the one described at the top. It's never later than the central estimate's date,
-  and it's only `never` if that is too.
+  which also counts from the newest survey's day, and it's only `never` if that is too.
 - After any change, every parcel's date comes from the surveys that its transect has now.
 - Transects with the same surveys have the same line and band, however those surveys arrived.
 
@@ -114,9 +114,10 @@ The proofs take it that memory doesn't run out, and rely on the claims of Stet's
 - The warning that the engine finds for an officer is due, and is for a registered parcel of theirs,
   with its current date. It's the first of their unacknowledged dates, with ties in order of name, and if
   any is due, one is found.
-- Each time that a watching connection looks, it sends that warning unless it has it on offer already,
-  and it sends no other. When it looks is only tested, and a change on another connection can come
-  between the look and the send.
+- Each time that a watching connection looks, it sends that warning unless its last look found the
+  same one, and it sends no other. When it looks is only tested, and so is that a warning which left the
+  queue and came back counts as new. A change on another connection can come between the look and the
+  send.
 - The engine's page for `QUEUE` has the officer's next 100 unacknowledged dates, in that order, and
   skips none. `WHY` is answered from the parcel and its transect's current forecast.
 
@@ -133,6 +134,7 @@ The proofs take it that memory doesn't run out, and rely on the claims of Stet's
 - That each t in the table covers 95%, and the rounded figures that `WHY` shows.
 - That a request's words become the right names, dates and distances, that sign-in finds the right
   caller, and the wording of the replies, the warnings and the log, including which `ERR` is sent.
+- That today's date is read rightly from the clock.
 - That main joins these parts together, and that a watcher looks again after each change and each
   midnight. The whole server is compared with a plain model, across restarts.
 - That confirmed writes survive shutdowns, kills, power failures and disk faults, and that clients can
