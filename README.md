@@ -4,7 +4,7 @@ A TCP server that warns property officers when an eroding shoreline may reach a 
 Crews send shoreline positions, in meters seaward of a transect's baseline. The server fits a
 least-squares line to each transect, with a 95% prediction band. A parcel's *date* is the first day,
 from the newest survey's on, on which the band's landward edge reaches its setback. If that survey
-found the shoreline there already, it's that survey's day. NOTES.md has the open questions.
+found the shoreline there already, it's that survey's day. NOTES.md has the other rules.
 
 ## Running it
     stet build
