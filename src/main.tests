@@ -405,6 +405,13 @@ test "a watching officer may stay silent, and doesn't hold up a shutdown" {
 
 // ## Explanations
 
+// Returns the value that WHY gives for one key.
+fn why(parcel: Str, key: Str) -> Text? {
+  reply = send("ann", "WHY {parcel}")
+  line = try reply.lines().first_where(line => line.starts_with("{key} "))
+  line[key.size + 1..]
+}
+
 test "any officer can ask why a parcel has its date" {
   with_server(() => {
     for survey in samples.eroding_beach() {
@@ -451,6 +458,62 @@ test "the reason for a date says how little it rests on" {
 
     expect send("ann", "ACK 2023-01-01 inn") == "OK"
     expect send("ann", "WHY inn").contains("\nacknowledged yes\n")
+  })
+}
+
+// ## Parcels without a date
+
+fn move_line(parcel: Str, from: Str, to: Str) -> Text {
+  "info: deadline moved parcel=\"{parcel}\" from=\"{from}\" to=\"{to}\" transect=\"one\" crew=\"kim\""
+}
+
+test "one survey leaves a parcel undetermined, unless it found the shoreline at the setback" {
+  with_server(() => {
+    since = checkpoint()
+    expect send("ann", "REGISTER hut one 99.999") == "OK unsurveyed"
+    expect send("kim", "SURVEY one 2026-01-01 100") == "OK 1"
+    expect since.log_lines() == []
+    expect send("ann", "REGISTER hut one 99.999") == "OK undetermined"
+    expect send("ann", "QUEUE") == "OK 0"
+    expect send("ann", "WHY hut") == """
+      OK 11
+      officer ann
+      transect one
+      setback 99.999
+      date undetermined
+      reason one survey gives no retreat rate
+      acknowledged no
+      central-date undetermined
+      surveys 1
+      newest-survey 2026-01-01 100.000
+      retreat-per-year undetermined
+      band 2026-01-01 100.000 100.000 100.000
+      """
+
+    expect send("ann", "REGISTER dock one 100") == "OK 2026-01-01"
+    expect why("dock", "date") == "2026-01-01"
+    expect why("dock", "central-date") == "2026-01-01"
+    expect why("dock", "retreat-per-year") == "undetermined"
+  })
+}
+
+test "the log says why a parcel had no date before a move, or has none after it" {
+  with_server(() => {
+    expect send("kim", "SURVEY one 2026-01-01 100") == "OK 1"
+    _ = send("ann", "REGISTER hut one 99.999")
+    _ = send("ann", "REGISTER dock one 100")
+
+    since = checkpoint()
+    expect send("kim", "SURVEY one 2026-01-11 99") == "OK 2"
+    expect send("kim", "RETRACT one 2026-01-11") == "OK 1"
+    expect send("kim", "RETRACT one 2026-01-01") == "OK 0"
+    expect since.log_lines() == [
+      move_line("hut", "undetermined", "2026-01-11"),
+      move_line("dock", "2026-01-01", "2026-01-11"),
+      move_line("hut", "2026-01-11", "undetermined"),
+      move_line("dock", "2026-01-11", "2026-01-01"),
+      move_line("dock", "2026-01-01", "unsurveyed"),
+    ]
   })
 }
 
