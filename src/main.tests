@@ -4,8 +4,9 @@ import server/scenarios {
   checkpoint, day, move_clock, close, power_loss, send_sigterm, set_disk_fault, start, wait,
   write_bytes, write_bytes_until,
 }
+import ./forecast { Forecast }
 import ./samples
-import ./values
+import ./values { Distance, Meters, Survey }
 
 with scenarios
 
@@ -514,6 +515,64 @@ test "the log says why a parcel had no date before a move, or has none after it"
       move_line("dock", "2026-01-11", "2026-01-01"),
       move_line("dock", "2026-01-01", "unsurveyed"),
     ]
+  })
+}
+
+// There are few days and positions, so the transect often has no surveys, or just one.
+type Week = Int where 0 <= it <= 2
+type Position = Int where 99 <= it <= 101
+type Fieldwork = survey(Week, Position) | retract(Week)
+type Season = List<Fieldwork> where it.size <= 12
+
+// Only with two surveys or more does this rely on Forecast, which forecast.tests checks.
+fn expected_outlook(surveys: [Survey], setback: Distance) -> Text {
+  match surveys {
+    [] => "unsurveyed"
+    [only] => if only.position > setback { "undetermined" } else { "{values.date_of(only.day)}" }
+    else => {
+      forecast = Forecast.of(surveys) else panic("there are surveys")
+      "{values.date_of(forecast.warning_day(setback) else return "never")}"
+    }
+  }
+}
+
+test "REGISTER, WHY and the log agree on every date, and `never` takes two surveys" (
+  season: Season,
+) {
+  setbacks: List<Distance> = [90, 100]
+  with_server(() => {
+    for setback in setbacks { _ = send("ann", "REGISTER at-{setback} one {setback}") }
+    var surveys = List<Survey>()
+    for work in season {
+      before = copy surveys
+      since = checkpoint()
+      match work {
+        :survey(week, position) => {
+          survey = Survey { day: 7 * week, position: Meters.units(1_000 * position) }
+          _ = send("kim", "SURVEY one {values.date_of(survey.day)} {position}")
+          surveys = surveys.filter(other => other.day != survey.day) + [survey]
+        }
+        :retract(week) => {
+          _ = send("kim", "RETRACT one {values.date_of(7 * week)}")
+          surveys.retain(other => other.day != 7 * week)
+        }
+      }
+
+      var moves = List<Text>()
+      for setback in setbacks {
+        parcel = "at-{setback}"
+        (from, to) = (expected_outlook(before, setback), expected_outlook(surveys, setback))
+        expect send("ann", "REGISTER {parcel} one {setback}") == "OK {to}"
+        expect why(parcel, "date") == to
+        expect surveys.size >= 2 or not send("ann", "WHY {parcel}").contains("never")
+        expect (why(parcel, "retreat-per-year") == "undetermined") == (surveys.size == 1)
+
+        involves_date = from.has('-') or to.has('-')
+        if from != to and involves_date { moves.push(move_line(parcel, from, to)) }
+      }
+
+      expect since.log_lines() == moves
+    }
   })
 }
 
