@@ -13,6 +13,7 @@ None.
    replaces another of its day.
 6. I miss no warning: once it's due, it's offered to me until I acknowledge it.
 7. Whatever the server has confirmed is still there after a restart.
+8. I'm told `never` only when at least two surveys say so.
 
 ## Other rules
 - A new survey or parcel can bring a date that's earlier than a warning already delivered. It goes out
@@ -37,5 +38,6 @@ None.
   slowed down from a private or local address.
 - The log may miss lines. A crash or a failed sync can keep a survey and lose its moves' lines, and lines
   are dropped if standard error isn't read in time.
-- The log has `never` for any parcel without a date, even one that's `unsurveyed`.
+- A logged move's `from` and `to` are what `REGISTER` would have answered just before and just after it.
+  Going from one word to another, such as `unsurveyed` to `undetermined`, isn't a move.
 - Past 32 surveys, the band uses a slightly larger t than the exact one, by under 1.1%.

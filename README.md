@@ -62,12 +62,17 @@ A request is one line, and the first has to be `CREW token` or `OFFICER token`.
 |-|-|-|
 | Crew | `SURVEY transect date meters` | `OK` and the transect's number of surveys. It replaces one of the same date |
 | Crew | `RETRACT transect date` | The same, once that survey is removed |
-| Officer | `REGISTER parcel transect meters` | `OK` and its date, `never` (not by the year 9999) or `unsurveyed` |
+| Officer | `REGISTER parcel transect meters` | `OK` and its date, or else `never`, `undetermined` or `unsurveyed` |
 | Officer | `WITHDRAW parcel` | `OK`. To change a setback, withdraw it and register it again |
 | Officer | `QUEUE [date parcel]` | `OK n`, and n lines of `date parcel`: your next 100 unacknowledged dates, after the one given |
 | Officer | `WHY parcel` | `OK n`, and n lines as above. `band` has a day, then the landward edge, the center and the seaward edge |
 | Officer | `WATCH` | `OK`. From then on, `WARNING date parcel` can come between replies |
 | Officer | `ACK date parcel` | `OK`. It takes that warning out of your queue |
+
+**A parcel without a date** isn't queued or warned of. It's `unsurveyed` if its transect has no surveys,
+and `undetermined` if it has just one, which is seaward of the setback. Neither means that it's safe.
+`never` takes at least two surveys, and means not by the year 9999. With one survey, `WHY` also gives
+`retreat-per-year` as `undetermined`.
 
 **Warnings come one at a time.** You're sent the earliest of yours that's due, and the next after you
 `ACK` it. Until then it stays in the queue, so you may get it again, as when you reconnect. Whenever a

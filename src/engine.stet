@@ -21,7 +21,7 @@ pub type Command is Bytes =
   | acknowledge(officer: Text, parcel: Name, date: Day)
 
 pub type Answer =
-  | surveyed(transect: Name, survey_count: Size, moves: List<Move>)
+  | surveyed(transect: Name, count_before: Size, survey_count: Size, moves: List<Move>)
   | registered(date: Day?, survey_count: Size)
   | done
 
@@ -143,10 +143,12 @@ pub fn execute(edit coast: Coast, command: Command) -> Answer {
     }
   }
 
-  // A crew's answer has its transect's number of surveys, and each date that moved, for the log.
+  // A crew's answer has its transect's number of surveys, before and after, and each date that
+  // moved, for the log.
   claim if succeeds and command is :survey(name, _) | :retract(name, _) {
-    result is :surveyed(transect, count, moves)
+    result is :surveyed(transect, count_before, count, moves)
       and transect == name
+      and count_before == ((old coast.transects).get(name)?.surveys.size else 0)
       and count == (coast.transects.get(name)?.surveys.size else 0)
       and are_the_moves(moves, old coast.parcels, coast.parcels)
   }
@@ -160,12 +162,14 @@ pub fn execute(edit coast: Coast, command: Command) -> Answer {
 
   match command {
     :survey(transect, survey) => {
+      count_before = coast.survey_count(transect)
       moves = coast.record_survey(transect, survey)
-      :surveyed(transect, coast.survey_count(transect), moves)
+      :surveyed(transect, count_before, coast.survey_count(transect), moves)
     }
     :retract(transect, day) => {
+      count_before = coast.survey_count(transect)
       moves = coast.retract_survey(transect, day)
-      :surveyed(transect, coast.survey_count(transect), moves)
+      :surveyed(transect, count_before, coast.survey_count(transect), moves)
     }
     :register(parcel, registration) => {
       coast.register(parcel, registration)

@@ -1,7 +1,8 @@
 // Why a parcel has its date.
 import ./forecast { Forecast }
+import ./outlook { Outlook }
 import ./parcels { Parcel }
-import ./values { Day, Distance, date_of, date_or_never }
+import ./values { Day, Distance, date_of }
 
 // It has no forecast if the parcel's transect has no surveys.
 pub data Explanation { parcel: Parcel, forecast: Forecast? }
@@ -17,17 +18,19 @@ pub fn Explanation.lines(self) -> List<Text> {
   forecast = @forecast else return facts + ["date unsurveyed", "reason the transect has no surveys"]
 
   date = @parcel.date
+  survey_count = forecast.survey_count()
+  rate = if survey_count == 1 { "undetermined" } else { forecast.retreat_per_year().to_fixed(3) }
   band_day = date else forecast.newest.day
   (central, half_width) = forecast.estimate(band_day)
   band = [central - half_width, central, central + half_width].map(edge => edge.to_fixed(3))
   facts + [
-    "date {date_or_never(date)}",
+    "date {Outlook.of(date, survey_count)}",
     "reason {reason(forecast, registration.setback, date)}",
     "acknowledged {if @parcel.is_acknowledged { "yes" } else { "no" }}",
-    "central-date {date_or_never(forecast.central_day(registration.setback))}",
-    "surveys {forecast.survey_count()}",
+    "central-date {Outlook.of(forecast.central_day(registration.setback), survey_count)}",
+    "surveys {survey_count}",
     "newest-survey {date_of(forecast.newest.day)} {forecast.newest.position}",
-    "retreat-per-year {forecast.retreat_per_year().to_fixed(3)}",
+    "retreat-per-year {rate}",
     "band {date_of(band_day)} {band.join(" ")}",
   ]
 }

@@ -245,7 +245,7 @@ test "an officer's queue has that officer's parcels by date, and a survey reorde
     expect send("kim", "SURVEY south 2027-03-01 50") == "OK 1"
     expect send("ann", "REGISTER inn north 99.7") == "OK 2027-03-31"
     expect send("ann", "REGISTER camp north 99.9") == "OK 2027-03-11"
-    expect send("ann", "REGISTER pier south 49") == "OK never"
+    expect send("ann", "REGISTER pier south 49") == "OK undetermined"
     expect send("bob", "REGISTER farm north 99.8") == "OK 2027-03-21"
     expect send("ann", "QUEUE") == "OK 2\n2027-03-11 camp\n2027-03-31 inn"
 

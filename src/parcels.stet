@@ -8,7 +8,7 @@ import ./values { Day, Distance, Name, first_day }
 // What an officer says about a parcel.
 pub data Registration is Bytes { officer: Text, transect: Name, setback: Distance }
 
-// It has no date if its transect has no surveys, or if the band never reaches its setback.
+// It has no date if its transect has too few surveys, or if the band never reaches its setback.
 pub data Parcel is Bytes { registration: Registration, date: Day?, is_acknowledged: Bool = false }
 
 // A place in the queue. Each officer's deadlines are together, in order of date and then of name.

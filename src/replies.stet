@@ -1,13 +1,14 @@
 // The lines that clients are sent. README.md describes them.
 import ./engine { Answer, Finding }
+import ./outlook { Outlook }
 import ./parcels { Deadline }
-import ./values { Day, date_of, date_or_never }
+import ./values { date_of }
 import ./refusal { Refusal }
 
 pub fn for_answer(answer: Answer) -> Text {
   match answer {
-    :surveyed(_, survey_count, _) => "OK {survey_count}"
-    :registered(date, survey_count) => "OK {parcel_date(date, survey_count)}"
+    :surveyed(_, _, survey_count, _) => "OK {survey_count}"
+    :registered(date, survey_count) => "OK {Outlook.of(date, survey_count)}"
     :done => "OK"
   }
 }
@@ -28,9 +29,4 @@ fn listing(lines: [Text]) -> Text {
   var reply = "OK {lines.size}"
   for line in lines { reply.add("\n{line}") }
   reply
-}
-
-// A mistyped transect mustn't look like a safe one.
-fn parcel_date(day: Day?, survey_count: Size) -> Text {
-  if survey_count == 0 { "unsurveyed" } else { date_or_never(day) }
 }

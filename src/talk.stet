@@ -4,14 +4,15 @@ import logging
 import net
 import server/listener
 import server/state_machine
-import ./coast { Coast, Move }
+import ./coast { Coast }
 import ./engine { Answer, Command, Engine, Query }
 import ./feed { Feed }
+import ./outlook { Outlook }
 import ./protocol
 import ./refusal { Refusal }
 import ./replies
 import ./sign_in { Caller, Roster }
-import ./values { Name, date_or_never }
+import ./values
 
 const max_line_size = 1_024
 
@@ -90,21 +91,19 @@ fn respond(caller: Caller, line: [u8], edit feed: Feed?) -> Text {
 
 fn run_command(caller: Caller, command: Command) -> Text {
   answer = state_machine.execute(Engine, command)
-  if answer is :surveyed(transect, _, moves) {
-    for move in moves { log_move(caller, transect, move) }
+  if answer is :surveyed(transect, count_before, survey_count, moves) {
+    for move in moves {
+      logging.info("deadline moved", [
+        ("parcel", "{move.parcel}"),
+        ("from", "{Outlook.of(move.from, count_before)}"),
+        ("to", "{Outlook.of(move.to, survey_count)}"),
+        ("transect", "{transect}"),
+        ("crew", "{caller.name}"),
+      ])
+    }
   }
 
   replies.for_answer(answer)
-}
-
-fn log_move(crew: Caller, transect: Name, move: Move) {
-  logging.info("deadline moved", [
-    ("parcel", "{move.parcel}"),
-    ("from", "{date_or_never(move.from)}"),
-    ("to", "{date_or_never(move.to)}"),
-    ("transect", "{transect}"),
-    ("crew", "{crew.name}"),
-  ])
 }
 
 // The listener calls this whenever a connection ends, unless handle_connection returned normally.

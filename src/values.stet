@@ -16,8 +16,6 @@ pub const last_day: Day = 2_932_896  // 9999-12-31
 
 pub fn date_of(day: Day) -> time.Date { time.Date.from_day_number(day) }
 
-pub fn date_or_never(day: Day?) -> Text { "{date_of(day else return "never")}" }
-
 pub fn today() -> Day { time.date(Clock.now()).day_number() }
 
 pub type Meters = Decimal(3)
