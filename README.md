@@ -97,6 +97,10 @@ The proofs take it that memory doesn't run out, and rely on the claims of Stet's
   only tested.
 - A parcel's date is the one described at the top. It's never later than the central estimate's date,
   which also counts from the newest survey's day, and it's only `never` if that is too.
+- Given its transect's number of surveys, a parcel is `never` only if there are at least two, and their
+  line and band stay clear of its setback. It's `undetermined` just if there's one, seaward of the
+  setback, and `unsurveyed` just if there are none. That replies and the log use the right number is
+  only tested.
 - After any change, every parcel's date comes from the surveys that its transect has now.
 - Transects with the same surveys have the same line and band, however those surveys arrived.
 

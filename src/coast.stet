@@ -8,7 +8,8 @@ part proofs/snapshot
 import bytes { Bytes }
 import server/state_machine
 import ./explanation { Explanation }
-import ./forecast { max_surveys }
+import ./forecast { max_surveys, one_survey_gives_no_date }
+import ./outlook { Outlook }
 import ./parcels { Parcel, Parcels, Registration }
 import ./refusal { Refusal }
 import ./transect { Transect }
@@ -47,6 +48,40 @@ pub proof fn no_warning_is_late(coast: Coast, name: Name, parcel: Parcel, transe
       if forecast.center_reaches(setback, day) or forecast.edge_reaches(setback, day) {
         parcel.date is some(date) and date <= day
       }
+    }
+  }
+}
+
+// No parcel looks safe when nobody knows. `never` takes two surveys, whose line and band both stay
+// clear of the setback, and the other two words mean just what README.md says.
+pub proof fn never_takes_two_surveys(coast: Coast, name: Name, parcel: Parcel) {
+  require coast.parcels.by_name.get(name) == parcel
+  require date_for(coast.transects, parcel.registration) returns _
+
+  spec setback = parcel.registration.setback
+  spec found = coast.transects.get(parcel.registration.transect)
+  spec outlook = Outlook.of(parcel.date, coast.survey_count(parcel.registration.transect))
+  claim if parcel.date is some(date) { outlook == :on(date) }
+  claim (outlook is :unsurveyed) == ((found?.surveys.size else 0) == 0)
+  claim (outlook is :undetermined)
+    == (found is some(transect)
+      and transect.surveys.size == 1
+      and transect.surveys[0].position > setback)
+  claim if outlook is :never {
+    found is some(transect)
+      and transect.surveys.size >= 2
+      and transect.forecast is some(forecast)
+      and forecast.is_fit_to(transect.surveys)
+      and forecast.newest.position > setback
+      and every day in forecast.newest.day..=last_day {
+        not forecast.center_reaches(setback, day) and not forecast.edge_reaches(setback, day)
+      }
+  }
+
+  if found is some(transect) and transect.forecast is some(forecast) {
+    prove forecast.is_fit_to(transect.surveys)
+    if transect.surveys.size == 1 {
+      one_survey_gives_no_date(forecast, transect.surveys, setback)
     }
   }
 }

@@ -283,6 +283,13 @@ pub proof fn never_later_than_central(forecast: Forecast, setback: Distance) {
   }
 }
 
+// A lone survey's line is level and has no band, so it reaches no setback that the survey hasn't.
+pub proof fn one_survey_gives_no_date(forecast: Forecast, surveys: [Survey], setback: Distance) {
+  require surveys.size == 1, forecast.is_fit_to(surveys)
+
+  claim (forecast.warning_day(setback) is none) == (surveys[0].position > setback)
+}
+
 fn Forecast.band_reaches(self, setback: Distance, day: Day) -> Bool {
   claim result == @edge_reaches(setback, day)
 
