@@ -576,6 +576,43 @@ test "REGISTER, WHY and the log agree on every date, and `never` takes two surve
   })
 }
 
+// ## Officers who have left
+
+// Starts the server with these settings, and returns the lines that it logs about silent parcels.
+fn silent_parcels_at_start(settings: [Text]) -> List<Text> {
+  since = checkpoint()
+  start(settings)
+  since.log_lines().filter(line => line.contains("nobody is warned"))
+}
+
+fn silent_line(officer: Str, parcels: Int) -> Text {
+  "warn: nobody is warned of these parcels officer=\"{officer}\" parcels={parcels}"
+}
+
+test "a start names an officer who has left, until the name is put back" {
+  with_server(() => {
+    expect send("kim", "SURVEY flat 2000-01-01 100") == "OK 1"
+    expect send("kim", "SURVEY flat 2026-01-01 100.001") == "OK 2"
+    expect send("bob", "REGISTER barn flat 50") == "OK never"
+    expect send("bob", "REGISTER pier flat 101") == "OK 2026-01-01"
+    expect send("bob", "REGISTER shed nowhere 10") == "OK unsurveyed"
+
+    expect silent_parcels_at_start([
+      "OFFICER_TOKENS=ann:the-long-token-of-ann",
+      "CREW_TOKENS=kim:the-long-token-of-kim,bob:the-long-token-of-bob",
+    ]) == [silent_line("bob", 3)]
+    reconnect("ann")
+    expect send("ann", "WITHDRAW pier") == "ERR denied"
+
+    expect silent_parcels_at_start([
+      "OFFICER_TOKENS=ann:the-long-token-of-ann,bob:the-new-long-token-of-bob",
+    ]) == []
+    close("bob")
+    expect send("bob", "OFFICER the-new-long-token-of-bob") == "OK bob"
+    expect send("bob", "WATCH") == "OK\nWARNING 2026-01-01 pier"
+  })
+}
+
 // ## Races and faults
 
 test "when a survey races a registration, the parcel ends with the new survey's date" {
