@@ -613,6 +613,57 @@ test "a start names an officer who has left, until the name is put back" {
   })
 }
 
+// These are in order of name. Capitals come first, and Bob isn't bob.
+const staff: List<Text> = ["Bob", "ann", "bob", "cy"]
+
+type Fate = unsurveyed | undetermined | due | acknowledged | withdrawn
+type Holder = Int where 0 <= it < 4
+type Holdings = List<(Holder, Fate)> where it.size <= 12
+
+fn officer_tokens(names: [Text]) -> Text {
+  pairs = names.map(name => "{name}:the-long-token-of-{name}")
+  "OFFICER_TOKENS={if names.is_empty() { `{}` } else { pairs.join(",") }}"
+}
+
+test "each start names every officer who has parcels and can't sign in, and no other" (
+  holdings: Holdings,
+  rosters: [[Bool; 4]; 2],
+  is_clean: Bool,
+) {
+  with_server(() => {
+    expect send("kim", "SURVEY one 2026-01-01 100") == "OK 1"
+    start([officer_tokens(staff)])
+    for name in people { close(name) }
+    for name in staff { sign_in(name) }
+    for lot, (holder, fate) in holdings {
+      place = match fate {
+        :unsurveyed => "nowhere 100"
+        :undetermined => "one 99"
+        :due | :acknowledged | :withdrawn => "one 100"
+      }
+
+      expect send(staff[holder], "REGISTER lot-{lot} {place}").starts_with("OK")
+      if fate is :acknowledged {
+        expect send(staff[holder], "ACK 2026-01-01 lot-{lot}") == "OK"
+      }
+
+      if fate is :withdrawn { expect send(staff[holder], "WITHDRAW lot-{lot}") == "OK" }
+    }
+
+    for is_listed in rosters {
+      var roster = List<Text>(), expected = List<Text>()
+      for at, name in staff {
+        count = holdings.count(((holder, fate)) => holder == at and fate != :withdrawn)
+        if is_listed[at] { roster.push(name) }
+        if count > 0 and not is_listed[at] { expected.push(silent_line(name, count)) }
+      }
+
+      if is_clean { send_sigterm() } else { power_loss() }
+      expect silent_parcels_at_start([officer_tokens(roster)]) == expected
+    }
+  })
+}
+
 // ## Races and faults
 
 test "when a survey races a registration, the parcel ends with the new survey's date" {
