@@ -14,6 +14,7 @@ None.
 6. I miss no warning: once it's due, it's offered to me until I acknowledge it.
 7. Whatever the server has confirmed is still there after a restart.
 8. I'm told `never` only when at least two surveys say so.
+9. The server never starts without naming each officer whose parcels nobody can be warned of.
 
 ## Other rules
 - A new survey or parcel can bring a date that's earlier than a warning already delivered. It goes out
@@ -31,13 +32,13 @@ None.
 - Each of an officer's watching connections is sent the front of the queue, and any may acknowledge
   it. Parcels that share a date go in order of name.
 - A warning that comes due at midnight is sent within ten seconds.
-- Parcels belong to a name in `OFFICER_TOKENS`. To hand them to someone else, give that name a new
-  token.
+- The lines that name departed officers go in order of name, and count all of a name's parcels, dated or
+  not, acknowledged or not. Being in `CREW_TOKENS` doesn't stop one.
 - A connection that's silent for ten minutes is closed, unless it has sent `WATCH`.
 - A token under 16 bytes gets a warning at startup, and is accepted. Wrong guesses at a token aren't
   slowed down from a private or local address.
 - The log may miss lines. A crash or a failed sync can keep a survey and lose its moves' lines, and lines
-  are dropped if standard error isn't read in time.
+  are dropped if standard error isn't read in time. Until it's listening, the server waits instead.
 - A logged move's `from` and `to` are what `REGISTER` would have answered just before and just after it.
   Going from one word to another, such as `unsurveyed` to `undetermined`, isn't a move.
 - Past 32 surveys, the band uses a slightly larger t than the exact one, by under 1.1%.

@@ -15,6 +15,10 @@ Each variable is a comma-separated list of `name:token`. Use random tokens of 16
 no TLS, so keep the server on a network that you trust. It logs each warning that it sends, and each
 date that a survey moves, to standard error. Stop it with SIGTERM before you change builds.
 
+Parcels belong to a name in `OFFICER_TOKENS`, and stay that name's if it's dropped. The server still
+starts, and each time it logs `nobody is warned of these parcels`, with the `officer` and their number of
+`parcels`. To mend that, put the name back with a new token, and give that to whoever takes them over.
+
 Connect with any line client, such as `nc 127.0.0.1 9000`. Here `>` marks what you type. A crew sends:
 
     > CREW the-long-token-of-kim

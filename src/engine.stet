@@ -25,8 +25,17 @@ pub type Answer =
   | registered(date: Day?, survey_count: Size)
   | done
 
-pub type Query = queue(after: Deadline) | next_due(officer: Text, today: Day) | why(parcel: Name)
-pub type Finding = deadlines(List<Deadline>) | due(Warning?) | explanation(Explanation?)
+pub type Query =
+  | queue(after: Deadline)
+  | next_due(officer: Text, today: Day)
+  | why(parcel: Name)
+  | parcel_counts
+
+pub type Finding =
+  | deadlines(List<Deadline>)
+  | due(Warning?)
+  | explanation(Explanation?)
+  | parcel_counts(by_officer: Map<Text, Int>)
 
 pub shared port Engine = state_machine.Machine<Coast, Command, Query, Answer, Refusal, Finding>
 
@@ -213,5 +222,6 @@ pub fn look_up(coast: Coast, query: Query) -> Finding {
     :queue(after) => :deadlines(coast.parcels.deadlines_after(after, page_size))
     :next_due(officer, today) => :due(coast.parcels.next_due(officer, today))
     :why(parcel) => :explanation(coast.explain(parcel))
+    :parcel_counts => :parcel_counts(coast.parcels.count_by_officer())
   }
 }

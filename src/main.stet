@@ -3,6 +3,7 @@
 // Projects each transect's shoreline, and warns property officers when it may reach a setback line.
 // CREW_TOKENS and OFFICER_TOKENS say who may sign in. README.md has the protocol.
 import cli
+import logging
 import net
 import system
 import tasks
@@ -19,7 +20,26 @@ data Options is cli.Cli {
   data: cli.File?,      // the folder that holds the state (data by default)
 }
 
+// Only a parcel's own officer is warned of it, and one who isn't on the roster can't sign in.
+fn log_departed_officers(roster: Roster) {
+  :parcel_counts(counts) =
+    state_machine.look_up(Engine, :parcel_counts) else panic("that query counts parcels")
+  for officer in counts.keys().sorted() {
+    if not roster.has_officer(officer) { log_silent_parcels(officer, counts[officer]) }
+  }
+}
+
+fn log_silent_parcels(officer: Text, count: Int) {
+  logging.warn("nobody is warned of these parcels", [
+    ("officer", "{officer}"),
+    ("parcels", "{count}"),
+  ])
+}
+
 fn run_listener(address: net.Address, roster: Roster) {
+  // This comes first because the log only drops lines once the server is listening.
+  log_departed_officers(roster)
+
   has_listened = listener.serve(
     address.host,
     address.port,

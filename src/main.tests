@@ -613,6 +613,16 @@ test "a start names an officer who has left, until the name is put back" {
   })
 }
 
+test "a start on a full disk still names an officer who has left" {
+  with_server(() => {
+    expect send("bob", "REGISTER shed nowhere 10") == "OK unsurveyed"
+    power_loss()
+    set_disk_fault(:full)
+    expect silent_parcels_at_start([officer_tokens(["ann"])]) == [silent_line("bob", 1)]
+    reconnect("ann")
+  })
+}
+
 // These are in order of name. Capitals come first, and Bob isn't bob.
 const staff: List<Text> = ["Bob", "ann", "bob", "cy"]
 

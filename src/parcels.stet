@@ -102,6 +102,13 @@ pub fn Parcels.count_on(self, transect: Name) -> Size {
   @by_transect.get(transect)?.size else 0
 }
 
+// Has an entry for each officer with any parcels.
+pub fn Parcels.count_by_officer(self) -> Map<Text, Int> {
+  var counts = Map<Text, Int>()
+  for _, parcel in @by_name { counts.increment(parcel.registration.officer) }
+  counts
+}
+
 // Serials are only compared for equality, so it would do no harm if they wrapped.
 fn next_serial(edit last: u64) -> u64 {
   last = last +% 1

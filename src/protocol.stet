@@ -24,7 +24,7 @@ pub fn parse(line: [u8], caller: Caller, today: Day) -> Request {
       :command(:acknowledge(officer, _, date)) => is_officer(caller, officer) and date <= today
       :query(:queue(after)) => is_officer(caller, after.officer)
       :query(:why(_)) => caller.role is :officer
-      :query(:next_due(_, _)) => false
+      :query(:next_due(_, _) | :parcel_counts) => false
     }
   }
 

@@ -17,7 +17,7 @@ pub fn for_finding(finding: Finding) -> Text {
   match finding {
     :deadlines(page) => listing(page.map(deadline_line))
     :explanation(found) => listing((found else fail Refusal.missing).lines())
-    :due(_) => panic("only a feed asks what's due")
+    :due(_) | :parcel_counts(_) => panic("no client can send that query")
   }
 }
 

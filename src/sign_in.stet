@@ -25,6 +25,8 @@ pub fn Roster.from_env() -> Roster {
   }
 }
 
+pub fn Roster.has_officer(self, name: Str) -> Bool { @officers.has(name) }
+
 pub fn Roster.identify(self, socket: net.Conn, line: [u8]) -> Caller {
   text = line.utf8() else fail Refusal.denied
   match text.words().list() {
