@@ -134,6 +134,11 @@ The proofs take it that memory doesn't run out, and rely on the claims of Stet's
 - The engine's page for `QUEUE` has the officer's next 100 unacknowledged dates, in that order, and
   skips none. `WHY` is answered from the parcel and its transect's current forecast.
 
+**Starting**
+- The server doesn't listen until it has logged a line for each name that has parcels and isn't found
+  among the officers, with the number of all its parcels. Looking a name up in `OFFICER_TOKENS` is only
+  tested, and so are the lines' wording and order, and that nobody else is named.
+
 **Snapshots**
 - Restoring a snapshot's rows gives the same surveys, parcels, dates and acknowledgments, and nothing
   else. Writing those rows to the disk and reading them back is only tested.

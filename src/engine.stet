@@ -218,6 +218,11 @@ pub fn look_up(coast: Coast, query: Query) -> Finding {
       }
   }
 
+  // A start is told how many parcels each officer has, dated or not, acknowledged or not.
+  claim if query is :parcel_counts {
+    result is :parcel_counts(counts) and coast.parcels.has_counts(counts)
+  }
+
   match query {
     :queue(after) => :deadlines(coast.parcels.deadlines_after(after, page_size))
     :next_due(officer, today) => :due(coast.parcels.next_due(officer, today))

@@ -10,8 +10,9 @@ import tasks
 import server/listener
 import server/state_machine
 import ./coast { Coast }
-import ./engine { Engine }
+import ./engine { Answer, Command, Engine, Finding, Query }
 import ./feed
+import ./refusal { Refusal }
 import ./sign_in { Roster }
 import ./talk
 
@@ -22,14 +23,33 @@ data Options is cli.Cli {
 
 // Only a parcel's own officer is warned of it, and one who isn't on the roster can't sign in.
 fn log_departed_officers(roster: Roster) {
+  claim if succeeds {
+    last state_machine.look_up<Coast, Command, Query, Answer, Refusal, Finding>(
+      _, query,
+    ) returned found
+      and query is :parcel_counts
+      and found is :parcel_counts(counts)
+      and every officer, count in counts {
+        roster.has_officer(officer) or log_silent_parcels(officer, count) called
+      }
+  }
+
   :parcel_counts(counts) =
     state_machine.look_up(Engine, :parcel_counts) else panic("that query counts parcels")
-  for officer in counts.keys().sorted() {
+  officers = counts.keys().sorted()
+  prove every officer, _ in counts { officers.has(officer) }
+  for at, officer in officers {
+    invariant every each in officers[..at] {
+      roster.has_officer(each) or log_silent_parcels(each, counts[each]) called
+    }
+
     if not roster.has_officer(officer) { log_silent_parcels(officer, counts[officer]) }
   }
 }
 
 fn log_silent_parcels(officer: Text, count: Int) {
+  claim logging.warn called
+
   logging.warn("nobody is warned of these parcels", [
     ("officer", "{officer}"),
     ("parcels", "{count}"),
@@ -53,6 +73,9 @@ fn run_listener(address: net.Address, roster: Roster) {
 }
 
 fn main() {
+  // The server never starts without naming the officers who have left.
+  claim before listener.serve { log_departed_officers returned _ }
+
   system.private_file_modes()  // so that this machine's other users can't read what it saves
   options = cli.read<Options>("setback")
   folder: Path = options.data?.path() else "data"

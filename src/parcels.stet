@@ -102,8 +102,19 @@ pub fn Parcels.count_on(self, transect: Name) -> Size {
   @by_transect.get(transect)?.size else 0
 }
 
-// Has an entry for each officer with any parcels.
+// Each officer with any parcels has an entry, which counts them all, and nobody else has one.
+pub spec fn Parcels.has_counts(self, counts: Map<Text, Int>) -> Bool {
+  (every _, parcel in @by_name { counts.has(parcel.registration.officer) })
+    and every officer, count in counts {
+      count > 0
+        and count
+          == @by_name.entry_list().count(entry => entry.value.registration.officer == officer)
+    }
+}
+
 pub fn Parcels.count_by_officer(self) -> Map<Text, Int> {
+  claim @has_counts(result)
+
   var counts = Map<Text, Int>()
   for _, parcel in @by_name { counts.increment(parcel.registration.officer) }
   counts
