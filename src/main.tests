@@ -462,6 +462,15 @@ test "the reason for a date says how little it rests on" {
   })
 }
 
+test "a rate that rounds to zero has no sign" {
+  with_server(() => {
+    expect send("kim", "SURVEY flat 2000-01-01 100") == "OK 1"
+    expect send("kim", "SURVEY flat 2026-01-01 100.001") == "OK 2"
+    expect send("bob", "REGISTER barn flat 50") == "OK never"
+    expect why("barn", "retreat-per-year") == "0.000"
+  })
+}
+
 // ## Parcels without a date
 
 fn move_line(parcel: Str, from: Str, to: Str) -> Text {
