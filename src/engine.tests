@@ -181,3 +181,31 @@ test "a parcel can be explained whatever its surveys are" (
     expect lines[9..].all(line => not line.contains("NaN") and not line.contains("inf"))
   }
 }
+
+type Millimeters = Int where -3 <= it <= 3
+
+// The shoreline stays near the baseline for years, so the rate and the band are often near zero.
+test "each of WHY's figures is written as the nearest millimeter would be" (
+  positions: List<Millimeters>,
+  setback: Millimeters,
+) {
+  var coast = Coast.new()
+  registration = Registration { officer: "ann", transect: "north", setback: Meters.units(setback) }
+  coast.register("inn", registration)
+  for at, position in positions {
+    _ = coast.record_survey("north", Survey { day: 1_000 * at, position: Meters.units(position) })
+    why = try coast.explain("inn")
+    forecast = try why.forecast
+    (central, half_width) = forecast.estimate(why.parcel.date else forecast.newest.day)
+    exact = [forecast.retreat_per_year(), central - half_width, central, central + half_width]
+    lines = why.lines()
+    figures = lines[9].words().list()[1..] + lines[10].words().list()[2..]
+
+    // One survey gives no rate.
+    for i in (if at == 0 { 1 } else { 0 })..4 {
+      meters = Meters.read(figures[i]) else panic("a figure is a number")
+      expect figures[i] == "{meters}"
+      expect (F64(meters.units) - 1_000.0 * exact[i]).abs() < 0.500_001
+    }
+  }
+}
