@@ -41,4 +41,5 @@ None.
   are dropped if standard error isn't read in time. Until it's listening, the server waits instead.
 - A logged move's `from` and `to` are what `REGISTER` would have answered just before and just after it.
   Going from one word to another, such as `unsurveyed` to `undetermined`, isn't a move.
+- A figure in `WHY` that rounds to zero is `0.000`, with no sign.
 - Past 32 surveys, the band uses a slightly larger t than the exact one, by under 1.1%.

@@ -19,10 +19,10 @@ pub fn Explanation.lines(self) -> List<Text> {
 
   date = @parcel.date
   survey_count = forecast.survey_count()
-  rate = if survey_count == 1 { "undetermined" } else { forecast.retreat_per_year().to_fixed(3) }
+  rate = if survey_count == 1 { "undetermined" } else { figure(forecast.retreat_per_year()) }
   band_day = date else forecast.newest.day
   (central, half_width) = forecast.estimate(band_day)
-  band = [central - half_width, central, central + half_width].map(edge => edge.to_fixed(3))
+  band = [central - half_width, central, central + half_width].map(figure)
   facts + [
     "date {Outlook.of(date, survey_count)}",
     "reason {reason(forecast, registration.setback, date)}",
@@ -33,6 +33,12 @@ pub fn Explanation.lines(self) -> List<Text> {
     "retreat-per-year {rate}",
     "band {date_of(band_day)} {band.join(" ")}",
   ]
+}
+
+// Calling `round_to` first would also drop the sign of a zero, but it rounds some ties differently.
+fn figure(meters: F64) -> Text {
+  text = meters.to_fixed(3)
+  if text == "-0.000" { "0.000" } else { text }
 }
 
 fn reason(forecast: Forecast, setback: Distance, date: Day?) -> Text {
