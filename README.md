@@ -89,8 +89,8 @@ transect holds 100,000 surveys and 1,000 parcels.
 
 A refused request gets `ERR word` and changes nothing. src/refusal.stet explains the words, apart from
 `long`, for a line over 1,024 bytes, and `down`, for a failing disk or full memory. The server closes
-the connection after those two, after `unknown` and after a failed sign-in. After `down` or no reply, a
-write may or may not have been saved, and it's safe to send it again.
+the connection after those two, after `busy` or `unknown`, and after a failed sign-in. After `down` or no
+reply, a write may or may not have been saved, and it's safe to send it again.
 
 ## What's proved
 The proofs take it that memory doesn't run out, and rely on the claims of Stet's own libraries.
@@ -157,6 +157,7 @@ The proofs take it that memory doesn't run out, and rely on the claims of Stet's
   midnight. The whole server is compared with a plain model, across restarts.
 - That confirmed writes survive shutdowns, kills, power failures and disk faults, and that clients can
   act at the same time.
+- That a full server answers `ERR busy` and keeps serving its watchers. test/full_server.py fills it.
 - The largest sizes. test/run.py has a transect with 1,000 parcels, and slow/full_transect.sh, which
   you run by hand, also gives it 100,000 surveys.
 
