@@ -164,5 +164,5 @@ The proofs take it that memory doesn't run out, and rely on the claims of Stet's
 ## The code
 forecast.stet has the statistics, transect.stet the surveys, and parcels.stet the queue. coast.stet joins
 them into one state, which engine.stet runs from a log. talk.stet serves a connection, and feed.stet
-sends its warnings. The claims on `execute` and `look_up` in engine.stet state most of the rules, and
-src/proofs/ has the longer proofs.
+sends its warnings. outlook.stet has the words for a parcel without a date. The claims on `execute` and
+`look_up` in engine.stet state most of the rules, and src/proofs/ has the longer proofs.
