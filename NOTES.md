@@ -6,27 +6,37 @@ None.
 ## Rules that must always hold
 1. My warnings reach me in order of their dates: none is sent while an earlier one is waiting.
 2. I'm never warned about a parcel whose setback I've withdrawn.
-3. After a survey arrives, no parcel on its transect keeps a date from older data.
+3. After a survey arrives, or a break is marked or removed, no parcel on its transect keeps a date from
+   older data.
 4. My parcel's date is the first day on which the band reaches its setback, unless the newest survey
    found the shoreline there already. It's never later than the central estimate's date.
-5. The same surveys give the same dates, whenever and in whatever order they arrive, unless one
-   replaces another of its day.
+5. The same surveys and breaks give the same dates, whenever and in whatever order they arrive, unless
+   a survey replaces another of its day.
 6. I miss no warning: once it's due, it's offered to me until I acknowledge it.
 7. Whatever the server has confirmed is still there after a restart.
 8. I'm told `never` only when at least two surveys say so.
 9. The server never starts without naming each officer whose parcels nobody can be warned of.
+10. While a break is in force, no survey from before it affects any date. The break in force is the
+    latest with at least five surveys dated on or after it.
+11. Marking or removing a break never loses or changes a survey.
 
 ## Other rules
-- A new survey or parcel can bring a date that's earlier than a warning already delivered. It goes out
-  at once, ahead of every warning that's still waiting.
+- A new survey, break or parcel can bring a date that's earlier than a warning already delivered. It goes
+  out at once, ahead of every warning that's still waiting.
 - Once the band has reached a setback, each newer survey that still has it there moves the parcel's date
   to its own day, and so warns the officer again.
 - A survey replaces one of its day, whichever crew sent that.
+- Any crew may replace or remove a break, whichever crew marked it.
+- `UNBREAK` with a date after today gets `ERR missing`, as `RETRACT` does.
+- A break that's older than every survey comes into force like any other, and leaves none unused.
+- Each page of `SURVEYS` shows the transect as it is then, so a change between two pages can make them
+  disagree about which surveys are used.
+- When memory is short, `BREAK` gets `ERR down`, as `SURVEY` and `REGISTER` do. `UNBREAK` still works.
 - It takes three surveys to give a band. With two, the date comes from the central estimate alone.
-- A date that stays the same through a survey stays acknowledged. One that moves and comes back, or a
-  parcel that's withdrawn and registered again, is a new warning, however quickly that happens.
-- If a survey puts off a warning that was sent but not acknowledged, no line recalls it. Its `ACK`
-  gets `ERR stale`.
+- A date that stays the same through a survey or a break stays acknowledged. One that moves and comes
+  back, or a parcel that's withdrawn and registered again, is a new warning, however quickly that happens.
+- If a survey or a break puts off a warning that was sent but not acknowledged, no line recalls it. Its
+  `ACK` gets `ERR stale`.
 - A warning that was already on its way can cross with a `WITHDRAW` on another connection. On the
   connection that withdrew the parcel, none follows the `OK`.
 - Each of an officer's watching connections is sent the front of the queue, and any may acknowledge
@@ -37,9 +47,10 @@ None.
 - A connection that's silent for ten minutes is closed, unless it has sent `WATCH`.
 - A token under 16 bytes gets a warning at startup, and is accepted. Wrong guesses at a token aren't
   slowed down from a private or local address.
-- The log may miss lines. A crash or a failed sync can keep a survey and lose its moves' lines, and lines
-  are dropped if standard error isn't read in time. Until it's listening, the server waits instead.
+- The log may miss lines. A crash or a failed sync can keep a survey or a break and lose its moves'
+  lines, and lines are dropped if standard error isn't read in time. Until it's listening, the server
+  waits instead.
 - A logged move's `from` and `to` are what `REGISTER` would have answered just before and just after it.
   Going from one word to another, such as `unsurveyed` to `undetermined`, isn't a move.
 - A figure in `WHY` that rounds to zero is `0.000`, with no sign.
-- Past 32 surveys, the band uses a slightly larger t than the exact one, by under 1.1%.
+- Past 32 surveys in use, the band uses a slightly larger t than the exact one, by under 1.1%.
