@@ -33,8 +33,8 @@ spec fn is_current(parcel: Parcel, transects: Map<Name, Transect>) -> Bool {
   }
 }
 
-// This joins the pieces. Once a parcel's transect has surveys, their own line and band decide its
-// date, and no officer is warned after the day on which either reaches the setback.
+// This joins the pieces. Once a parcel's transect has surveys, the line and band of those in use
+// decide its date, and no officer is warned after the day on which either reaches the setback.
 pub proof fn no_warning_is_late(coast: Coast, name: Name, parcel: Parcel, transect: Transect) {
   require coast.parcels.by_name.get(name) == parcel
   require coast.transects.has(parcel.registration.transect)
@@ -42,7 +42,7 @@ pub proof fn no_warning_is_late(coast: Coast, name: Name, parcel: Parcel, transe
 
   spec setback = parcel.registration.setback
   claim (transect.forecast is none) == transect.surveys.is_empty()
-  claim if transect.forecast is some(forecast) { forecast.is_fit_to(transect.surveys) }
+  claim if transect.forecast is some(forecast) { forecast.is_fit_to(transect.used_surveys()) }
   claim if transect.forecast is some(forecast) and forecast.warning_day(setback) returns _ {
     every day in forecast.newest.day..=last_day {
       if forecast.center_reaches(setback, day) or forecast.edge_reaches(setback, day) {
@@ -69,9 +69,9 @@ pub proof fn never_takes_two_surveys(coast: Coast, name: Name, parcel: Parcel) {
       and transect.surveys[0].position > setback)
   claim if outlook is :never {
     found is some(transect)
-      and transect.surveys.size >= 2
+      and transect.used_surveys().size >= 2
       and transect.forecast is some(forecast)
-      and forecast.is_fit_to(transect.surveys)
+      and forecast.is_fit_to(transect.used_surveys())
       and forecast.newest.position > setback
       and every day in forecast.newest.day..=last_day {
         not forecast.center_reaches(setback, day) and not forecast.edge_reaches(setback, day)
@@ -79,7 +79,7 @@ pub proof fn never_takes_two_surveys(coast: Coast, name: Name, parcel: Parcel) {
   }
 
   if found is some(transect) and transect.forecast is some(forecast) {
-    prove forecast.is_fit_to(transect.surveys)
+    prove forecast.is_fit_to(transect.used_surveys())
     if transect.surveys.size == 1 {
       one_survey_gives_no_date(forecast, transect.surveys, setback)
     }

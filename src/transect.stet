@@ -1,17 +1,19 @@
-// One transect's surveys, and the forecast that they give.
+// One transect's surveys and breaks, and the forecast that they give.
 must only panic explicitly
 
+import ./breaks { Break, are_oldest_first, max_breaks, unused_count }
 import ./forecast { Forecast, max_surveys }
 import ./refusal { Refusal }
 import ./values { Day, Survey }
 
 pub type Transect {
   pub readonly surveys: List<Survey> = [],
+  pub readonly breaks: List<Break> = [],
   pub readonly forecast: Forecast? = none,
-} where surveys.size <= max_surveys
-  // There's at most one survey for each day, and their order doesn't depend on how they arrived.
-  claim is_in_order(@surveys)
-  claim @forecast == Forecast.of(@surveys)
+} where surveys.size <= max_surveys and breaks.size <= max_breaks
+  // A day has at most one survey and one break, and their order doesn't depend on how they arrived.
+  claim is_in_order(@surveys) and are_oldest_first(@breaks)
+  claim @forecast == forecast_for(@surveys, @breaks)
   claim (@forecast is none) == @surveys.is_empty()
 
 spec fn is_in_order(surveys: [Survey]) -> Bool {
@@ -24,12 +26,26 @@ pub spec fn Transect.was_surveyed_on(self, day: Day) -> Bool {
   any survey in @surveys { survey.day == day }
 }
 
+pub spec fn Transect.has_break_on(self, day: Day) -> Bool {
+  any mark in @breaks { mark.day == day }
+}
+
+fn forecast_for(surveys: [Survey], breaks: [Break]) -> Forecast? {
+  require surveys.size <= max_surveys
+  proved require is_in_order(surveys)
+
+  Forecast.of(surveys[unused_count(surveys, breaks)..])
+}
+
 pub fn Transect.new() -> Transect { Transect {} }
+
+pub fn Transect.used_surveys(self) -> [Survey] { @surveys[unused_count(@surveys, @breaks)..] }
 
 // A survey replaces any other of the same day, so a crew can correct one, or safely send it again.
 pub fn Transect.record(edit self, survey: Survey) {
   claim succeeds == (old @surveys.size < max_surveys or (old self).was_surveyed_on(survey.day))
   claim if succeeds { @surveys.has(survey) } else { self == old self }
+  claim @breaks == old @breaks
 
   claim every other: Survey {
     other.day == survey.day or @surveys.has(other) == (old @surveys).has(other)
@@ -43,19 +59,53 @@ pub fn Transect.record(edit self, survey: Survey) {
     @surveys.insert(at, survey)
   }
 
-  @forecast = Forecast.of(@surveys)
+  @forecast = forecast_for(@surveys, @breaks)
 }
 
 pub fn Transect.retract(edit self, day: Day) {
   claim succeeds == (old self).was_surveyed_on(day)
   claim if fails { self == old self }
+  claim @breaks == old @breaks
   claim every survey: Survey {
     @surveys.has(survey) == (survey.day != day and (old @surveys).has(survey))
   }
 
   at = @surveys.find_where(survey => survey.day == day) else fail Refusal.missing
   _ = @surveys.remove(at)
-  @forecast = Forecast.of(@surveys)
+  @forecast = forecast_for(@surveys, @breaks)
+}
+
+// A break replaces any other of the same day, as a survey does.
+pub fn Transect.mark_break(edit self, mark: Break) {
+  claim succeeds == (old @breaks.size < max_breaks or (old self).has_break_on(mark.day))
+  claim if succeeds { @breaks.has(mark) } else { self == old self }
+  claim @surveys == old @surveys
+  claim every other: Break {
+    other.day == mark.day or @breaks.has(other) == (old @breaks).has(other)
+  }
+
+  at = @breaks.partition_point(each => each.day < mark.day)
+  if @breaks.get(at)?.day == mark.day {
+    @breaks[at] = mark
+  } else {
+    if @breaks.size >= max_breaks { fail Refusal.many }
+    @breaks.insert(at, mark)
+  }
+
+  @forecast = forecast_for(@surveys, @breaks)
+}
+
+pub fn Transect.remove_break(edit self, day: Day) {
+  claim succeeds == (old self).has_break_on(day)
+  claim if fails { self == old self }
+  claim @surveys == old @surveys
+  claim every mark: Break {
+    @breaks.has(mark) == (mark.day != day and (old @breaks).has(mark))
+  }
+
+  at = @breaks.find_where(mark => mark.day == day) else fail Refusal.missing
+  _ = @breaks.remove(at)
+  @forecast = forecast_for(@surveys, @breaks)
 }
 
 // Rebuilds a transect from what its `surveys` held.
@@ -64,17 +114,20 @@ pub fn Transect.of(take surveys: List<Survey>) -> Transect {
 
   is_rising = every i in 1..surveys.size { surveys[i - 1].day < surveys[i].day }
   if not is_rising or surveys.size > max_surveys { panic("no transect held these surveys") }
-  Transect { forecast: Forecast.of(surveys), surveys }
+  Transect { forecast: forecast_for(surveys, []), surveys }
 }
 
-// The same surveys give the same forecast, however they arrived.
+// The same surveys and breaks give the same forecast, however they arrived.
 pub proof fn history_is_ignored(a: Transect, b: Transect) {
   require every survey in a.surveys { b.surveys.has(survey) }
   require every survey in b.surveys { a.surveys.has(survey) }
+  require every mark in a.breaks { b.breaks.has(mark) }
+  require every mark in b.breaks { a.breaks.has(mark) }
 
   claim a.forecast == b.forecast
 
   only_one_order(a.surveys, b.surveys)
+  only_one_order_of_breaks(a.breaks, b.breaks)
 }
 
 proof fn only_one_order(a: [Survey], b: [Survey]) {
@@ -85,4 +138,14 @@ proof fn only_one_order(a: [Survey], b: [Survey]) {
   claim a == b
 
   if a.size > 0 { only_one_order(a[1..], b[1..]) }
+}
+
+proof fn only_one_order_of_breaks(a: [Break], b: [Break]) {
+  require are_oldest_first(a), are_oldest_first(b)
+  require every mark in a { b.has(mark) }
+  require every mark in b { a.has(mark) }
+
+  claim a == b
+
+  if a.size > 0 { only_one_order_of_breaks(a[1..], b[1..]) }
 }
