@@ -7,6 +7,7 @@ part proofs/snapshot
 
 import bytes { Bytes }
 import server/state_machine
+import ./breaks { Break }
 import ./explanation { Explanation }
 import ./forecast { max_surveys, one_survey_gives_no_date }
 import ./outlook { Outlook }
@@ -99,7 +100,7 @@ pub spec fn Coast.has_survey(self, transect: Name, survey: Survey) -> Bool {
   @transects.get(transect) is some(found) and found.surveys.has(survey)
 }
 
-// A parcel whose date was changed by a survey.
+// A parcel whose date was changed by a survey or a break.
 pub data Move { parcel: Name, from: Day?, to: Day? }
 
 pub fn Coast.record_survey(edit self, transect: Name, survey: Survey) -> List<Move> {
@@ -117,7 +118,7 @@ pub fn Coast.record_survey(edit self, transect: Name, survey: Survey) -> List<Mo
 pub fn Coast.retract_survey(edit self, transect: Name, day: Day) -> List<Move> {
   if not @transects.has(transect) { fail Refusal.missing }
   @transects[transect].retract(day)
-  if @transects[transect].surveys.is_empty() { @transects.swap_remove(transect) }
+  if @transects[transect].is_empty() { @transects.swap_remove(transect) }
   update_dates(edit @parcels, @transects, transect)
 }
 
@@ -187,6 +188,28 @@ pub fn Coast.survey_count(self, transect: Name) -> Size {
   @transects.get(transect)?.surveys.size else 0
 }
 
+// ## Breaks
+
+pub spec fn Coast.has_break(self, transect: Name, mark: Break) -> Bool {
+  @transects.get(transect) is some(found) and found.breaks.has(mark)
+}
+
+pub fn Coast.mark_break(edit self, transect: Name, mark: Break) -> List<Move> {
+  @transects.get_or_insert(transect, Transect.new()).mark_break(mark)
+  update_dates(edit @parcels, @transects, transect)
+}
+
+pub fn Coast.remove_break(edit self, transect: Name, day: Day) -> List<Move> {
+  if not @transects.has(transect) { fail Refusal.missing }
+  @transects[transect].remove_break(day)
+  if @transects[transect].is_empty() { @transects.swap_remove(transect) }
+  update_dates(edit @parcels, @transects, transect)
+}
+
+pub fn Coast.used_count(self, transect: Name) -> Size {
+  @transects.get(transect)?.used_surveys().size else 0
+}
+
 // ## Parcels
 
 // Repeating a registration changes nothing, so an officer can safely send it again.
@@ -232,18 +255,41 @@ pub fn Coast.explain(self, name: Name) -> Explanation? {
 pub type Row is Bytes =
   | transect(name: Name, surveys: List<Survey>)
   | parcel(name: Name, parcel: Parcel)
+  | transect_with_breaks(name: Name, surveys: List<Survey>, breaks: List<Break>)
+
+spec fn Row.holds(self, transect: Transect) -> Bool {
+  match self {
+    :transect(_, surveys) => transect.surveys == surveys and transect.breaks.is_empty()
+    :transect_with_breaks(_, surveys, breaks) =>
+      transect.surveys == surveys and transect.breaks == breaks
+    :parcel(_, _) => false
+  }
+}
+
+fn Coast.restore_transect(edit self, name: Name, take transect: Transect) {
+  @transects[name] = transect
+  _ = update_dates(edit @parcels, @transects, name)
+}
 
 pub Coast is state_machine.InRows {
   Row = Row
 
   fn each_row(self, save: fn(take Row)) {
-    for name, transect in @transects { save(:transect(name, transect.surveys)) }
+    for name, transect in @transects {
+      if transect.breaks.is_empty() {
+        save(:transect(name, transect.surveys))
+      } else {
+        save(:transect_with_breaks(name, transect.surveys, transect.breaks))
+      }
+    }
+
     for name, parcel in @parcels.by_name { save(:parcel(name, parcel)) }
   }
 
   fn restore(edit self, row: Row) {
-    claim if row is :transect(name, surveys) {
-      @transects.get(name)?.surveys == surveys
+    claim if row is :transect(name, _) | :transect_with_breaks(name, _, _) {
+      @transects.get(name) is some(transect)
+        and row.holds(transect)
         and only_dates_moved(old @parcels, @parcels)
         and every other: Name {
           other == name or @transects.get(other) == (old @transects).get(other)
@@ -260,10 +306,9 @@ pub Coast is state_machine.InRows {
     }
 
     match row {
-      :transect(name, surveys) => {
-        @transects[name] = Transect.of(surveys)
-        _ = update_dates(edit @parcels, @transects, name)
-      }
+      :transect(name, surveys) => @restore_transect(name, Transect.of(surveys, []))
+      :transect_with_breaks(name, surveys, breaks) =>
+        @restore_transect(name, Transect.of(surveys, breaks))
       :parcel(name, parcel) => {
         if @parcels.by_name.has(name) { panic("a snapshot has one row for each parcel") }
         date = date_for(@transects, parcel.registration)
@@ -277,7 +322,7 @@ pub Coast is state_machine.InRows {
   }
 }
 
-// A snapshot brings back every survey and every parcel, with its date and its acknowledgment, and
+// A snapshot brings back every survey, break and parcel, with its date and its acknowledgment, and
 // nothing else. The server doesn't call this. It's here to be proved.
 pub fn survives_snapshot(coast: Coast) -> ProofOnly<Bool> {
   claim result

@@ -5,6 +5,7 @@ must only panic explicitly
 import bytes { Bytes }
 import sorted
 import server/state_machine
+import ./breaks { Break }
 import ./coast { Coast, Move, are_the_moves, only_dates_moved }
 import ./explanation { Explanation }
 import ./parcels { Deadline, Parcel, Registration, Warning, registered_on }
@@ -19,9 +20,12 @@ pub type Command is Bytes =
   | register(parcel: Name, registration: Registration)
   | withdraw(officer: Text, parcel: Name)
   | acknowledge(officer: Text, parcel: Name, date: Day)
+  | mark_break(transect: Name, mark: Break)
+  | remove_break(transect: Name, day: Day)
 
 pub type Answer =
   | surveyed(transect: Name, count_before: Size, survey_count: Size, moves: List<Move>)
+  | breaks_changed(transect: Name, survey_count: Size, used_count: Size, moves: List<Move>)
   | registered(date: Day?, survey_count: Size)
   | done
 
@@ -44,7 +48,9 @@ pub fn config() -> state_machine.Config<Command> {
 }
 
 // When memory is short, only these commands are refused.
-fn adds_data(command: Command) -> Bool { command is :survey(_, _) | :register(_, _) }
+fn adds_data(command: Command) -> Bool {
+  command is :survey(_, _) | :mark_break(_, _) | :register(_, _)
+}
 
 // Whether a transect has this survey once the command has been accepted.
 spec fn Command.leaves_survey(self, before: Coast, transect: Name, survey: Survey) -> Bool {
@@ -52,6 +58,15 @@ spec fn Command.leaves_survey(self, before: Coast, transect: Name, survey: Surve
     :survey(named, sent) if named == transect and sent.day == survey.day => sent == survey
     :retract(named, day) if named == transect and day == survey.day => false
     else => before.has_survey(transect, survey)
+  }
+}
+
+// The same, for a break.
+spec fn Command.leaves_break(self, before: Coast, transect: Name, mark: Break) -> Bool {
+  match self {
+    :mark_break(named, sent) if named == transect and sent.day == mark.day => sent == mark
+    :remove_break(named, day) if named == transect and day == mark.day => false
+    else => before.has_break(transect, mark)
   }
 }
 
@@ -88,7 +103,7 @@ pub fn execute(edit coast: Coast, command: Command) -> Answer {
   }
 
   // An accepted survey is recorded in place of any of its day, and a retracted one is gone. No
-  // other survey is lost or made up, on any transect.
+  // other survey is lost or made up, on any transect, and so none is by a change to the breaks.
   claim if succeeds {
     every transect: Name {
       every survey: Survey {
@@ -97,9 +112,30 @@ pub fn execute(edit coast: Coast, command: Command) -> Answer {
     }
   }
 
-  // A survey or a retraction keeps every parcel, and clears an acknowledgment just if its date
-  // moves.
-  claim if command is :survey(_, _) | :retract(_, _) {
+  // A break is refused only if it would be its transect's 101st, and a removal only if there's no
+  // such break.
+  claim if command is :mark_break(name, mark) {
+    fails
+      == ((old coast.transects).get(name) is some(transect)
+        and transect.breaks.size == 100
+        and not transect.has_break_on(mark.day))
+  }
+
+  claim if command is :remove_break(name, day) {
+    succeeds == ((old coast.transects).get(name) is some(transect) and transect.has_break_on(day))
+  }
+
+  // No other break is lost or made up, even when a transect's last survey is retracted.
+  claim if succeeds {
+    every transect: Name {
+      every mark: Break {
+        coast.has_break(transect, mark) == command.leaves_break(old coast, transect, mark)
+      }
+    }
+  }
+
+  // A crew's command keeps every parcel, and clears an acknowledgment just if its date moves.
+  claim if command is :survey(_, _) | :retract(_, _) | :mark_break(_, _) | :remove_break(_, _) {
     only_dates_moved(old coast.parcels, coast.parcels)
   }
 
@@ -162,6 +198,15 @@ pub fn execute(edit coast: Coast, command: Command) -> Answer {
       and are_the_moves(moves, old coast.parcels, coast.parcels)
   }
 
+  // For a break, it also has the number of surveys that are now used.
+  claim if succeeds and command is :mark_break(name, _) | :remove_break(name, _) {
+    result is :breaks_changed(transect, count, used_count, moves)
+      and transect == name
+      and count == (coast.transects.get(name)?.surveys.size else 0)
+      and used_count == (coast.transects.get(name)?.used_surveys().size else 0)
+      and are_the_moves(moves, old coast.parcels, coast.parcels)
+  }
+
   // A registration's answer has the date that the parcel was given.
   claim if succeeds and command is :register(name, registration) {
     result is :registered(date, count)
@@ -179,6 +224,14 @@ pub fn execute(edit coast: Coast, command: Command) -> Answer {
       count_before = coast.survey_count(transect)
       moves = coast.retract_survey(transect, day)
       :surveyed(transect, count_before, coast.survey_count(transect), moves)
+    }
+    :mark_break(transect, mark) => {
+      moves = coast.mark_break(transect, mark)
+      :breaks_changed(transect, coast.survey_count(transect), coast.used_count(transect), moves)
+    }
+    :remove_break(transect, day) => {
+      moves = coast.remove_break(transect, day)
+      :breaks_changed(transect, coast.survey_count(transect), coast.used_count(transect), moves)
     }
     :register(parcel, registration) => {
       coast.register(parcel, registration)

@@ -3,35 +3,59 @@
 import ./coast { Row }
 import ./forecast { Forecast, max_surveys }
 import ./parcels { start_of_queue }
-import ./values { Distance, Meters }
+import ./values { Distance, Meters, first_day }
 
 // There are few of each thing, so that random steps often meet.
 type Beach = north | south
 type Lot = inn | camp | farm
 type Officer = ann | bob
-type Week = Int where 0 <= it <= 4
+type Week = Int where 0 <= it <= 7
+type Cause = jetty | fill
 type Level = Int where 0 <= it <= 5
 
 type Step =
   | survey(Beach, Week, Level)
   | retract(Beach, Week)
+  | mark_break(Beach, Week, Cause)
+  | remove_break(Beach, Week)
   | register(Officer, Lot, Beach, Level)
   | withdraw(Officer, Lot)
   | acknowledge(Officer, Lot, is_current: Bool)
   | restart
 
 data Plot { registration: Registration, has_heard: Bool = false }
-data Model { surveys: Map<(Name, Day), Distance> = Map(), plots: Map<Name, Plot> = Map() }
+
+data Model {
+  surveys: Map<(Name, Day), Distance> = Map(),
+  breaks: Map<(Name, Day), Name> = Map(),
+  plots: Map<Name, Plot> = Map(),
+}
 
 // The surveys are in the order that they came, unlike the engine's.
-fn Model.date(self, lot: Name) -> Day? {
-  registration = (try @plots.get(lot)).registration
+fn Model.surveys_from(self, transect: Name, start: Day) -> List<Survey> {
   var surveys = List<Survey>()
   for (beach, day), position in @surveys {
-    if beach == registration.transect { surveys.push(Survey { day, position }) }
+    if beach == transect and day >= start { surveys.push(Survey { day, position }) }
   }
 
-  (try Forecast.of(surveys)).warning_day(registration.setback)
+  surveys
+}
+
+// The latest break with at least five surveys dated on or after it.
+fn Model.in_force(self, transect: Name) -> Day? {
+  @breaks.keys()
+    .filter(((beach, day)) => beach == transect and @surveys_from(beach, day).size >= 5)
+    .map(((_, day)) => day)
+    .max()
+}
+
+fn Model.used(self, transect: Name) -> List<Survey> {
+  @surveys_from(transect, @in_force(transect) else first_day)
+}
+
+fn Model.date(self, lot: Name) -> Day? {
+  registration = (try @plots.get(lot)).registration
+  (try Forecast.of(@used(registration.transect))).warning_day(registration.setback)
 }
 
 fn Model.queue(self, officer: Str) -> List<(Day, Text)> {
@@ -54,6 +78,8 @@ fn Model.apply(edit self, command: Command) -> Bool {
   match command {
     :survey(beach, survey) => @surveys[(beach, survey.day)] = survey.position
     :retract(beach, day) => return @surveys.swap_remove((beach, day)) is not none
+    :mark_break(beach, mark) => @breaks[(beach, mark.day)] = mark.cause
+    :remove_break(beach, day) => return @breaks.swap_remove((beach, day)) is not none
     :register(lot, registration) =>
       return @plots.get_or_insert(lot, Plot { registration }).registration == registration
     :withdraw(officer, lot) => {
@@ -74,6 +100,9 @@ fn Step.command(self, model: Model) -> Command? {
     :survey(beach, week, level) =>
       :survey(beach.name, Survey { day: 7 * week, position: Meters.units(20 + level - 2 * week) })
     :retract(beach, week) => :retract(beach.name, 7 * week)
+    :mark_break(beach, week, cause) =>
+      :mark_break(beach.name, Break { day: 7 * week, cause: cause.name })
+    :remove_break(beach, week) => :remove_break(beach.name, 7 * week)
     :register(officer, lot, beach, level) => :register(lot.name, Registration {
       officer: officer.name,
       transect: beach.name,
@@ -120,7 +149,7 @@ fn expect_same_state(coast: Coast, model: Model) {
   }
 }
 
-test "the engine agrees with a plain model" (steps: List<Step>) {
+fn expect_agreement(steps: [Step]) {
   var coast = Coast.new(), model = Model {}
   for step in steps {
     if step.command(model) is some(command) {
@@ -132,7 +161,11 @@ test "the engine agrees with a plain model" (steps: List<Step>) {
 
       answer: Answer? = execute(edit coast, command) catch _ { none }
       expect (answer is not none) == was_accepted
-      if answer is some(:surveyed(_, _, _, moves)) {
+      if answer is some(:breaks_changed(beach, _, used_count, _)) {
+        expect used_count == model.used(beach).size
+      }
+
+      if answer is some(:surveyed(_, _, _, moves) | :breaks_changed(_, _, _, moves)) {
         expect moves.sorted_by(move => move.parcel[..]) == moved.sorted()
           .map(lot => Move { parcel: lot, from: before.date(lot), to: model.date(lot) })
       }
@@ -142,6 +175,18 @@ test "the engine agrees with a plain model" (steps: List<Step>) {
 
     expect_same_state(coast, model)
   }
+}
+
+test "the engine agrees with a plain model" (steps: List<Step>) { expect_agreement(steps) }
+
+// Random steps seldom give a break five surveys, so this starts with one that has just enough.
+test "the engine agrees with the model once a break is in force" (
+  levels: [Level; 8],
+  steps: List<Step>,
+) {
+  var opening: List<Step> = [:register(:ann, :inn, :north, 0), :mark_break(:north, 3, :jetty)]
+  for week in 0..8 { opening.push(:survey(:north, week, levels[week])) }
+  expect_agreement(opening + [:acknowledge(:ann, :inn, true)] + steps)
 }
 
 test "a full transect refuses more, and can still be corrected" {
@@ -158,11 +203,13 @@ test "a full transect refuses more, and can still be corrected" {
   coast.register("inn", registration)
 }
 
-test "when memory is short, only a survey or a registration is refused" {
+test "when memory is short, only a survey, a break or a registration is refused" {
   registration = Registration { officer: "ann", transect: "north", setback: 9 }
   expect adds_data(:survey("north", Survey { day: 0, position: 9 }))
   expect adds_data(:register("inn", registration))
+  expect adds_data(:mark_break("north", Break { day: 0, cause: "fill" }))
   expect not adds_data(:retract("north", 0))
+  expect not adds_data(:remove_break("north", 0))
   expect not adds_data(:withdraw("ann", "inn"))
   expect not adds_data(:acknowledge("ann", "inn", 0))
 }

@@ -473,8 +473,9 @@ test "a rate that rounds to zero has no sign" {
 
 // ## Parcels without a date
 
-fn move_line(parcel: Str, from: Str, to: Str) -> Text {
-  "info: deadline moved parcel=\"{parcel}\" from=\"{from}\" to=\"{to}\" transect=\"one\" crew=\"kim\""
+fn move_line(parcel: Str, from: Str, to: Str, transect: Str = "one") -> Text {
+  move = "parcel=\"{parcel}\" from=\"{from}\" to=\"{to}\""
+  "info: deadline moved {move} transect=\"{transect}\" crew=\"kim\""
 }
 
 test "one survey leaves a parcel undetermined, unless it found the shoreline at the setback" {
@@ -582,6 +583,99 @@ test "REGISTER, WHY and the log agree on every date, and `never` takes two surve
 
       expect since.log_lines() == moves
     }
+  })
+}
+
+// ## Breaks
+
+// Sends a request from kim, and expects its reply and each `(parcel, from, to)` that it logs.
+fn expect_moves(request: Str, reply: Str, moves: [(Str, Str, Str)]) {
+  since = checkpoint()
+  expect send("kim", request) == reply
+  expect since.log_lines().filter(line => line.contains("deadline moved"))
+    == moves.map(((parcel, from, to)) => move_line(parcel, from, to, "spit"))
+}
+
+// The spit was stable until its jetty was built. The break is one survey short of being in force.
+fn survey_spit_and_mark_jetty() {
+  for at, position in ["100.2", "99.7", "100.4", "99.8", "100.1", "99.9", "97.2", "93.8", "91.1"] {
+    expect send("kim", "SURVEY spit {2015 + at}-06-01 {position}") == "OK {at + 1}"
+  }
+
+  expect send("ann", "REGISTER inn spit 82") == "OK 2027-12-10"
+  expect send("ann", "REGISTER pier spit 95") == "OK 2023-06-01"
+  expect send("bob", "REGISTER farm spit 60") == "OK 2042-02-04"
+  expect_moves("BREAK spit 2020-06-01 jetty", "OK 9", [])
+}
+
+fn bring_jetty_into_force() {
+  survey_spit_and_mark_jetty()
+  expect_moves("SURVEY spit 2024-06-01 87.9", "OK 10", [
+    ("inn", "2027-12-10", "2026-01-29"),
+    ("pier", "2023-06-01", "2024-06-01"),
+    ("farm", "2042-02-04", "2033-01-02"),
+  ])
+}
+
+test "a survey from before the break in force is counted, and moves no date" {
+  with_server(() => {
+    bring_jetty_into_force()
+    expect_moves("SURVEY spit 2016-06-01 150", "OK 10", [])
+    expect_moves("SURVEY spit 2016-06-01 99.7", "OK 10", [])
+    expect_moves("SURVEY spit 2020-05-31 0", "OK 11", [])
+    expect_moves("RETRACT spit 2015-06-01", "OK 10", [])
+  })
+}
+
+test "a date that a break moves is a new warning, and one that it leaves stays acknowledged" {
+  with_server(() => {
+    bring_jetty_into_force()
+    expect send("ann", "WATCH") == "OK\nWARNING 2024-06-01 pier"
+    expect send("ann", "ACK 2024-06-01 pier") == "OK\nWARNING 2026-01-29 inn"
+    expect_moves("UNBREAK spit 2020-06-01", "OK 10", [
+      ("inn", "2026-01-29", "2026-02-28"),
+      ("farm", "2033-01-02", "2038-09-05"),
+    ])
+    expect receive("ann") == "WARNING 2026-02-28 inn"
+    expect send("ann", "ACK 2026-01-29 inn") == "ERR stale"
+    expect send("ann", "WHY pier").starts_with("OK 11\n") and why("pier", "acknowledged") == "yes"
+
+    expect_moves("BREAK spit 2020-06-01 jetty", "OK 5", [
+      ("inn", "2026-02-28", "2026-01-29"),
+      ("farm", "2038-09-05", "2033-01-02"),
+    ])
+    expect receive("ann") == "WARNING 2026-01-29 inn"
+  })
+}
+
+test "a break that's malformed, from the future, from an officer or one too many is refused" {
+  with_server(() => {
+    expect send("kim", "BREAK spit 2017-01-01 storm") == "OK 0"
+    for (person, request, reply) in [
+      ("ann", "BREAK spit 2019-01-01 storm", "ERR denied"),
+      ("ann", "UNBREAK spit 2017-01-01", "ERR denied"),
+      ("kim", "BREAK spit 9999-01-01 storm", "ERR future"),
+      ("kim", "BREAK spit 2027-03-02 storm", "ERR future"),
+      ("kim", "BREAK spit 2019-02-30 storm", "ERR bad"),
+      ("kim", "BREAK spit 2019-01-01 {"s".repeat(65)}", "ERR bad"),
+      ("kim", "BREAK spït 2019-01-01 storm", "ERR bad"),
+      ("kim", "UNBREAK spit 2019-02-30", "ERR bad"),
+      ("kim", "UNBREAK spit 2019-01-01", "ERR missing"),
+      ("kim", "UNBREAK spit 9999-01-01", "ERR missing"),
+      ("kim", "UNBREAK nowhere 2017-01-01", "ERR missing"),
+      ("kim", "BREAK spit 2027-03-01 storm", "OK 0"),
+    ] {
+      expect send(person, request) == reply
+    }
+
+    expect send("kim", "BREAK cove 2021-03-01 fill") == "OK 0"
+    for year in 1901..=1999 {
+      expect send("kim", "BREAK cove {year}-01-01 storm") == "OK 0"
+    }
+
+    expect send("kim", "BREAK cove 2000-01-01 storm") == "ERR many"
+    expect send("kim", "BREAK cove 2021-03-01 groin") == "OK 0"
+    expect send("kim", "BREAK spit 2019-01-01 sand fill") == "ERR unknown"
   })
 }
 

@@ -1,5 +1,6 @@
 // Parses a line into a request, if its caller may make it. README.md lists the commands.
 import time
+import ./breaks { Break }
 import ./engine { Command, Query }
 import ./parcels { Deadline, Registration }
 import ./refusal { Refusal }
@@ -13,12 +14,13 @@ spec fn is_officer(caller: Caller, name: Str) -> Bool {
 }
 
 pub fn parse(line: [u8], caller: Caller, today: Day) -> Request {
-  // Only a crew changes surveys, and an officer acts and listens only in their own name. No survey
-  // or ACK is dated after today.
+  // Only a crew changes surveys or breaks, and an officer acts and listens only in their own name.
+  // No survey, break or ACK is dated after today.
   claim if succeeds {
     match result {
       :command(:survey(_, survey)) => caller.role is :crew and survey.day <= today
-      :command(:retract(_, _)) => caller.role is :crew
+      :command(:mark_break(_, mark)) => caller.role is :crew and mark.day <= today
+      :command(:retract(_, _) | :remove_break(_, _)) => caller.role is :crew
       :command(:register(_, registration)) => is_officer(caller, registration.officer)
       :command(:withdraw(officer, _)) | :watch(officer) => is_officer(caller, officer)
       :command(:acknowledge(officer, _, date)) => is_officer(caller, officer) and date <= today
@@ -38,6 +40,15 @@ pub fn parse(line: [u8], caller: Caller, today: Day) -> Request {
     ["RETRACT", transect, day] => {
       caller.check_is(:crew)
       :command(:retract(parse_name(transect), parse_day(day)))
+    }
+    ["BREAK", transect, day, cause] => {
+      caller.check_is(:crew)
+      mark = Break { day: parse_past_day(day, today), cause: parse_name(cause) }
+      :command(:mark_break(parse_name(transect), mark))
+    }
+    ["UNBREAK", transect, day] => {
+      caller.check_is(:crew)
+      :command(:remove_break(parse_name(transect), parse_day(day)))
     }
     ["REGISTER", parcel, transect, setback] => {
       registration = Registration {

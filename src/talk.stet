@@ -4,7 +4,7 @@ import logging
 import net
 import server/listener
 import server/state_machine
-import ./coast { Coast }
+import ./coast { Coast, Move }
 import ./engine { Answer, Command, Engine, Query }
 import ./feed { Feed }
 import ./outlook { Outlook }
@@ -12,7 +12,7 @@ import ./protocol
 import ./refusal { Refusal }
 import ./replies
 import ./sign_in { Caller, Roster }
-import ./values
+import ./values { Name }
 
 const max_line_size = 1_024
 
@@ -91,19 +91,26 @@ fn respond(caller: Caller, line: [u8], edit feed: Feed?) -> Text {
 
 fn run_command(caller: Caller, command: Command) -> Text {
   answer = state_machine.execute(Engine, command)
-  if answer is :surveyed(transect, count_before, survey_count, moves) {
-    for move in moves {
-      logging.info("deadline moved", [
-        ("parcel", "{move.parcel}"),
-        ("from", "{Outlook.of(move.from, count_before)}"),
-        ("to", "{Outlook.of(move.to, survey_count)}"),
-        ("transect", "{transect}"),
-        ("crew", "{caller.name}"),
-      ])
-    }
+  match answer {
+    :surveyed(transect, count_before, count, moves) =>
+      log_moves(caller, transect, count_before, count, moves)
+    :breaks_changed(transect, count, _, moves) => log_moves(caller, transect, count, count, moves)
+    :registered(_, _) | :done => {}
   }
 
   replies.for_answer(answer)
+}
+
+fn log_moves(crew: Caller, transect: Name, count_before: Size, survey_count: Size, moves: [Move]) {
+  for move in moves {
+    logging.info("deadline moved", [
+      ("parcel", "{move.parcel}"),
+      ("from", "{Outlook.of(move.from, count_before)}"),
+      ("to", "{Outlook.of(move.to, survey_count)}"),
+      ("transect", "{transect}"),
+      ("crew", "{crew.name}"),
+    ])
+  }
 }
 
 // The listener calls this whenever a connection ends, unless handle_connection returned normally.

@@ -39,6 +39,8 @@ fn forecast_for(surveys: [Survey], breaks: [Break]) -> Forecast? {
 
 pub fn Transect.new() -> Transect { Transect {} }
 
+pub fn Transect.is_empty(self) -> Bool { @surveys.is_empty() and @breaks.is_empty() }
+
 pub fn Transect.used_surveys(self) -> [Survey] { @surveys[unused_count(@surveys, @breaks)..] }
 
 // A survey replaces any other of the same day, so a crew can correct one, or safely send it again.
@@ -108,13 +110,15 @@ pub fn Transect.remove_break(edit self, day: Day) {
   @forecast = forecast_for(@surveys, @breaks)
 }
 
-// Rebuilds a transect from what its `surveys` held.
-pub fn Transect.of(take surveys: List<Survey>) -> Transect {
-  claim result.surveys == surveys
+// Rebuilds a transect from what its `surveys` and `breaks` held.
+pub fn Transect.of(take surveys: List<Survey>, take breaks: List<Break>) -> Transect {
+  claim result.surveys == surveys and result.breaks == breaks
 
   is_rising = every i in 1..surveys.size { surveys[i - 1].day < surveys[i].day }
   if not is_rising or surveys.size > max_surveys { panic("no transect held these surveys") }
-  Transect { forecast: forecast_for(surveys, []), surveys }
+  are_rising = every i in 1..breaks.size { breaks[i - 1].day < breaks[i].day }
+  if not are_rising or breaks.size > max_breaks { panic("no transect held these breaks") }
+  Transect { forecast: forecast_for(surveys, breaks), surveys, breaks }
 }
 
 // The same surveys and breaks give the same forecast, however they arrived.

@@ -6,8 +6,8 @@ spec fn is_row_at(coast: Coast, at: Int, row: Row) -> Bool {
   transects = coast.transects.entry_list()
   parcels = coast.parcels.by_name.entry_list()
   match row {
-    :transect(name, surveys) =>
-      transects.get(at) is some(entry) and entry.key == name and entry.value.surveys == surveys
+    :transect(name, _) | :transect_with_breaks(name, _, _) =>
+      transects.get(at) is some(entry) and entry.key == name and row.holds(entry.value)
     :parcel(name, parcel) => parcels.get(at - transects.size) is some(entry)
       and entry.key == name
       and entry.value == parcel
