@@ -11,6 +11,12 @@ const surveys_to_start_afresh = 5
 
 pub data Break is Bytes { day: Day, cause: Name }
 
+pub table BreakState | word: Str {
+  past               | "past"
+  in_force           | "in-force"
+  waiting            | "waiting"
+}
+
 pub spec fn are_oldest_first(breaks: [Break]) -> Bool {
   every j in 0..breaks.size {
     every i in 0..j { breaks[i].day < breaks[j].day }
@@ -31,4 +37,14 @@ pub fn unused_count(surveys: [Survey], breaks: [Break]) -> Size {
 
   start = day_in_force(surveys, breaks) else return 0
   surveys.partition_point(survey => survey.day < start)
+}
+
+pub fn with_states(surveys: [Survey], breaks: [Break]) -> List<(Break, BreakState)> {
+  start = day_in_force(surveys, breaks)
+  breaks.map(mark => (mark, state_of(mark, start)))
+}
+
+fn state_of(mark: Break, in_force: Day?) -> BreakState {
+  start = in_force else return :waiting
+  if mark.day < start { :past } else if mark.day == start { :in_force } else { :waiting }
 }

@@ -7,13 +7,13 @@ part proofs/snapshot
 
 import bytes { Bytes }
 import server/state_machine
-import ./breaks { Break }
+import ./breaks { Break, BreakState }
 import ./explanation { Explanation }
 import ./forecast { max_surveys, one_survey_gives_no_date }
 import ./outlook { Outlook }
 import ./parcels { Parcel, Parcels, Registration }
 import ./refusal { Refusal }
-import ./transect { Transect }
+import ./transect { ListedSurvey, Transect }
 import ./values { Day, Name, Survey, last_day }
 
 // A survey works out the date of each parcel on its transect while everyone else waits.
@@ -188,6 +188,15 @@ pub fn Coast.survey_count(self, transect: Name) -> Size {
   @transects.get(transect)?.surveys.size else 0
 }
 
+pub fn Coast.surveys_after(
+  self,
+  transect: Name,
+  after: Day?,
+  max_count: Size,
+) -> List<ListedSurvey> {
+  @transects.get(transect)?.surveys_after(after, max_count) else []
+}
+
 // ## Breaks
 
 pub spec fn Coast.has_break(self, transect: Name, mark: Break) -> Bool {
@@ -208,6 +217,10 @@ pub fn Coast.remove_break(edit self, transect: Name, day: Day) -> List<Move> {
 
 pub fn Coast.used_count(self, transect: Name) -> Size {
   @transects.get(transect)?.used_surveys().size else 0
+}
+
+pub fn Coast.break_states(self, transect: Name) -> List<(Break, BreakState)> {
+  @transects.get(transect)?.break_states() else []
 }
 
 // ## Parcels

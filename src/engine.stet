@@ -5,11 +5,12 @@ must only panic explicitly
 import bytes { Bytes }
 import sorted
 import server/state_machine
-import ./breaks { Break }
+import ./breaks { Break, BreakState }
 import ./coast { Coast, Move, are_the_moves, only_dates_moved }
 import ./explanation { Explanation }
 import ./parcels { Deadline, Parcel, Registration, Warning, registered_on }
 import ./refusal { Refusal }
+import ./transect { ListedSurvey }
 import ./values { Day, Name, Survey }
 
 const page_size = 100
@@ -33,12 +34,16 @@ pub type Query =
   | queue(after: Deadline)
   | next_due(officer: Text, today: Day)
   | why(parcel: Name)
+  | surveys(transect: Name, after: Day?)
+  | breaks(transect: Name)
   | parcel_counts
 
 pub type Finding =
   | deadlines(List<Deadline>)
   | due(Warning?)
   | explanation(Explanation?)
+  | surveys(List<ListedSurvey>)
+  | breaks(List<(Break, BreakState)>)
   | parcel_counts(by_officer: Map<Text, Int>)
 
 pub shared port Engine = state_machine.Machine<Coast, Command, Query, Answer, Refusal, Finding>
@@ -280,6 +285,8 @@ pub fn look_up(coast: Coast, query: Query) -> Finding {
     :queue(after) => :deadlines(coast.parcels.deadlines_after(after, page_size))
     :next_due(officer, today) => :due(coast.parcels.next_due(officer, today))
     :why(parcel) => :explanation(coast.explain(parcel))
+    :surveys(transect, after) => :surveys(coast.surveys_after(transect, after, page_size))
+    :breaks(transect) => :breaks(coast.break_states(transect))
     :parcel_counts => :parcel_counts(coast.parcels.count_by_officer())
   }
 }

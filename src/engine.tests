@@ -127,7 +127,33 @@ fn from_snapshot(coast: Coast) -> Coast {
   restored
 }
 
+fn expect_same_record(coast: Coast, model: Model, transect: Name) {
+  used = model.used(transect)
+  surveys = model.surveys_from(transect, first_day)
+    .sorted_by(survey => survey.day)
+    .map(survey => ListedSurvey { survey, is_used: used.has(survey) })
+  expect look_up(coast, :surveys(transect, none)) == :surveys(surveys)
+  for after in [-1, 0, 20, 21, 49] {
+    expect coast.surveys_after(transect, after, 3)
+      == surveys.filter(listed => listed.survey.day > after).first_items(3)
+  }
+
+  var breaks = List<(Break, BreakState)>()
+  for (beach, day), cause in model.breaks {
+    state: BreakState = match model.in_force(beach) {
+      some(start) if day == start => :in_force
+      some(start) if day < start => :past
+      else => :waiting
+    }
+
+    if beach == transect { breaks.push((Break { day, cause }, state)) }
+  }
+
+  expect look_up(coast, :breaks(transect)) == :breaks(breaks.sorted_by(((mark, _)) => mark.day))
+}
+
 fn expect_same_state(coast: Coast, model: Model) {
+  for beach in Beach.all { expect_same_record(coast, model, beach.name) }
   for lot in Lot.all {
     expect coast.parcels.by_name.get(lot.name)?.date == model.date(lot.name)
   }

@@ -622,6 +622,18 @@ test "a survey from before the break in force is counted, and moves no date" {
     bring_jetty_into_force()
     expect_moves("SURVEY spit 2016-06-01 150", "OK 10", [])
     expect_moves("SURVEY spit 2016-06-01 99.7", "OK 10", [])
+    for person in ["kim", "bob"] {
+      expect send(person, "SURVEYS spit 2018-06-01") == """
+        OK 6
+        2019-06-01 100.100 unused
+        2020-06-01 99.900 used
+        2021-06-01 97.200 used
+        2022-06-01 93.800 used
+        2023-06-01 91.100 used
+        2024-06-01 87.900 used
+        """
+    }
+
     expect_moves("SURVEY spit 2020-05-31 0", "OK 11", [])
     expect_moves("RETRACT spit 2015-06-01", "OK 10", [])
   })
@@ -645,6 +657,74 @@ test "a date that a break moves is a new warning, and one that it leaves stays a
       ("farm", "2038-09-05", "2033-01-02"),
     ])
     expect receive("ann") == "WARNING 2026-01-29 inn"
+  })
+}
+
+fn mark_storm_and_fill() {
+  for mark in ["2017-01-01 storm", "2023-09-01 sand", "2023-09-01 fill"] {
+    expect_moves("BREAK spit {mark}", "OK 5", [])
+  }
+}
+
+test "breaks come back after a restart, and the dates that they gave stay acknowledged" {
+  is_clean = each(false, true)
+  with_server(() => {
+    bring_jetty_into_force()
+    expect send("ann", "ACK 2024-06-01 pier") == "OK"
+    mark_storm_and_fill()
+    if is_clean { send_sigterm() } else { power_loss() }
+    restart()
+    expect send("bob", "BREAKS spit") == """
+      OK 3
+      2017-01-01 storm past
+      2020-06-01 jetty in-force
+      2023-09-01 fill waiting
+      """
+    expect send("ann", "QUEUE") == "OK 1\n2026-01-29 inn"
+
+    // Without the jetty, inn would have another date.
+    expect send("ann", "ACK 2026-01-29 inn") == "OK"
+    if is_clean { send_sigterm() } else { power_loss() }
+    restart()
+    expect send("ann", "QUEUE") == "OK 0"
+  })
+}
+
+test "a transect needs no surveys to keep its breaks" {
+  is_clean = each(false, true)
+  with_server(() => {
+    expect send("kim", "BREAK cove 2021-03-01 fill") == "OK 0"
+    expect send("kim", "SURVEY cove 2022-01-01 50") == "OK 1"
+    expect send("kim", "RETRACT cove 2022-01-01") == "OK 0"
+    if is_clean { send_sigterm() } else { power_loss() }
+    restart()
+    expect send("kim", "BREAKS cove") == "OK 1\n2021-03-01 fill waiting"
+    for request in ["SURVEYS cove", "BREAKS nowhere", "SURVEYS nowhere"] {
+      expect send("kim", request) == "OK 0"
+    }
+
+    expect send("ann", "REGISTER hut cove 10") == "OK unsurveyed"
+    expect send("ann", "WHY hut").starts_with("OK 5\n")
+  })
+}
+
+test "surveys come in pages, after any valid date" {
+  with_server(() => {
+    for year in reverse 0..102 {
+      _ = send("kim", "SURVEY old {year.zero_pad(4)}-01-01 -{year}")
+    }
+
+    page = send("ann", "SURVEYS old")
+    expect page.starts_with("OK 100\n0000-01-01 0.000 used\n")
+    expect page.ends_with("\n0099-01-01 -99.000 used")
+    expect send("ann", "SURVEYS old 0000-01-01").starts_with("OK 100\n0001-01-01 -1.000 used\n")
+    expect send("ann", "SURVEYS old 0100-12-31") == "OK 1\n0101-01-01 -101.000 used"
+    expect send("ann", "SURVEYS old 9999-12-31") == "OK 0"
+    for request in ["SURVEYS old 2019-02-30", "SURVEYS öld", "BREAKS öld"] {
+      expect send("ann", request) == "ERR bad"
+    }
+
+    expect send("ann", "BREAKS old 2019-01-01") == "ERR unknown"
   })
 }
 

@@ -26,6 +26,7 @@ pub fn parse(line: [u8], caller: Caller, today: Day) -> Request {
       :command(:acknowledge(officer, _, date)) => is_officer(caller, officer) and date <= today
       :query(:queue(after)) => is_officer(caller, after.officer)
       :query(:why(_)) => caller.role is :officer
+      :query(:surveys(_, _) | :breaks(_)) => true
       :query(:next_due(_, _) | :parcel_counts) => false
     }
   }
@@ -50,6 +51,9 @@ pub fn parse(line: [u8], caller: Caller, today: Day) -> Request {
       caller.check_is(:crew)
       :command(:remove_break(parse_name(transect), parse_day(day)))
     }
+    ["SURVEYS", transect] => :query(:surveys(parse_name(transect), none))
+    ["SURVEYS", transect, after] => :query(:surveys(parse_name(transect), parse_day(after)))
+    ["BREAKS", transect] => :query(:breaks(parse_name(transect)))
     ["REGISTER", parcel, transect, setback] => {
       registration = Registration {
         officer: caller.officer_name(),

@@ -1,7 +1,7 @@
 // One transect's surveys and breaks, and the forecast that they give.
 must only panic explicitly
 
-import ./breaks { Break, are_oldest_first, max_breaks, unused_count }
+import ./breaks { Break, BreakState, are_oldest_first, max_breaks, unused_count, with_states }
 import ./forecast { Forecast, max_surveys }
 import ./refusal { Refusal }
 import ./values { Day, Survey }
@@ -109,6 +109,20 @@ pub fn Transect.remove_break(edit self, day: Day) {
   _ = @breaks.remove(at)
   @forecast = forecast_for(@surveys, @breaks)
 }
+
+pub data ListedSurvey { survey: Survey, is_used: Bool }
+
+// Returns the next surveys after a day, or else the first ones.
+pub fn Transect.surveys_after(self, after: Day?, max_count: Size) -> List<ListedSurvey> {
+  first = if after is some(day) { @surveys.partition_point(each => each.day <= day) } else { 0 }
+  first_used = unused_count(@surveys, @breaks)
+  List.filled_by(min(max_count, @surveys.size - first), i => ListedSurvey {
+    survey: @surveys[first + i],
+    is_used: first + i >= first_used,
+  })
+}
+
+pub fn Transect.break_states(self) -> List<(Break, BreakState)> { with_states(@surveys, @breaks) }
 
 // Rebuilds a transect from what its `surveys` and `breaks` held.
 pub fn Transect.of(take surveys: List<Survey>, take breaks: List<Break>) -> Transect {
