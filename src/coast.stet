@@ -259,7 +259,13 @@ fn Coast.check_owner(self, officer: Str, name: Name) {
 
 pub fn Coast.explain(self, name: Name) -> Explanation? {
   parcel = try @parcels.by_name.get(name)
-  Explanation { parcel, forecast: @transects.get(parcel.registration.transect)?.forecast }
+  transect = parcel.registration.transect
+  Explanation {
+    parcel,
+    forecast: @transects.get(transect)?.forecast,
+    survey_count: @survey_count(transect),
+    breaks: @break_states(transect),
+  }
 }
 
 // ## Snapshots

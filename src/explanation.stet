@@ -1,11 +1,16 @@
 // Why a parcel has its date.
+import ./breaks { Break, BreakState }
 import ./forecast { Forecast }
 import ./outlook { Outlook }
 import ./parcels { Parcel }
 import ./values { Day, Distance, date_of }
 
-// It has no forecast if the parcel's transect has no surveys.
-pub data Explanation { parcel: Parcel, forecast: Forecast? }
+pub data Explanation {
+  parcel: Parcel,
+  forecast: Forecast?,  // There's none if the parcel's transect has no surveys.
+  survey_count: Size,   // This includes those that the forecast doesn't use.
+  breaks: List<(Break, BreakState)>,
+}
 
 // Each line is a key, a space and a value.
 pub fn Explanation.lines(self) -> List<Text> {
@@ -18,20 +23,36 @@ pub fn Explanation.lines(self) -> List<Text> {
   forecast = @forecast else return facts + ["date unsurveyed", "reason the transect has no surveys"]
 
   date = @parcel.date
-  survey_count = forecast.survey_count()
-  rate = if survey_count == 1 { "undetermined" } else { figure(forecast.retreat_per_year()) }
+  used_count = forecast.survey_count()
+  rate = if used_count == 1 { "undetermined" } else { figure(forecast.retreat_per_year()) }
   band_day = date else forecast.newest.day
   (central, half_width) = forecast.estimate(band_day)
   band = [central - half_width, central, central + half_width].map(figure)
-  facts + [
-    "date {Outlook.of(date, survey_count)}",
-    "reason {reason(forecast, registration.setback, date)}",
-    "acknowledged {if @parcel.is_acknowledged { "yes" } else { "no" }}",
-    "central-date {Outlook.of(forecast.central_day(registration.setback), survey_count)}",
-    "surveys {survey_count}",
-    "newest-survey {date_of(forecast.newest.day)} {forecast.newest.position}",
-    "retreat-per-year {rate}",
-    "band {date_of(band_day)} {band.join(" ")}",
+  facts
+    + [
+      "date {Outlook.of(date, used_count)}",
+      "reason {reason(forecast, registration.setback, date)}",
+      "acknowledged {if @parcel.is_acknowledged { "yes" } else { "no" }}",
+      "central-date {Outlook.of(forecast.central_day(registration.setback), used_count)}",
+      "surveys {@survey_count}",
+      "newest-survey {date_of(forecast.newest.day)} {forecast.newest.position}",
+      "retreat-per-year {rate}",
+      "band {date_of(band_day)} {band.join(" ")}",
+    ]
+    + @break_lines(used_count)
+}
+
+fn Explanation.break_lines(self, used_count: Size) -> List<Text> {
+  if @breaks.is_empty() { return [] }
+  in_force = @breaks.first_where(((_, state)) => state is :in_force)
+  [
+    "surveys-used {used_count}",
+    if in_force is some((mark, _)) {
+      "break {date_of(mark.day)} {mark.cause}"
+    } else {
+      "break none"
+    },
+    "breaks-waiting {@breaks.count(((_, state)) => state is :waiting)}",
   ]
 }
 

@@ -617,6 +617,39 @@ fn bring_jetty_into_force() {
   ])
 }
 
+test "a break that's waiting shows in WHY" {
+  with_server(() => {
+    survey_spit_and_mark_jetty()
+    expect send("kim", "BREAKS spit") == "OK 1\n2020-06-01 jetty waiting"
+    reply = send("ann", "WHY inn")
+    expect reply.starts_with("OK 14\n")
+    expect reply.ends_with("\nsurveys-used 9\nbreak none\nbreaks-waiting 1")
+  })
+}
+
+test "once a break is in force, WHY counts every survey, and its figures come from those used" {
+  with_server(() => {
+    bring_jetty_into_force()
+    expect send("ann", "WHY inn") == """
+      OK 14
+      officer ann
+      transect spit
+      setback 82.000
+      date 2026-01-29
+      reason the band's landward edge reaches the setback
+      acknowledged no
+      central-date 2026-05-25
+      surveys 10
+      newest-survey 2024-06-01 87.900
+      retreat-per-year 3.010
+      band 2026-01-29 82.000 82.954 83.908
+      surveys-used 5
+      break 2020-06-01 jetty
+      breaks-waiting 0
+      """
+  })
+}
+
 test "a survey from before the break in force is counted, and moves no date" {
   with_server(() => {
     bring_jetty_into_force()
@@ -687,6 +720,21 @@ test "breaks come back after a restart, and the dates that they gave stay acknow
     if is_clean { send_sigterm() } else { power_loss() }
     restart()
     expect send("ann", "QUEUE") == "OK 0"
+  })
+}
+
+test "a retraction sends a break back to waiting, and an earlier one takes over" {
+  with_server(() => {
+    bring_jetty_into_force()
+    mark_storm_and_fill()
+    expect send("ann", "WHY inn").ends_with("\nbreak 2020-06-01 jetty\nbreaks-waiting 1")
+    expect_moves("RETRACT spit 2022-06-01", "OK 9", [
+      ("inn", "2026-01-29", "2024-12-09"),
+      ("farm", "2033-01-02", "2033-10-10"),
+    ])
+    expect why("inn", "surveys") == "9" and why("inn", "retreat-per-year") == "1.827"
+    expect send("ann", "WHY inn")
+      .ends_with("\nsurveys-used 7\nbreak 2017-01-01 storm\nbreaks-waiting 2")
   })
 }
 
