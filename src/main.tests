@@ -922,6 +922,23 @@ test "when a survey races a registration, the parcel ends with the new survey's 
   })
 }
 
+test "when a break races its fifth survey and a registration, the dates are the same either way" {
+  with_server(() => {
+    survey_spit_and_mark_jetty()
+    expect send("kim", "UNBREAK spit 2020-06-01") == "OK 9"
+    expect send("truck", "CREW the-long-token-of-kim") == "OK kim"
+    _ = simulate(
+      only: [],
+      () => tasks.all(
+        () => send("kim", "BREAK spit 2020-06-01 jetty"),
+        () => send("truck", "SURVEY spit 2024-06-01 87.9"),
+        () => send("ann", "REGISTER camp spit 82"),
+      ),
+    )
+    expect send("ann", "QUEUE") == "OK 3\n2024-06-01 pier\n2026-01-29 camp\n2026-01-29 inn"
+  })
+}
+
 test "when a survey races a withdrawal, no warning follows the withdrawal's reply" {
   with_server(() => {
     register_three()
@@ -1036,6 +1053,26 @@ test "whatever fails, a survey moves all of its dates or none, and a confirmed o
     was_saved = queue == "OK 3\n2027-03-06 camp\n2027-03-11 farm\n2027-03-16 inn"
     was_dropped = queue == "OK 3\n2027-03-11 camp\n2027-03-21 farm\n2027-03-31 inn"
     expect was_saved or (was_dropped and reply != "OK 2")
+  })
+}
+
+test "whatever fails, a break comes with all of its dates or none, and a confirmed change is kept" {
+  with_server(() => {
+    bring_jetty_into_force()
+    with_jetty = "OK 1\n2020-06-01 jetty in-force\nOK 2\n2024-06-01 pier\n2026-01-29 inn"
+    without_jetty = "OK 0\nOK 2\n2024-06-01 pier\n2026-02-28 inn"
+    is_marking = each(false, true)
+    if is_marking { expect send("kim", "UNBREAK spit 2020-06-01") == "OK 10" }
+    (request, confirmation, before, after) = if is_marking {
+      ("BREAK spit 2020-06-01 jetty", "OK 5", without_jetty, with_jetty)
+    } else {
+      ("UNBREAK spit 2020-06-01", "OK 10", with_jetty, without_jetty)
+    }
+
+    reply = simulate(() => send("kim", request))
+    reconnect("ann")
+    state = "{send("ann", "BREAKS spit")}\n{send("ann", "QUEUE")}"
+    expect state == after or (state == before and reply != confirmation)
   })
 }
 

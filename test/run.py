@@ -13,8 +13,10 @@ PORT = int(os.environ["PORT"])
 SURVEYS = int(os.environ.get("SURVEYS", 2000))
 CREWS = 50
 PARCELS = 1000
+BREAKS = 100
 TOKENS = {"CREW": "the-long-token-of-kim", "OFFICER": "the-long-token-of-ann"}
 NEWEST = datetime.date(2020, 1, 1)
+OLDEST = NEWEST - datetime.timedelta(SURVEYS - 1)
 
 
 def start_server():
@@ -44,10 +46,19 @@ class Client:
         assert reply.startswith("OK"), f"{request} gave {reply}"
         return reply[3:]
 
+    def listing(self, request):
+        return [self.receive() for _ in range(int(self.send(request)))]
+
     def queue(self):
         lines = []
-        while count := int(self.send(f"QUEUE {lines[-1] if lines else ''}")):
-            lines += [self.receive() for _ in range(count)]
+        while page := self.listing(f"QUEUE {lines[-1] if lines else ''}"):
+            lines += page
+        return lines
+
+    def surveys(self):
+        lines = []
+        while page := self.listing(f"SURVEYS north {lines[-1][:10] if lines else ''}"):
+            lines += page
         return lines
 
 
@@ -56,6 +67,17 @@ def send_surveys(crew):
     client = Client("CREW")
     for age in range(crew, SURVEYS, CREWS):
         client.send(f"SURVEY north {NEWEST - datetime.timedelta(age)} {100 + age / 100:.2f}")
+
+
+def mark_breaks():
+    """Puts a break on each of the oldest days, and returns the lines that BREAKS should give."""
+    crew = Client("CREW")
+    lines = []
+    for unused in range(BREAKS):
+        day = OLDEST + datetime.timedelta(unused)
+        assert crew.send(f"BREAK north {day} storm") == str(SURVEYS - unused)
+        lines.append(f"{day} storm {'in-force' if unused == BREAKS - 1 else 'past'}")
+    return lines
 
 
 server = start_server()
@@ -81,11 +103,23 @@ try:
     assert officer.queue() == moved
 
     Client("CREW").send(f"SURVEY north {NEWEST} 100")
+    assert officer.queue() == expected
+
+    # A stray survey from before the breaks moves nothing.
+    breaks = mark_breaks()
+    assert Client("CREW").send(f"SURVEY north {OLDEST} -9000") == str(SURVEYS)
+    assert officer.queue() == expected
+
     server.terminate()
     assert server.wait(30) == 0, "the server didn't stop cleanly"
     server = start_server()
 
     officer = Client("OFFICER")
+    assert officer.listing("BREAKS north") == breaks
+    unused = BREAKS - 1
+    usage = [line.split()[2] for line in officer.surveys()]
+    assert usage == ["unused"] * unused + ["used"] * (SURVEYS - unused)
+
     officer.send("WATCH")
     for warning in expected:
         assert officer.receive() == f"WARNING {warning}"
