@@ -1,7 +1,11 @@
 // One transect's surveys and breaks, and the forecast that they give.
 must only panic explicitly
 
-import ./breaks { Break, BreakState, are_oldest_first, max_breaks, unused_count, with_states }
+part proofs/breaks
+
+import ./breaks {
+  Break, BreakState, are_oldest_first, day_in_force, max_breaks, unused_count, with_states,
+}
 import ./forecast { Forecast, max_surveys }
 import ./refusal { Refusal }
 import ./values { Day, Survey }
@@ -133,6 +137,59 @@ pub fn Transect.of(take surveys: List<Survey>, take breaks: List<Break>) -> Tran
   are_rising = every i in 1..breaks.size { breaks[i - 1].day < breaks[i].day }
   if not are_rising or breaks.size > max_breaks { panic("no transect held these breaks") }
   Transect { forecast: forecast_for(surveys, breaks), surveys, breaks }
+}
+
+// ## Which surveys are used
+// These count each break's surveys, and share nothing with the search in breaks.stet.
+
+spec fn Transect.has_five_surveys_from(self, day: Day) -> Bool {
+  @surveys.count(survey => survey.day >= day) >= 5
+}
+
+pub spec fn Transect.is_in_force(self, mark: Break) -> Bool {
+  @breaks.has(mark) and @has_five_surveys_from(mark.day) and every other in @breaks {
+    other.day <= mark.day or not @has_five_surveys_from(other.day)
+  }
+}
+
+pub spec fn Transect.uses(self, survey: Survey) -> Bool {
+  every mark in @breaks { survey.day >= mark.day or not @is_in_force(mark) }
+}
+
+// A transect uses the surveys dated on or after the break in force, or all of them if there's none.
+pub proof fn uses_surveys_since_break(transect: Transect) {
+  claim transect.used_surveys() == transect.surveys.filter(survey => transect.uses(survey))
+
+  used_surveys_come_last(transect)
+  at = unused_count(transect.surveys, transect.breaks)
+  filter_keeps_tail(transect.surveys, at, survey => transect.uses(survey))
+}
+
+// No break hides the newest survey, or leaves a date resting on a handful.
+pub proof fn breaks_leave_enough(transect: Transect) {
+  claim transect.used_surveys().last() == transect.surveys.last()
+  claim transect.used_surveys().size >= min(transect.surveys.size, 5)
+}
+
+// While a break is in force, surveys from before it can come, go or change, and it stays in force
+// with the same forecast.
+pub proof fn earlier_surveys_are_ignored(a: Transect, b: Transect, mark: Break) {
+  require a.is_in_force(mark), a.breaks == b.breaks
+  require every survey in a.surveys { survey.day < mark.day or b.surveys.has(survey) }
+  require every survey in b.surveys { survey.day < mark.day or a.surveys.has(survey) }
+
+  claim b.is_in_force(mark) and a.forecast == b.forecast
+
+  i = a.surveys.partition_point(survey => survey.day < mark.day)
+  j = b.surveys.partition_point(survey => survey.day < mark.day)
+  only_one_order(a.surveys[i..], b.surveys[j..])
+  search_finds_break_in_force(a)
+  search_finds_break_in_force(b)
+  prove day_in_force(a.surveys, a.breaks) == mark.day
+  prove a.surveys.size - i >= 5
+  prove a.surveys[a.surveys.size - 5] == b.surveys[b.surveys.size - 5]
+  prove day_in_force(b.surveys, b.breaks) == mark.day
+  prove unused_count(a.surveys, a.breaks) == i and unused_count(b.surveys, b.breaks) == j
 }
 
 // The same surveys and breaks give the same forecast, however they arrived.
