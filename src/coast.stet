@@ -219,6 +219,14 @@ pub fn Coast.used_count(self, transect: Name) -> Size {
   @transects.get(transect)?.used_surveys().size else 0
 }
 
+pub spec fn Coast.has_break_states(self, transect: Name, states: [(Break, BreakState)]) -> Bool {
+  if @transects.get(transect) is some(found) {
+    found.has_break_states(states)
+  } else {
+    states.is_empty()
+  }
+}
+
 pub fn Coast.break_states(self, transect: Name) -> List<(Break, BreakState)> {
   @transects.get(transect)?.break_states() else []
 }

@@ -267,13 +267,30 @@ pub fn look_up(coast: Coast, query: Query) -> Finding {
     result is :due(offer) and coast.parcels.is_next_due(officer, today, offer?.deadline)
   }
 
-  // WHY is answered from the parcel as it stands, and from its own transect's forecast.
+  // WHY is answered from the parcel as it stands, and from its own transect's forecast and breaks.
   claim if query is :why(name) {
     result is :explanation(found)
       and found?.parcel == coast.parcels.by_name.get(name)
       and if found is some(why) {
         why.forecast == coast.transects.get(why.parcel.registration.transect)?.forecast
+          and why.survey_count
+            == (coast.transects.get(why.parcel.registration.transect)?.surveys.size else 0)
+          and coast.has_break_states(why.parcel.registration.transect, why.breaks)
       }
+  }
+
+  // SURVEYS lists the transect's next 100, and BREAKS all of its breaks.
+  claim if query is :surveys(name, after) {
+    result is :surveys(page)
+      and if coast.transects.get(name) is some(transect) {
+        transect.is_page(after, 100, page)
+      } else {
+        page.is_empty()
+      }
+  }
+
+  claim if query is :breaks(name) {
+    result is :breaks(states) and coast.has_break_states(name, states)
   }
 
   // A start is told how many parcels each officer has, dated or not, acknowledged or not.

@@ -116,9 +116,25 @@ pub fn Transect.remove_break(edit self, day: Day) {
 
 pub data ListedSurvey { survey: Survey, is_used: Bool }
 
+spec fn is_after(survey: Survey, after: Day?) -> Bool {
+  if after is some(day) { survey.day > day } else { true }
+}
+
+// The page starts with the first survey after that day, skips none, and says which are used.
+pub spec fn Transect.is_page(self, after: Day?, max_count: Int, page: [ListedSurvey]) -> Bool {
+  later = @surveys.filter(survey => is_after(survey, after))
+  page.size == min(max_count, later.size) and every at, listed in page {
+    listed.survey == later[at] and listed.is_used == @uses(later[at])
+  }
+}
+
 // Returns the next surveys after a day, or else the first ones.
 pub fn Transect.surveys_after(self, after: Day?, max_count: Size) -> List<ListedSurvey> {
+  claim @is_page(after, max_count, result)
+
   first = if after is some(day) { @surveys.partition_point(each => each.day <= day) } else { 0 }
+  proof filter_keeps_tail(@surveys, first, survey => is_after(survey, after))
+  proof used_surveys_come_last(self)
   first_used = unused_count(@surveys, @breaks)
   List.filled_by(min(max_count, @surveys.size - first), i => ListedSurvey {
     survey: @surveys[first + i],
@@ -126,7 +142,22 @@ pub fn Transect.surveys_after(self, after: Day?, max_count: Size) -> List<Listed
   })
 }
 
-pub fn Transect.break_states(self) -> List<(Break, BreakState)> { with_states(@surveys, @breaks) }
+// Every break is listed, oldest first. Those before the one in force are past, and the rest wait.
+pub spec fn Transect.has_break_states(self, states: [(Break, BreakState)]) -> Bool {
+  states.size == @breaks.size and every at, mark in @breaks {
+    states[at].0 == mark
+      and (states[at].1 is :in_force) == @is_in_force(mark)
+      and (states[at].1 is :past)
+        == any other in @breaks { other.day > mark.day and @is_in_force(other) }
+  }
+}
+
+pub fn Transect.break_states(self) -> List<(Break, BreakState)> {
+  claim @has_break_states(result)
+
+  proof search_finds_break_in_force(self)
+  with_states(@surveys, @breaks)
+}
 
 // Rebuilds a transect from what its `surveys` and `breaks` held.
 pub fn Transect.of(take surveys: List<Survey>, take breaks: List<Break>) -> Transect {
