@@ -218,6 +218,8 @@ pub proof fn earlier_surveys_are_ignored(a: Transect, b: Transect, mark: Break) 
   search_finds_break_in_force(b)
   prove day_in_force(a.surveys, a.breaks) == mark.day
   prove a.surveys.size - i >= 5
+
+  // Both have the same fifth newest survey, and that decides which break is in force.
   prove a.surveys[a.surveys.size - 5] == b.surveys[b.surveys.size - 5]
   prove day_in_force(b.surveys, b.breaks) == mark.day
   prove unused_count(a.surveys, a.breaks) == i and unused_count(b.surveys, b.breaks) == j

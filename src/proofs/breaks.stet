@@ -10,8 +10,6 @@ proof fn filter_keeps_tail(surveys: [Survey], at: Int, is_kept: fn(Survey) -> Bo
 
   prove surveys == surveys[..at] + surveys[at..]
 
-  filter_join(surveys[..at], surveys[at..], is_kept)
-  filter_none(surveys[..at], is_kept)
   filter_all(surveys[at..], is_kept)
 }
 
