@@ -4,7 +4,8 @@ A TCP server that warns property officers when an eroding shoreline may reach a 
 Crews send shoreline positions, in meters seaward of a transect's baseline. The server fits a
 least-squares line to each transect, with a 95% prediction band. A parcel's *date* is the first day,
 from the newest survey's on, on which the band's landward edge reaches its setback. If that survey
-found the shoreline there already, it's that survey's day. NOTES.md has the other rules.
+found the shoreline there already, it's that survey's day. When a beach changes, a crew marks a *break*,
+and the forecast starts afresh from there. NOTES.md has the other rules.
 
 ## Running it
     stet build
@@ -13,7 +14,8 @@ found the shoreline there already, it's that survey's day. NOTES.md has the othe
 
 Each variable is a comma-separated list of `name:token`. Use random tokens of 16 bytes or more. There's
 no TLS, so keep the server on a network that you trust. It logs each warning that it sends, and each
-date that a survey moves, to standard error. Stop it with SIGTERM before you change builds.
+date that a survey or a break moves, to standard error. Stop it with SIGTERM before you change builds.
+A build from before breaks can't open a folder that holds any.
 
 Parcels belong to a name in `OFFICER_TOKENS`, and stay that name's if it's dropped. The server still
 starts, and each time it logs `nobody is warned of these parcels`, with the `officer` and their number of
@@ -66,6 +68,10 @@ A request is one line, and the first has to be `CREW token` or `OFFICER token`.
 |-|-|-|
 | Crew | `SURVEY transect date meters` | `OK` and the transect's number of surveys. It replaces one of the same date |
 | Crew | `RETRACT transect date` | The same, once that survey is removed |
+| Crew | `BREAK transect date cause` | `OK` and the number of surveys that the transect now uses. It replaces one of the same date |
+| Crew | `UNBREAK transect date` | The same, once that break is removed |
+| Either | `SURVEYS transect [date]` | `OK n`, and n lines of `date meters used` or `date meters unused`: the first 100, or the next 100 after the date given |
+| Either | `BREAKS transect` | `OK n`, and n lines of `date cause state`, oldest first |
 | Officer | `REGISTER parcel transect meters` | `OK` and its date, or else `never`, `undetermined` or `unsurveyed` |
 | Officer | `WITHDRAW parcel` | `OK`. To change a setback, withdraw it and register it again |
 | Officer | `QUEUE [date parcel]` | `OK n`, and n lines of `date parcel`: your next 100 unacknowledged dates, after the one given |
@@ -78,14 +84,21 @@ and `undetermined` if it has just one, which is seaward of the setback. Neither 
 `never` takes at least two surveys, and means not by the year 9999. With one survey, `WHY` also gives
 `retreat-per-year` as `undetermined`.
 
+**A break** waits until at least five surveys are dated on or after it. The latest that has five is
+`in-force`, earlier ones are `past`, and the rest are `waiting`. The transect uses the surveys dated on or
+after the break in force, or all of them if there's none. The others are kept, and still count in the
+replies to `SURVEY` and `RETRACT`. A transect needs no surveys to have breaks. Where it has both, `WHY`
+ends with `surveys-used n`, then `break date cause` or `break none`, and `breaks-waiting n`. Its `surveys`
+line counts them all, and its other figures come from those used.
+
 **Warnings come one at a time.** You're sent the earliest of yours that's due, and the next after you
 `ACK` it. Until then it stays in the queue, so you may get it again, as when you reconnect. Whenever a
 parcel's date changes, that's a new warning. Only the officer who registered a parcel is warned of it,
 or can withdraw it.
 
-Dates are `YYYY-MM-DD` in UTC, and a survey can't be dated after today. Meters have up to three
-decimals, within ±100,000. A name is 1 to 64 ASCII characters, with no spaces or control characters. A
-transect holds 100,000 surveys and 1,000 parcels.
+Dates are `YYYY-MM-DD` in UTC, and a survey or a break can't be dated after today. Meters have up to
+three decimals, within ±100,000. A name or a cause is 1 to 64 ASCII characters, with no spaces or control
+characters. A transect holds 100,000 surveys, used or not, 100 breaks and 1,000 parcels.
 
 A refused request gets `ERR word` and changes nothing. src/refusal.stet explains the words, apart from
 `long`, for a line over 1,024 bytes, and `down`, for a failing disk or full memory. The server closes
@@ -96,29 +109,40 @@ reply, a write may or may not have been saved, and it's safe to send it again.
 The proofs take it that memory doesn't run out, and rely on the claims of Stet's own libraries.
 
 **Dates**
-- A transect's line is the least-squares line of its surveys, and is level if there's only one. Its band
-  is the textbook's prediction band for them, with the t from the program's table. The table itself is
-  only tested.
+- A transect's line is the least-squares line of the surveys that it uses, and is level if there's only
+  one. Its band is the textbook's prediction band for them, with the t from the program's table. The
+  table itself is only tested.
 - A parcel's date is the one described at the top. It's never later than the central estimate's date,
   which also counts from the newest survey's day, and it's only `never` if that is too.
-- Given its transect's number of surveys, a parcel is `never` only if there are at least two, and their
+- Given its transect's number of surveys, a parcel is `never` only if at least two are used, and their
   line and band stay clear of its setback. It's `undetermined` just if there's one, seaward of the
   setback, and `unsurveyed` just if there are none. That replies and the log use the right number is
   only tested.
-- After any change, every parcel's date comes from the surveys that its transect has now.
-- Transects with the same surveys have the same line and band, however those surveys arrived.
+- After any change, every parcel's date comes from the surveys that its transect uses now.
+- Transects with the same surveys and breaks have the same line and band, however those arrived.
+
+**Breaks**
+- A transect uses just the surveys dated on or after the latest break that has five, or all of them if no
+  break has. So it always uses its newest survey, and at least five if it has that many.
+- While a break is in force, adding, changing or retracting surveys from before it leaves it in force,
+  with the same line and band.
+- The engine's list for `BREAKS` has all of a transect's breaks, oldest first, each with its right state.
+  Its page for `SURVEYS` has the next 100, skips none, and says rightly which are used. `WHY` is given
+  that list of breaks, and the number of all the surveys. Making its lines from those is only tested.
 
 **Commands,** from when they're parsed until the engine answers
 - A survey is recorded unless its transect is full, and a retraction removes the one that it names. No
   other survey is lost or made up. The answer lists each date that moved, once.
+- The same goes for marking and removing a break, whose answer also has the number of surveys used.
+  Neither loses or changes a survey, and no other command changes a break.
 - A new parcel is registered unless its transect is full. Its own officer's `WITHDRAW`, or `ACK` of its
   current date, is accepted and takes effect. None of the three touches another parcel.
 - A withdrawn parcel stays out until it's registered again. No command removes a parcel but its own
   officer's `WITHDRAW`, and none marks it acknowledged but their `ACK`. It then stays acknowledged until
   its date moves, and no longer.
 - A refused command changes nothing.
-- Only a crew changes surveys, and an officer acts only in their own name, given who signed in. No
-  survey or `ACK` that's dated after today gets through.
+- Only a crew changes surveys or breaks, and an officer acts only in their own name, given who signed in.
+  No survey, break or `ACK` that's dated after today gets through.
 - A command gets its `OK` only after the state machine has run and saved it.
 - No command or query overflows, panics or runs forever in the engine. That leaves out a queue of 2^48
   dates, and running out of stack in the library that multiplies big numbers.
@@ -140,13 +164,13 @@ The proofs take it that memory doesn't run out, and rely on the claims of Stet's
   tested, and so are the lines' wording and order, and that nobody else is named.
 
 **Snapshots**
-- Restoring a snapshot's rows gives the same surveys, parcels, dates and acknowledgments, and nothing
-  else. Writing those rows to the disk and reading them back is only tested.
+- Restoring a snapshot's rows gives the same surveys, breaks, parcels, dates and acknowledgments, and
+  nothing else. Writing those rows to the disk and reading them back is only tested.
 
 ## What's checked as it runs
 - Names, dates and distances are checked against their ranges as they're read, from a client or the disk.
-- A snapshot with a parcel twice, or with a transect's surveys out of order or over the limit, stops the
-  server from starting. That the server's own snapshots pass this check is only tested.
+- A snapshot with a parcel twice, or with a transect's surveys or breaks out of order or over the limit,
+  stops the server from starting. That the server's own snapshots pass this check is only tested.
 
 ## What's only tested
 - That each t in the table covers 95%, and the rounded figures that `WHY` shows.
@@ -154,15 +178,17 @@ The proofs take it that memory doesn't run out, and rely on the claims of Stet's
   caller, and the wording of the replies, the warnings and the log, including which `ERR` is sent.
 - That today's date is read rightly from the clock.
 - That main joins these parts together, and that a watcher looks again after each change and each
-  midnight. The whole server is compared with a plain model, across restarts.
+  midnight. The whole server is compared with a plain model, across restarts. That model has no breaks,
+  but the engine's does.
 - That confirmed writes survive shutdowns, kills, power failures and disk faults, and that clients can
   act at the same time.
 - That a full server answers `ERR busy` and keeps serving its watchers. test/full_server.py fills it.
-- The largest sizes. test/run.py has a transect with 1,000 parcels, and slow/full_transect.sh, which
-  you run by hand, also gives it 100,000 surveys.
+- The largest sizes. test/run.py has a transect with 1,000 parcels and 100 breaks, and
+  slow/full_transect.sh, which you run by hand, also gives it 100,000 surveys.
 
 ## The code
-forecast.stet has the statistics, transect.stet the surveys, and parcels.stet the queue. coast.stet joins
-them into one state, which engine.stet runs from a log. talk.stet serves a connection, and feed.stet
-sends its warnings. outlook.stet has the words for a parcel without a date. The claims on `execute` and
-`look_up` in engine.stet state most of the rules, and src/proofs/ has the longer proofs.
+forecast.stet has the statistics, transect.stet the surveys and breaks, and parcels.stet the queue.
+breaks.stet finds the break in force. coast.stet joins them into one state, which engine.stet runs from a
+log. talk.stet serves a connection, and feed.stet sends its warnings. outlook.stet has the words for a
+parcel without a date. The claims on `execute` and `look_up` in engine.stet state most of the rules, and
+src/proofs/ has the longer proofs.
