@@ -1,7 +1,12 @@
 # Notes
 
 ## Open questions about the spec
-None.
+**May notice send a warning ahead of an earlier date?** Say that Ann's inn is 337 days off with no notice,
+and her barn is 600 days off with 730 days' notice. The ticket for notice would have her hear of the barn
+now, and of the inn later. But SPEC.md says that warnings are always delivered in order of their dates
+(rule 1), and the ticket doesn't lift that. So the barn's warning waits until the inn's is acknowledged,
+and **Ann gets less notice than she asked for,** unless she gives the inn notice too. The alternatives are
+to send the barn's out of order, or to send the inn's early, which then wouldn't come on its day.
 
 ## Rules that must always hold
 1. My warnings reach me in order of their dates: none is sent while an earlier one is waiting.
@@ -19,10 +24,18 @@ None.
 10. While a break is in force, no survey from before it affects any date. The break in force is the
     latest with at least five surveys dated on or after it.
 11. Marking or removing a break never loses or changes a survey.
+12. Setting notice never changes a parcel's date, or whether it's acknowledged.
+13. Notice never makes a warning come later than it would without.
 
 ## Other rules
 - A new survey, break or parcel can bring a date that's earlier than a warning already delivered. It goes
-  out at once, ahead of every warning that's still waiting.
+  out as soon as it's due, ahead of every warning that's still waiting.
+- A warning that's due by its notice waits its turn behind its officer's earlier dates, even those that
+  aren't due yet. Its `ACK` is accepted meanwhile.
+- A warning that shorter notice puts off is sent again when it's due, however quickly that happens. One
+  that stays due through a `NOTICE` isn't sent again.
+- `NOTICE`'s days are digits alone, so `+5` gets `ERR bad`. An officer gets `bad` before `missing` or
+  `denied`.
 - Once the band has reached a setback, each newer survey that still has it there moves the parcel's date
   to its own day, and so warns the officer again.
 - A survey replaces one of its day, whichever crew sent that.
@@ -31,7 +44,8 @@ None.
 - A break that's older than every survey comes into force like any other, and leaves none unused.
 - Each page of `SURVEYS` shows the transect as it is then, so a change between two pages can make them
   disagree about which surveys are used.
-- When memory is short, `BREAK` gets `ERR down`, as `SURVEY` and `REGISTER` do. `UNBREAK` still works.
+- When memory is short, `BREAK` gets `ERR down`, as `SURVEY` and `REGISTER` do. `UNBREAK` and
+  `NOTICE` still work.
 - It takes three surveys to give a band. With two, the date comes from the central estimate alone.
 - A date that stays the same through a survey or a break stays acknowledged. One that moves and comes
   back, or a parcel that's withdrawn and registered again, is a new warning, however quickly that happens.
