@@ -253,10 +253,13 @@ pub fn Coast.withdraw(edit self, officer: Str, name: Name) {
   @parcels.remove(name)
 }
 
-// The date has to match, so that a late reply to one warning can't silence a newer one.
-pub fn Coast.acknowledge(edit self, officer: Str, name: Name, date: Day) {
+// The date has to match, so that a late reply to one warning can't silence a newer one. It has
+// to be due, or the ACK would silence a warning before its time.
+pub fn Coast.acknowledge(edit self, officer: Str, name: Name, date: Day, today: Day) {
   @check_owner(officer, name)
-  if @parcels.by_name[name].date != date { fail Refusal.stale }
+  parcel = @parcels.by_name[name]
+  if parcel.date != date { fail Refusal.stale }
+  if not parcel.is_acknowledged and date > today { fail Refusal.future }
   @parcels.acknowledge(name)
 }
 

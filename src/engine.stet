@@ -20,9 +20,11 @@ pub type Command is Bytes =
   | retract(transect: Name, day: Day)
   | register(parcel: Name, registration: Registration)
   | withdraw(officer: Text, parcel: Name)
+  // Only older builds' logs have this. They refused a date after today before it was logged.
   | acknowledge(officer: Text, parcel: Name, date: Day)
   | mark_break(transect: Name, mark: Break)
   | remove_break(transect: Name, day: Day)
+  | acknowledge_if_due(officer: Text, parcel: Name, date: Day, today: Day)
 
 pub type Answer =
   | surveyed(transect: Name, count_before: Size, survey_count: Size, moves: List<Move>)
@@ -76,10 +78,11 @@ spec fn Command.leaves_break(self, before: Coast, transect: Name, mark: Break) -
 }
 
 spec fn Command.acknowledges(self, name: Name, parcel: Parcel) -> Bool {
-  self is :acknowledge(officer, named, date)
+  self is :acknowledge(officer, named, date) | :acknowledge_if_due(officer, named, date, _)
     and officer == parcel.registration.officer
     and named == name
     and parcel.date == date
+    and if self is :acknowledge_if_due(_, _, _, today) { date <= today or parcel.is_acknowledged }
 }
 
 pub fn execute(edit coast: Coast, command: Command) -> Answer {
@@ -159,8 +162,9 @@ pub fn execute(edit coast: Coast, command: Command) -> Answer {
     }
   }
 
-  // A parcel's own officer can always acknowledge its current date, and nobody else can.
-  claim if command is :acknowledge(_, name, _) {
+  // A parcel's own officer can always acknowledge its current date once it's due, or do so again.
+  // Nobody else can, and nobody can sooner.
+  claim if command is :acknowledge(_, name, _) | :acknowledge_if_due(_, name, _, _) {
     succeeds == (before.get(name) is some(was) and command.acknowledges(name, was))
       and if succeeds {
         coast.parcels.by_name.get(name) == Parcel { ..before[name], is_acknowledged: true }
@@ -174,7 +178,10 @@ pub fn execute(edit coast: Coast, command: Command) -> Answer {
   }
 
   // An officer's command touches no parcel but the one that it names.
-  claim if command is :register(name, _) | :withdraw(_, name) | :acknowledge(_, name, _) {
+  claim if command is :register(name, _)
+      | :withdraw(_, name)
+      | :acknowledge(_, name, _)
+      | :acknowledge_if_due(_, name, _, _) {
     coast.parcels.differs_only_in(old coast.parcels, name)
   }
 
@@ -247,7 +254,11 @@ pub fn execute(edit coast: Coast, command: Command) -> Answer {
       :done
     }
     :acknowledge(officer, parcel, date) => {
-      coast.acknowledge(officer, parcel, date)
+      coast.acknowledge(officer, parcel, date, today: date)
+      :done
+    }
+    :acknowledge_if_due(officer, parcel, date, today) => {
+      coast.acknowledge(officer, parcel, date, today)
       :done
     }
   }

@@ -20,7 +20,7 @@ type Step =
   | remove_break(Beach, Week)
   | register(Officer, Lot, Beach, Level)
   | withdraw(Officer, Lot)
-  | acknowledge(Officer, Lot, is_current: Bool)
+  | acknowledge(Officer, Lot, is_current: Bool, today: Week?)  // An older build logged no day.
   | restart
 
 data Plot { registration: Registration, has_heard: Bool = false }
@@ -90,6 +90,11 @@ fn Model.apply(edit self, command: Command) -> Bool {
       if not @owns(officer, lot) or @date(lot) != date { return false }
       @plots[lot].has_heard = true
     }
+    :acknowledge_if_due(officer, lot, date, today) => {
+      if not @owns(officer, lot) or @date(lot) != date { return false }
+      if date <= today { @plots[lot].has_heard = true }
+      return @plots[lot].has_heard
+    }
   }
 
   true
@@ -109,11 +114,11 @@ fn Step.command(self, model: Model) -> Command? {
       setback: Meters.units(4 * level),
     })
     :withdraw(officer, lot) => :withdraw(officer.name, lot.name)
-    :acknowledge(officer, lot, is_current) => :acknowledge(
-      officer.name,
-      lot.name,
-      (model.date(lot.name) else 0) - if is_current { 0 } else { 1 },
-    )
+    :acknowledge(officer, lot, is_current, today) => {
+      date: Day = (model.date(lot.name) else 0) - if is_current { 0 } else { 1 }
+      week = today else return :acknowledge(officer.name, lot.name, date)
+      :acknowledge_if_due(officer.name, lot.name, date, 7 * week)
+    }
     :restart => none
   }
 }
@@ -212,7 +217,7 @@ test "the engine agrees with the model once a break is in force" (
 ) {
   var opening: List<Step> = [:register(:ann, :inn, :north, 0), :mark_break(:north, 3, :jetty)]
   for week in 0..8 { opening.push(:survey(:north, week, levels[week])) }
-  expect_agreement(opening + [:acknowledge(:ann, :inn, true)] + steps)
+  expect_agreement(opening + [:acknowledge(:ann, :inn, true, none)] + steps)
 }
 
 test "a full transect refuses more, and can still be corrected" {
@@ -238,6 +243,7 @@ test "when memory is short, only a survey, a break or a registration is refused"
   expect not adds_data(:remove_break("north", 0))
   expect not adds_data(:withdraw("ann", "inn"))
   expect not adds_data(:acknowledge("ann", "inn", 0))
+  expect not adds_data(:acknowledge_if_due("ann", "inn", 0, 0))
 }
 
 // WHY's figures are floats, which no proof covers.

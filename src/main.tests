@@ -307,6 +307,22 @@ test "a warning goes to its officer on its date and not before, and is logged" {
   })
 }
 
+test "an ACK is only told that it's early if nothing else is wrong with it" {
+  with_server(() => {
+    register_three()
+    expect send("ann", "ACK 9999-01-01 nowhere") == "ERR missing"
+    expect send("bob", "ACK 2027-03-11 camp") == "ERR denied"
+    expect send("ann", "ACK 2027-03-12 camp") == "ERR stale"
+    expect send("ann", "ACK 2027-03-11 camp") == "ERR future"
+
+    // The log has that refused ACK, and running it again once it's due mustn't accept it.
+    move_clock(day * 10)
+    power_loss()
+    restart()
+    expect send("ann", "WATCH") == "OK\nWARNING 2027-03-11 camp"
+  })
+}
+
 test "an officer who was away gets the warnings in order, but none for a withdrawn parcel" {
   with_server(() => {
     register_three()

@@ -15,7 +15,7 @@ spec fn is_officer(caller: Caller, name: Str) -> Bool {
 
 pub fn parse(line: [u8], caller: Caller, today: Day) -> Request {
   // Only a crew changes surveys or breaks, and an officer acts and listens only in their own name.
-  // No survey, break or ACK is dated after today.
+  // No survey or break is dated after today, and an ACK is judged by today's date.
   claim if succeeds {
     match result {
       :command(:survey(_, survey)) => caller.role is :crew and survey.day <= today
@@ -23,11 +23,12 @@ pub fn parse(line: [u8], caller: Caller, today: Day) -> Request {
       :command(:retract(_, _) | :remove_break(_, _)) => caller.role is :crew
       :command(:register(_, registration)) => is_officer(caller, registration.officer)
       :command(:withdraw(officer, _)) | :watch(officer) => is_officer(caller, officer)
-      :command(:acknowledge(officer, _, date)) => is_officer(caller, officer) and date <= today
+      :command(:acknowledge_if_due(officer, _, _, day)) =>
+        is_officer(caller, officer) and day == today
       :query(:queue(after)) => is_officer(caller, after.officer)
       :query(:why(_)) => caller.role is :officer
       :query(:surveys(_, _) | :breaks(_)) => true
-      :query(:next_due(_, _) | :parcel_counts) => false
+      :command(:acknowledge(_, _, _)) | :query(:next_due(_, _) | :parcel_counts) => false
     }
   }
 
@@ -71,8 +72,9 @@ pub fn parse(line: [u8], caller: Caller, today: Day) -> Request {
       :query(:why(parse_name(parcel)))
     }
     ["WATCH"] => :watch(caller.officer_name())
-    ["ACK", date, parcel] =>
-      :command(:acknowledge(caller.officer_name(), parse_name(parcel), parse_past_day(date, today)))
+    ["ACK", date, parcel] => :command(
+      :acknowledge_if_due(caller.officer_name(), parse_name(parcel), parse_day(date), today)
+    )
     else => fail Refusal.unknown
   }
 }
@@ -85,8 +87,7 @@ fn parse_name(word: Str) -> Name { Name.of(word) else fail Refusal.bad }
 
 fn parse_day(word: Str) -> Day { (time.Date.read(word) else fail Refusal.bad).day_number() }
 
-// Projections start at the newest survey, so one from the future would put off every warning. An
-// ACK from the future would silence a warning before it's sent.
+// Projections start at the newest survey, so one from the future would put off every warning.
 fn parse_past_day(word: Str, today: Day) -> Day {
   day = parse_day(word)
   if day > today { fail Refusal.future }

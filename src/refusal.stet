@@ -4,7 +4,7 @@ pub type Refusal =
   | bad      // An argument is malformed or out of range.
   | denied   // The token is wrong, or the caller may not do that.
   | busy     // There are too many connections, or too many wrong tokens from this address.
-  | future   // The survey, the break, or the warning that an ACK names, is dated after today.
+  | future   // The survey or the break is dated after today, or the ACK's warning isn't due yet.
   | many     // The transect has as many surveys, breaks or parcels as it can hold.
   | exists   // The parcel is already registered, with other details or by another officer.
   | missing  // There's no such parcel, survey or break.
