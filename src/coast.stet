@@ -14,7 +14,7 @@ import ./outlook { Outlook }
 import ./parcels { Parcel, Parcels, Registration }
 import ./refusal { Refusal }
 import ./transect { ListedSurvey, Transect }
-import ./values { Day, Name, Survey, last_day }
+import ./values { Day, Name, Notice, Survey, last_day }
 
 // A survey works out the date of each parcel on its transect while everyone else waits.
 const max_parcels_per_transect = 1_000
@@ -128,6 +128,7 @@ pub spec fn only_dates_moved(before: Parcels, after: Parcels) -> Bool {
     and every name, was in before.by_name {
       after.by_name.get(name) is some(now)
         and now.registration == was.registration
+        and now.notice == was.notice
         and now.is_acknowledged == (was.is_acknowledged and now.date == was.date)
     }
 }
@@ -263,6 +264,11 @@ pub fn Coast.acknowledge(edit self, officer: Str, name: Name, date: Day, today: 
   @parcels.acknowledge(name)
 }
 
+pub fn Coast.set_notice(edit self, officer: Str, name: Name, notice: Notice) {
+  @check_owner(officer, name)
+  @parcels.set_notice(name, notice)
+}
+
 fn Coast.check_owner(self, officer: Str, name: Name) {
   parcel = @parcels.by_name.get(name) else fail Refusal.missing
   if parcel.registration.officer != officer { fail Refusal.denied }
@@ -332,6 +338,7 @@ pub Coast is state_machine.InRows {
         and @parcels.differs_only_in(old @parcels, name)
         and @parcels.by_name.get(name) is some(now)
         and now.registration == was.registration
+        and now.notice == was.notice
         and now.is_acknowledged == (was.is_acknowledged and now.date == was.date)
     }
 
@@ -352,8 +359,8 @@ pub Coast is state_machine.InRows {
   }
 }
 
-// A snapshot brings back every survey, break and parcel, with its date and its acknowledgment, and
-// nothing else. The server doesn't call this. It's here to be proved.
+// A snapshot brings back every survey, break and parcel, with its date, its notice and its
+// acknowledgment, and nothing else. The server doesn't call this. It's here to be proved.
 pub fn survives_snapshot(coast: Coast) -> ProofOnly<Bool> {
   claim result
 

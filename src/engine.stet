@@ -11,7 +11,7 @@ import ./explanation { Explanation }
 import ./parcels { Deadline, Parcel, Registration, Warning, registered_on }
 import ./refusal { Refusal }
 import ./transect { ListedSurvey }
-import ./values { Day, Name, Survey }
+import ./values { Day, Name, Notice, Survey }
 
 const page_size = 100
 
@@ -25,6 +25,7 @@ pub type Command is Bytes =
   | mark_break(transect: Name, mark: Break)
   | remove_break(transect: Name, day: Day)
   | acknowledge_if_due(officer: Text, parcel: Name, date: Day, today: Day)
+  | set_notice(officer: Text, parcel: Name, notice: Notice)
 
 pub type Answer =
   | surveyed(transect: Name, count_before: Size, survey_count: Size, moves: List<Move>)
@@ -147,8 +148,8 @@ pub fn execute(edit coast: Coast, command: Command) -> Answer {
     only_dates_moved(old coast.parcels, coast.parcels)
   }
 
-  // A new parcel is accepted if its transect has under 1,000, and starts unacknowledged. A repeated
-  // registration is accepted too, and changes nothing.
+  // A new parcel is accepted if its transect has under 1,000, and starts unacknowledged, with no
+  // notice. A repeated registration is accepted too, and changes nothing.
   claim if command is :register(name, registration) {
     if before.get(name) is some(was) {
       succeeds == (was.registration == registration) and identical(coast, old coast)
@@ -158,6 +159,7 @@ pub fn execute(edit coast: Coast, command: Command) -> Answer {
           coast.parcels.by_name.get(name) is some(now)
             and now.registration == registration
             and not now.is_acknowledged
+            and now.notice == 0
         }
     }
   }
@@ -171,6 +173,14 @@ pub fn execute(edit coast: Coast, command: Command) -> Answer {
       }
   }
 
+  // Only its own officer can set its notice, which changes neither its date nor its acknowledgment.
+  claim if command is :set_notice(officer, name, notice) {
+    succeeds == (before.get(name)?.registration.officer == officer)
+      and if succeeds {
+        coast.parcels.by_name.get(name) == Parcel { ..before[name], notice }
+      }
+  }
+
   // Its own officer can always withdraw it, and it then stays out until it's registered again.
   claim if command is :withdraw(officer, name) {
     succeeds == (before.get(name)?.registration.officer == officer)
@@ -181,7 +191,8 @@ pub fn execute(edit coast: Coast, command: Command) -> Answer {
   claim if command is :register(name, _)
       | :withdraw(_, name)
       | :acknowledge(_, name, _)
-      | :acknowledge_if_due(_, name, _, _) {
+      | :acknowledge_if_due(_, name, _, _)
+      | :set_notice(_, name, _) {
     coast.parcels.differs_only_in(old coast.parcels, name)
   }
 
@@ -194,7 +205,9 @@ pub fn execute(edit coast: Coast, command: Command) -> Answer {
   claim every name, was in before {
     if coast.parcels.by_name.get(name) is some(now) {
       now.registration == was.registration
-        and (not now.is_acknowledged or now == was or command.acknowledges(name, now))
+        and (not now.is_acknowledged
+          or (was.is_acknowledged and now.date == was.date)
+          or command.acknowledges(name, now))
     } else {
       command == :withdraw(was.registration.officer, name)
     }
@@ -259,6 +272,10 @@ pub fn execute(edit coast: Coast, command: Command) -> Answer {
     }
     :acknowledge_if_due(officer, parcel, date, today) => {
       coast.acknowledge(officer, parcel, date, today)
+      :done
+    }
+    :set_notice(officer, parcel, notice) => {
+      coast.set_notice(officer, parcel, notice)
       :done
     }
   }

@@ -21,9 +21,10 @@ type Step =
   | register(Officer, Lot, Beach, Level)
   | withdraw(Officer, Lot)
   | acknowledge(Officer, Lot, is_current: Bool, today: Week?)  // An older build logged no day.
+  | set_notice(Officer, Lot, Week)
   | restart
 
-data Plot { registration: Registration, has_heard: Bool = false }
+data Plot { registration: Registration, has_heard: Bool = false, notice: Int = 0 }
 
 data Model {
   surveys: Map<(Name, Day), Distance> = Map(),
@@ -95,6 +96,10 @@ fn Model.apply(edit self, command: Command) -> Bool {
       if date <= today { @plots[lot].has_heard = true }
       return @plots[lot].has_heard
     }
+    :set_notice(officer, lot, notice) => {
+      if not @owns(officer, lot) { return false }
+      @plots[lot].notice = notice
+    }
   }
 
   true
@@ -119,6 +124,7 @@ fn Step.command(self, model: Model) -> Command? {
       week = today else return :acknowledge(officer.name, lot.name, date)
       :acknowledge_if_due(officer.name, lot.name, date, 7 * week)
     }
+    :set_notice(officer, lot, weeks) => :set_notice(officer.name, lot.name, 7 * weeks)
     :restart => none
   }
 }
@@ -161,6 +167,7 @@ fn expect_same_state(coast: Coast, model: Model) {
   for beach in Beach.all { expect_same_record(coast, model, beach.name) }
   for lot in Lot.all {
     expect coast.parcels.by_name.get(lot.name)?.date == model.date(lot.name)
+    expect coast.parcels.by_name.get(lot.name)?.notice == model.plots.get(lot.name)?.notice
   }
 
   for officer in Officer.all {
@@ -244,6 +251,7 @@ test "when memory is short, only a survey, a break or a registration is refused"
   expect not adds_data(:withdraw("ann", "inn"))
   expect not adds_data(:acknowledge("ann", "inn", 0))
   expect not adds_data(:acknowledge_if_due("ann", "inn", 0, 0))
+  expect not adds_data(:set_notice("ann", "inn", 90))
 }
 
 // WHY's figures are floats, which no proof covers.

@@ -14,6 +14,12 @@ pub data Explanation {
 
 // Each line is a key, a space and a value.
 pub fn Explanation.lines(self) -> List<Text> {
+  var lines = @date_lines()
+  if @parcel.notice != 0 { lines.push("notice {@parcel.notice}") }
+  lines
+}
+
+fn Explanation.date_lines(self) -> List<Text> {
   registration = @parcel.registration
   facts: List<Text> = [
     "officer {registration.officer}",

@@ -612,12 +612,15 @@ fn expect_moves(request: Str, reply: Str, moves: [(Str, Str, Str)]) {
     == moves.map(((parcel, from, to)) => move_line(parcel, from, to, "spit"))
 }
 
-// The spit was stable until its jetty was built. The break is one survey short of being in force.
-fn survey_spit_and_mark_jetty() {
+fn survey_spit() {
   for at, position in ["100.2", "99.7", "100.4", "99.8", "100.1", "99.9", "97.2", "93.8", "91.1"] {
     expect send("kim", "SURVEY spit {2015 + at}-06-01 {position}") == "OK {at + 1}"
   }
+}
 
+// The spit was stable until its jetty was built. The break is one survey short of being in force.
+fn survey_spit_and_mark_jetty() {
+  survey_spit()
   expect send("ann", "REGISTER inn spit 82") == "OK 2027-12-10"
   expect send("ann", "REGISTER pier spit 95") == "OK 2023-06-01"
   expect send("bob", "REGISTER farm spit 60") == "OK 2042-02-04"
@@ -820,6 +823,45 @@ test "a break that's malformed, from the future, from an officer or one too many
     expect send("kim", "BREAK cove 2000-01-01 storm") == "ERR many"
     expect send("kim", "BREAK cove 2021-03-01 groin") == "OK 0"
     expect send("kim", "BREAK spit 2019-01-01 sand fill") == "ERR unknown"
+  })
+}
+
+// ## Notice
+
+// Sets the clock back to 2027-01-07, from which inn's date is 337 days off.
+fn register_inn_and_farm() {
+  move_clock(-day * 53)
+  survey_spit()
+  expect send("ann", "REGISTER inn spit 82") == "OK 2027-12-10"
+  expect send("bob", "REGISTER farm spit 75") == "OK 2032-08-01"
+}
+
+test "only a parcel's own officer sets its notice, to a whole number of days up to 3650" {
+  with_server(() => {
+    register_inn_and_farm()
+    for person in ["bob", "kim"] { expect send(person, "NOTICE inn 90") == "ERR denied" }
+    for days in ["3651", "-1", "1.5", "+5", "1e2", "soon", "18446744073709551621"] {
+      expect send("ann", "NOTICE inn {days}") == "ERR bad"
+    }
+
+    expect send("ann", "NOTICE ïnn 90") == "ERR bad"
+    expect send("ann", "NOTICE nowhere 90") == "ERR missing"
+    expect send("ann", "WHY inn").starts_with("OK 11\n")
+    expect send("ann", "NOTICE inn") == "ERR unknown"
+  })
+}
+
+test "a parcel needs no date to have notice, and a withdrawal forgets it" {
+  with_server(() => {
+    expect send("ann", "REGISTER hut cove 10") == "OK unsurveyed"
+    expect send("ann", "NOTICE hut 3650") == "OK"
+    reply = send("ann", "WHY hut")
+    expect reply.starts_with("OK 6\n") and reply.ends_with("\nnotice 3650")
+
+    expect send("ann", "WITHDRAW hut") == "OK"
+    expect send("ann", "NOTICE hut 90") == "ERR missing"
+    expect send("ann", "REGISTER hut cove 10") == "OK unsurveyed"
+    expect send("ann", "WHY hut").starts_with("OK 5\n")
   })
 }
 

@@ -3,13 +3,18 @@ must only panic explicitly
 
 import bytes { Bytes }
 import sorted
-import ./values { Day, Distance, Name, first_day }
+import ./values { Day, Distance, Name, Notice, first_day }
 
 // What an officer says about a parcel.
 pub data Registration is Bytes { officer: Text, transect: Name, setback: Distance }
 
 // It has no date if its transect has too few surveys, or if the band never reaches its setback.
-pub data Parcel is Bytes { registration: Registration, date: Day?, is_acknowledged: Bool = false }
+pub data Parcel is Bytes {
+  registration: Registration,
+  date: Day?,
+  is_acknowledged: Bool = false,
+  notice: Notice = 0,
+}
 
 // A place in the queue. Each officer's deadlines are together, in order of date and then of name.
 pub data Deadline is Ordered { officer: Text, date: Day, parcel: Text }
@@ -175,6 +180,15 @@ pub fn Parcels.acknowledge(edit self, name: Name) {
   edit parcel = @by_name[name]
   if parcel.deadline(name) is some(deadline) { _ = @queue.remove(deadline) }
   parcel.is_acknowledged = true
+}
+
+pub fn Parcels.set_notice(edit self, name: Name, notice: Notice) {
+  require @by_name.has(name)
+
+  claim @by_name.get(name) == Parcel { ..(old @by_name)[name], notice }
+  claim @differs_only_in(old self, name)
+
+  @by_name[name].notice = notice
 }
 
 // ## Reading the queue

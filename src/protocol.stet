@@ -5,7 +5,7 @@ import ./engine { Command, Query }
 import ./parcels { Deadline, Registration }
 import ./refusal { Refusal }
 import ./sign_in { Caller }
-import ./values { Day, Distance, Meters, Name, Survey }
+import ./values { Day, Distance, Meters, Name, Notice, Survey }
 
 pub type Request = command(Command) | query(Query) | watch(officer: Text)
 
@@ -22,7 +22,8 @@ pub fn parse(line: [u8], caller: Caller, today: Day) -> Request {
       :command(:mark_break(_, mark)) => caller.role is :crew and mark.day <= today
       :command(:retract(_, _) | :remove_break(_, _)) => caller.role is :crew
       :command(:register(_, registration)) => is_officer(caller, registration.officer)
-      :command(:withdraw(officer, _)) | :watch(officer) => is_officer(caller, officer)
+      :command(:withdraw(officer, _) | :set_notice(officer, _, _)) | :watch(officer) =>
+        is_officer(caller, officer)
       :command(:acknowledge_if_due(officer, _, _, day)) =>
         is_officer(caller, officer) and day == today
       :query(:queue(after)) => is_officer(caller, after.officer)
@@ -65,6 +66,8 @@ pub fn parse(line: [u8], caller: Caller, today: Day) -> Request {
       :command(:register(parse_name(parcel), registration))
     }
     ["WITHDRAW", parcel] => :command(:withdraw(caller.officer_name(), parse_name(parcel)))
+    ["NOTICE", parcel, days] =>
+      :command(:set_notice(caller.officer_name(), parse_name(parcel), parse_notice(days)))
     ["QUEUE"] => :query(:queue(parcels.start_of_queue(caller.officer_name())))
     ["QUEUE", date, parcel] => :query(:queue(parse_deadline(caller, date, parcel)))
     ["WHY", parcel] => {
@@ -92,6 +95,10 @@ fn parse_past_day(word: Str, today: Day) -> Day {
   day = parse_day(word)
   if day > today { fail Refusal.future }
   day
+}
+
+fn parse_notice(word: Str) -> Notice {
+  Notice.of(word.parse_digits(10) else fail Refusal.bad) else fail Refusal.bad
 }
 
 fn parse_distance(word: Str) -> Distance {

@@ -18,6 +18,9 @@ pub fn date_of(day: Day) -> time.Date { time.Date.from_day_number(day) }
 
 pub fn today() -> Day { time.date(Clock.now()).day_number() }
 
+// How many days before a parcel's date its warning is due.
+pub type Notice = Int where 0 <= it <= 3_650
+
 pub type Meters = Decimal(3)
 
 // How far a point on a transect is from the baseline. It grows seaward.
