@@ -260,13 +260,13 @@ pub fn Coast.acknowledge(edit self, officer: Str, name: Name, date: Day, today: 
   @check_owner(officer, name)
   parcel = @parcels.by_name[name]
   if parcel.date != date { fail Refusal.stale }
-  if not parcel.is_acknowledged and date > today { fail Refusal.future }
+  if not parcel.is_acknowledged and not parcel.is_due(today) { fail Refusal.future }
   @parcels.acknowledge(name)
 }
 
-pub fn Coast.set_notice(edit self, officer: Str, name: Name, notice: Notice) {
+pub fn Coast.set_notice(edit self, officer: Str, name: Name, notice: Notice, today: Day) {
   @check_owner(officer, name)
-  @parcels.set_notice(name, notice)
+  @parcels.set_notice(name, notice, today)
 }
 
 fn Coast.check_owner(self, officer: Str, name: Name) {

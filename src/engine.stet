@@ -25,7 +25,7 @@ pub type Command is Bytes =
   | mark_break(transect: Name, mark: Break)
   | remove_break(transect: Name, day: Day)
   | acknowledge_if_due(officer: Text, parcel: Name, date: Day, today: Day)
-  | set_notice(officer: Text, parcel: Name, notice: Notice)
+  | set_notice(officer: Text, parcel: Name, notice: Notice, today: Day)
 
 pub type Answer =
   | surveyed(transect: Name, count_before: Size, survey_count: Size, moves: List<Move>)
@@ -83,7 +83,9 @@ spec fn Command.acknowledges(self, name: Name, parcel: Parcel) -> Bool {
     and officer == parcel.registration.officer
     and named == name
     and parcel.date == date
-    and if self is :acknowledge_if_due(_, _, _, today) { date <= today or parcel.is_acknowledged }
+    and if self is :acknowledge_if_due(_, _, _, today) {
+      parcel.is_due(today) or parcel.is_acknowledged
+    }
 }
 
 pub fn execute(edit coast: Coast, command: Command) -> Answer {
@@ -174,7 +176,7 @@ pub fn execute(edit coast: Coast, command: Command) -> Answer {
   }
 
   // Only its own officer can set its notice, which changes neither its date nor its acknowledgment.
-  claim if command is :set_notice(officer, name, notice) {
+  claim if command is :set_notice(officer, name, notice, _) {
     succeeds == (before.get(name)?.registration.officer == officer)
       and if succeeds {
         coast.parcels.by_name.get(name) == Parcel { ..before[name], notice }
@@ -192,7 +194,7 @@ pub fn execute(edit coast: Coast, command: Command) -> Answer {
       | :withdraw(_, name)
       | :acknowledge(_, name, _)
       | :acknowledge_if_due(_, name, _, _)
-      | :set_notice(_, name, _) {
+      | :set_notice(_, name, _, _) {
     coast.parcels.differs_only_in(old coast.parcels, name)
   }
 
@@ -274,8 +276,8 @@ pub fn execute(edit coast: Coast, command: Command) -> Answer {
       coast.acknowledge(officer, parcel, date, today)
       :done
     }
-    :set_notice(officer, parcel, notice) => {
-      coast.set_notice(officer, parcel, notice)
+    :set_notice(officer, parcel, notice, today) => {
+      coast.set_notice(officer, parcel, notice, today)
       :done
     }
   }
@@ -290,9 +292,12 @@ pub fn look_up(coast: Coast, query: Query) -> Finding {
     result is :deadlines(page) and coast.parcels.is_page(after, 100, page)
   }
 
-  // A feed is given the officer's earliest warning that's due, and never a withdrawn parcel's.
+  // A feed is given the officer's earliest warning once it's due, and never a withdrawn parcel's.
+  // Notice doesn't hold any warning past its date.
   claim if query is :next_due(officer, today) {
-    result is :due(offer) and coast.parcels.is_next_due(officer, today, offer?.deadline)
+    result is :due(offer)
+      and coast.parcels.is_next_due(officer, today, offer?.deadline)
+      and coast.parcels.is_never_late(officer, today, offer?.deadline)
   }
 
   // WHY is answered from the parcel as it stands, and from its own transect's forecast and breaks.

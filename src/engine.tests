@@ -21,7 +21,7 @@ type Step =
   | register(Officer, Lot, Beach, Level)
   | withdraw(Officer, Lot)
   | acknowledge(Officer, Lot, is_current: Bool, today: Week?)  // An older build logged no day.
-  | set_notice(Officer, Lot, Week)
+  | set_notice(Officer, Lot, notice: Week, today: Week)
   | restart
 
 data Plot { registration: Registration, has_heard: Bool = false, notice: Int = 0 }
@@ -70,6 +70,10 @@ fn Model.queue(self, officer: Str) -> List<(Day, Text)> {
   queue.sorted()
 }
 
+fn Model.is_due(self, lot: Name, today: Day) -> Bool {
+  @date(lot) is some(date) and date - today <= @plots[lot].notice
+}
+
 fn Model.owns(self, officer: Str, lot: Name) -> Bool {
   @plots.get(lot)?.registration.officer == officer
 }
@@ -93,10 +97,10 @@ fn Model.apply(edit self, command: Command) -> Bool {
     }
     :acknowledge_if_due(officer, lot, date, today) => {
       if not @owns(officer, lot) or @date(lot) != date { return false }
-      if date <= today { @plots[lot].has_heard = true }
+      if @is_due(lot, today) { @plots[lot].has_heard = true }
       return @plots[lot].has_heard
     }
-    :set_notice(officer, lot, notice) => {
+    :set_notice(officer, lot, notice, _) => {
       if not @owns(officer, lot) { return false }
       @plots[lot].notice = notice
     }
@@ -124,7 +128,8 @@ fn Step.command(self, model: Model) -> Command? {
       week = today else return :acknowledge(officer.name, lot.name, date)
       :acknowledge_if_due(officer.name, lot.name, date, 7 * week)
     }
-    :set_notice(officer, lot, weeks) => :set_notice(officer.name, lot.name, 7 * weeks)
+    :set_notice(officer, lot, notice, today) =>
+      :set_notice(officer.name, lot.name, 7 * notice, 7 * today)
     :restart => none
   }
 }
@@ -182,7 +187,13 @@ fn expect_same_state(coast: Coast, model: Model) {
     for today in [0, 14, 28, 60] {
       :due(due) =
         look_up(coast, :next_due(officer.name, today)) else panic("that query finds what's due")
-      expect due?.deadline.parcel == queue.first_where(((date, _)) => date <= today)?.1
+      expect due?.deadline.parcel
+        == queue.first_items(1).first_where(((_, lot)) => model.is_due(lot, today))?.1
+
+      // Whatever would be offered without notice still is.
+      if queue.first_where(((date, _)) => date <= today) is some((_, lot)) {
+        expect due?.deadline.parcel == lot
+      }
     }
   }
 }
@@ -251,7 +262,7 @@ test "when memory is short, only a survey, a break or a registration is refused"
   expect not adds_data(:withdraw("ann", "inn"))
   expect not adds_data(:acknowledge("ann", "inn", 0))
   expect not adds_data(:acknowledge_if_due("ann", "inn", 0, 0))
-  expect not adds_data(:set_notice("ann", "inn", 90))
+  expect not adds_data(:set_notice("ann", "inn", 90, 0))
 }
 
 // WHY's figures are floats, which no proof covers.

@@ -1,7 +1,7 @@
 // These tests run the real main on a simulated network, disk and clock. Each starts on 2027-03-01.
 import tasks
 import server/scenarios {
-  checkpoint, day, move_clock, close, power_loss, send_sigterm, set_disk_fault, start, wait,
+  checkpoint, day, kill, move_clock, close, power_loss, send_sigterm, set_disk_fault, start, wait,
   write_bytes, write_bytes_until,
 }
 import ./forecast { Forecast }
@@ -865,6 +865,106 @@ test "a parcel needs no date to have notice, and a withdrawal forgets it" {
   })
 }
 
+test "a warning is due once its date is within its notice" {
+  with_server(() => {
+    register_inn_and_farm()
+    for name in ["ann", "bob"] { expect send(name, "WATCH") == "OK" }
+    expect send("ann", "NOTICE inn 336") == "OK"
+    expect receive("ann") == ""
+    expect send("ann", "ACK 2027-12-10 inn") == "ERR future"
+
+    since = checkpoint()
+    expect send("ann", "NOTICE inn 337") == "OK\nWARNING 2027-12-10 inn"
+    expect receive("bob") == ""
+    expect since.log_lines() == [`info: warning sent parcel="inn" date="2027-12-10" officer="ann"`]
+    expect send("ann", "QUEUE") == "OK 1\n2027-12-10 inn"
+    reply = send("ann", "WHY inn")
+    expect reply.starts_with("OK 12\n") and reply.ends_with("\nnotice 337")
+    expect why("inn", "date") == "2027-12-10" and why("inn", "acknowledged") == "no"
+  })
+}
+
+test "shorter notice puts a warning off, and one that's acknowledged isn't sent again" {
+  with_server(() => {
+    register_inn_and_farm()
+    expect send("ann", "WATCH") == "OK"
+    expect send("ann", "NOTICE inn 337") == "OK\nWARNING 2027-12-10 inn"
+    expect send("ann", "NOTICE inn 0") == "OK"
+    expect send("ann", "ACK 2027-12-10 inn") == "ERR future"
+    expect send("ann", "WHY inn").starts_with("OK 11\n")
+
+    expect send("ann", "NOTICE inn 365") == "OK\nWARNING 2027-12-10 inn"
+    expect send("ann", "ACK 2027-12-10 inn") == "OK"
+    expect send("ann", "QUEUE") == "OK 0"
+    expect send("ann", "NOTICE inn 30") == "OK"
+    expect send("ann", "ACK 2027-12-10 inn") == "OK"
+    expect send("ann", "NOTICE inn 365") == "OK"
+    expect why("inn", "acknowledged") == "yes"
+    move_clock(day * 337)
+    expect receive("ann") == ""
+  })
+}
+
+test "a parcel keeps its notice through a moved date, a repeated REGISTER and a restart" {
+  is_clean = each(false, true)
+  with_server(() => {
+    register_inn_and_farm()
+    expect send("ann", "WATCH") == "OK"
+    expect send("ann", "NOTICE inn 365") == "OK\nWARNING 2027-12-10 inn"
+    expect send("ann", "ACK 2027-12-10 inn") == "OK"
+    expect_moves("SURVEY spit 2023-06-01 91.5", "OK 9", [
+      ("inn", "2027-12-10", "2028-04-30"),
+      ("farm", "2032-08-01", "2033-02-04"),
+    ])
+    expect receive("ann") == "" and why("inn", "notice") == "365"
+    expect send("ann", "ACK 2027-12-10 inn") == "ERR stale"
+    expect send("ann", "ACK 2028-04-30 inn") == "ERR future"
+    expect send("ann", "ACK 2033-02-04 farm") == "ERR denied"
+    expect send("ann", "NOTICE inn 730") == "OK\nWARNING 2028-04-30 inn"
+
+    expect send("ann", "REGISTER inn spit 82") == "OK 2028-04-30"
+    expect send("kim", "BREAK spit 2022-01-01 storm") == "OK 9"
+    if is_clean { send_sigterm() } else { power_loss() }
+    restart()
+    expect send("ann", "WATCH") == "OK\nWARNING 2028-04-30 inn"
+    expect send("bob", "WATCH") == "OK"
+    reply = send("ann", "WHY inn")
+    expect reply.starts_with("OK 15\n") and reply.ends_with("\nbreaks-waiting 1\nnotice 730")
+    expect send("ann", "ACK 2028-04-30 inn") == "OK"
+    kill()
+    restart()
+    expect send("ann", "QUEUE") == "OK 0"
+  })
+}
+
+test "a warning that comes within its notice at midnight is sent within ten seconds" {
+  with_server(() => {
+    register_inn_and_farm()
+    expect send("kim", "SURVEY spit 2023-06-01 91.5") == "OK 9"
+    expect send("bob", "WATCH") == "OK"
+    expect send("bob", "NOTICE farm 2219") == "OK"
+    expect receive("bob") == ""
+    move_clock(day)
+    expect write_bytes("bob", "", 10s).bytes() == "WARNING 2033-02-04 farm\n"
+    expect send("bob", "ACK 2033-02-04 farm") == "OK"
+  })
+}
+
+test "notice sends no warning ahead of an earlier date, and holds none back" {
+  with_server(() => {
+    register_three()
+    expect send("ann", "WATCH") == "OK"
+    for parcel in ["inn", "farm"] { expect send("ann", "NOTICE {parcel} 90") == "OK" }
+    expect receive("ann") == ""
+    expect send("ann", "ACK 2027-03-11 camp") == "ERR future"
+    expect send("ann", "ACK 2027-03-21 farm") == "OK"
+
+    move_clock(day * 10)
+    expect receive("ann") == "WARNING 2027-03-11 camp"
+    expect send("ann", "ACK 2027-03-11 camp") == "OK\nWARNING 2027-03-31 inn"
+  })
+}
+
 // ## Officers who have left
 
 // Starts the server with these settings, and returns the lines that it logs about silent parcels.
@@ -1097,6 +1197,18 @@ test "whatever happens between two looks, a watcher is sent the front of the que
     front = send("ann", "QUEUE").lines().get(1).map(line => "WARNING {line}") else ""
     has_left_queue = picks.any(pick => pick < 4)
     expect receive("desk") == if has_left_queue { front } else { "" }
+  })
+}
+
+// Camp's date is ten days off.
+test "a warning that notice puts off is sent again, however soon, and one that stays due isn't" {
+  days = each(0, 9, 10, 90)
+  with_server(() => {
+    register_three()
+    expect send("ann", "NOTICE camp 30") == "OK"
+    expect watch_as_ann("desk") == "OK\nWARNING 2027-03-11 camp"
+    send_during_one_sync(["NOTICE camp {days}", "NOTICE camp 30"])
+    expect receive("desk") == if days < 10 { "WARNING 2027-03-11 camp" } else { "" }
   })
 }
 

@@ -19,13 +19,20 @@ pub data Parcel is Bytes {
 // A place in the queue. Each officer's deadlines are together, in order of date and then of name.
 pub data Deadline is Ordered { officer: Text, date: Day, parcel: Text }
 
-// A deadline gets a new serial number each time that it joins the queue. So one that has left and
-// come back can be told from one that never left. The numbers aren't saved.
+// A deadline gets a new serial number each time that it joins the queue, or that notice puts it
+// off. So one that has left and come back can be told from one that never left. The numbers aren't
+// saved.
 pub data Warning { deadline: Deadline, serial: u64 }
 
 fn Parcel.deadline(self, name: Name) -> Deadline? {
   if @is_acknowledged { return none }
   Deadline { officer: @registration.officer, date: try @date, parcel: name }
+}
+
+pub fn Parcel.is_due(self, today: Day) -> Bool {
+  claim result == (@date is some(date) and date - today <= @notice)
+
+  @date is some(date) and date <= today + @notice
 }
 
 // An officer's warnings go in order of date, and then of name.
@@ -182,13 +189,19 @@ pub fn Parcels.acknowledge(edit self, name: Name) {
   parcel.is_acknowledged = true
 }
 
-pub fn Parcels.set_notice(edit self, name: Name, notice: Notice) {
+pub fn Parcels.set_notice(edit self, name: Name, notice: Notice, today: Day) {
   require @by_name.has(name)
 
   claim @by_name.get(name) == Parcel { ..(old @by_name)[name], notice }
   claim @differs_only_in(old self, name)
 
-  @by_name[name].notice = notice
+  edit parcel = @by_name[name]
+  parcel.notice = notice
+
+  // A watcher that had this warning has to be sent it again, even if it's due by the next look.
+  if not parcel.is_due(today) and parcel.deadline(name) is some(deadline) {
+    _ = @queue.put(deadline, next_serial(edit @last_serial))
+  }
 }
 
 // ## Reading the queue
@@ -201,14 +214,37 @@ pub spec fn Parcels.owes(self, officer: Str, warning: Deadline) -> Bool {
     and parcel.is_owed(officer, warning.date)
 }
 
-// The offer is owed and isn't early. If any warning is due then one is offered, ahead of the rest.
+// The warning is owed, and is ahead of all the officer's others, whether they're due or not.
+pub spec fn Parcels.is_first(self, officer: Str, warning: Deadline) -> Bool {
+  @owes(officer, warning) and every name, parcel in @by_name {
+    if parcel.date is some(date) and parcel.is_owed(officer, date) {
+      warning.parcel == name or warning.is_ahead_of(date, name)
+    }
+  }
+}
+
+// The offer is the officer's first warning, and it's made just if that one is due.
 pub spec fn Parcels.is_next_due(self, officer: Str, today: Day, offer: Deadline?) -> Bool {
-  (if offer is some(warning) { @owes(officer, warning) and warning.date <= today })
+  (if offer is some(warning) {
+    @is_first(officer, warning) and @by_name[warning.parcel].is_due(today)
+  })
     and every name, parcel in @by_name {
-      if parcel.date is some(date) and date <= today and parcel.is_owed(officer, date) {
-        offer is some(first) and (first.parcel == name or first.is_ahead_of(date, name))
+      if parcel.date is some(date)
+          and parcel.is_due(today)
+          and @is_first(officer, Deadline { officer, date, parcel: name }) {
+        offer is not none
       }
     }
+}
+
+// Once a parcel's own date has come, its warning or an earlier one is offered, whatever notice any
+// parcel has.
+pub spec fn Parcels.is_never_late(self, officer: Str, today: Day, offer: Deadline?) -> Bool {
+  every name, parcel in @by_name {
+    if parcel.date is some(date) and date <= today and parcel.is_owed(officer, date) {
+      offer is some(first) and (first.parcel == name or first.is_ahead_of(date, name))
+    }
+  }
 }
 
 // The page lists warnings that are owed, in order. It leaves out only those that come before
@@ -231,13 +267,15 @@ pub spec fn Parcels.is_page(self, after: Deadline, max_count: Int, page: [Deadli
     }
 }
 
-// Returns the warning that the officer should be sent now.
+// Returns the warning that the officer should be sent now. Warnings go in order of their dates, so
+// one that's due by its notice still waits for an earlier one that isn't.
 pub fn Parcels.next_due(self, officer: Str, today: Day) -> Warning? {
   claim @is_next_due(officer, today, result?.deadline)
+  claim @is_never_late(officer, today, result?.deadline)
 
   var entries = @queue.iter().at_least(start_of_queue(officer))
   front = try entries.next()
-  if front.key.officer != officer or front.key.date > today { return none }
+  if front.key.officer != officer or not @by_name[front.key.parcel].is_due(today) { return none }
   Warning { deadline: front.key, serial: front.value }
 }
 
