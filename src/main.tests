@@ -1212,6 +1212,24 @@ test "a warning that notice puts off is sent again, however soon, and one that s
   })
 }
 
+test "when shorter notice races an ACK, the warning is acknowledged or still comes on its day" {
+  with_server(() => {
+    register_three()
+    expect send("ann", "NOTICE camp 10") == "OK"
+    expect watch_as_ann("desk") == "OK\nWARNING 2027-03-11 camp"
+    (notice_reply, ack_reply) = simulate(
+      only: [],
+      () => tasks.all(
+        () => send("ann", "NOTICE camp 0"),
+        () => send("desk", "ACK 2027-03-11 camp"),
+      ),
+    )
+    expect notice_reply == "OK"
+    move_clock(day * 10)
+    expect (ack_reply, receive("desk")) is ("OK", "") | ("ERR future", "WARNING 2027-03-11 camp")
+  })
+}
+
 // These run many times, each with a crash, a power loss, a full disk or a failed sync at another
 // point inside `simulate`.
 test "whatever fails, a survey moves all of its dates or none, and a confirmed one is kept" {
@@ -1243,6 +1261,17 @@ test "whatever fails, a break comes with all of its dates or none, and a confirm
     reconnect("ann")
     state = "{send("ann", "BREAKS spit")}\n{send("ann", "QUEUE")}"
     expect state == after or (state == before and reply != confirmation)
+  })
+}
+
+test "whatever fails, a confirmed notice is kept, and no date changes" {
+  with_server(() => {
+    register_three()
+    reply = simulate(() => send("ann", "NOTICE camp 10"))
+    reconnect("ann")
+    notice = why("camp", "notice")
+    expect notice == "10" or (notice is none and reply != "OK")
+    expect send("ann", "QUEUE") == "OK 3\n2027-03-11 camp\n2027-03-21 farm\n2027-03-31 inn"
   })
 }
 
@@ -1302,18 +1331,20 @@ test "whatever fails while a snapshot is taken, every confirmed write comes back
 
 type Lot = camp | farm | inn
 type Centimeters = Int where 0 <= it <= 4
+type Days = Int where 0 <= it <= 4
 
 type Action =
   | survey(daily_retreat: Centimeters)
   | register(Lot, margin: Centimeters)
   | withdraw(Lot)
+  | notice(Lot, Days)
   | acknowledge
   | next_day
   | restart(is_clean: Bool)
 
 type Actions = List<Action> where it.size <= 20
 
-data Plot { margin: Centimeters, has_heard: Bool = false }
+data Plot { margin: Centimeters, has_heard: Bool = false, notice: Days = 0 }
 
 // Its dates are days of March.
 data Model { today: Int = 1, daily_retreat: Centimeters = 1, plots: Map<Text, Plot> = Map() }
@@ -1334,7 +1365,10 @@ fn Model.queue(self) -> List<(Int, Text)> {
   queue.sorted()
 }
 
-fn Model.due(self) -> (Int, Text)? { @queue().first_where(((date, _)) => date <= @today) }
+fn Model.due(self) -> (Int, Text)? {
+  (date, lot) = try @queue().first()
+  if date - @today <= @plots[lot].notice { (date, lot) } else { none }
+}
 
 // Takes the action in both. Ann's requests go on her first connection, which doesn't watch.
 fn Model.act(edit self, action: Action) {
@@ -1356,6 +1390,11 @@ fn Model.act(edit self, action: Action) {
     :withdraw(lot) => {
       was_registered = @plots.swap_remove(lot.name) is not none
       expect send("ann", "WITHDRAW {lot.name}") == if was_registered { "OK" } else { "ERR missing" }
+    }
+    :notice(lot, days) => {
+      expect send("ann", "NOTICE {lot.name} {days}")
+        == if @plots.has(lot.name) { "OK" } else { "ERR missing" }
+      if edit @plots.get(lot.name) is some(plot) { plot.notice = days }
     }
     :acknowledge => if @due() is some((date, lot)) {
       expect send("ann", "ACK {march(date)} {lot}") == "OK"

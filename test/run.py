@@ -110,6 +110,16 @@ try:
     assert Client("CREW").send(f"SURVEY north {OLDEST} -9000") == str(SURVEYS)
     assert officer.queue() == expected
 
+    # These parcels' dates are five to nine years off, so only their notice brings them due.
+    today = datetime.date.today()
+    for age, position in [(100, 101), (0, 100)]:
+        Client("CREW").send(f"SURVEY south {today - datetime.timedelta(age + 1)} {position}")
+    early = []
+    for lot in range(PARCELS):
+        date = officer.send(f"REGISTER far-{lot} south {80 - lot / 100:.2f}")
+        officer.send(f"NOTICE far-{lot} 3650")
+        early.append(f"{date} far-{lot}")
+
     server.terminate()
     assert server.wait(30) == 0, "the server didn't stop cleanly"
     server = start_server()
@@ -121,11 +131,11 @@ try:
     assert usage == ["unused"] * unused + ["used"] * (SURVEYS - unused)
 
     officer.send("WATCH")
-    for warning in expected:
+    for warning in expected + early:
         assert officer.receive() == f"WARNING {warning}"
         officer.send(f"ACK {warning}")
     assert officer.queue() == []
-    assert open("server.log").read().count("warning sent") == PARCELS
+    assert open("server.log").read().count("warning sent") == 2 * PARCELS
 finally:
     server.kill()
     server.wait()
