@@ -15,7 +15,8 @@ and the forecast starts afresh from there. NOTES.md has the other rules.
 Each variable is a comma-separated list of `name:token`. Use random tokens of 16 bytes or more. There's
 no TLS, so keep the server on a network that you trust. It logs each warning that it sends, and each
 date that a survey or a break moves, to standard error. Stop it with SIGTERM before you change builds.
-A build from before breaks can't open a folder that holds any.
+A build from before notice can't open a folder once this one has saved a parcel there, even with no
+notice, so copy the folder first if you may want to go back.
 
 Parcels belong to a name in `OFFICER_TOKENS`, and stay that name's if it's dropped. The server still
 starts, and each time it logs `nobody is warned of these parcels`, with the `officer` and their number of
@@ -74,10 +75,11 @@ A request is one line, and the first has to be `CREW token` or `OFFICER token`.
 | Either | `BREAKS transect` | `OK n`, and n lines of `date cause state`, oldest first |
 | Officer | `REGISTER parcel transect meters` | `OK` and its date, or else `never`, `undetermined` or `unsurveyed` |
 | Officer | `WITHDRAW parcel` | `OK`. To change a setback, withdraw it and register it again |
+| Officer | `NOTICE parcel days` | `OK`. Your parcel's warning is now due that many days before its date, from 0 to 3650 |
 | Officer | `QUEUE [date parcel]` | `OK n`, and n lines of `date parcel`: your next 100 unacknowledged dates, after the one given |
 | Officer | `WHY parcel` | `OK n`, and n lines as above. `band` has a day, then the landward edge, the center and the seaward edge |
 | Officer | `WATCH` | `OK`. From then on, `WARNING date parcel` can come between replies |
-| Officer | `ACK date parcel` | `OK`. It takes that warning out of your queue |
+| Officer | `ACK date parcel` | `OK`. It takes that warning out of your queue. It has to be due, or acknowledged already |
 
 **A parcel without a date** isn't queued or warned of. It's `unsurveyed` if its transect has no surveys,
 and `undetermined` if it has just one, which is seaward of the setback. Neither means that it's safe.
@@ -91,10 +93,17 @@ replies to `SURVEY` and `RETRACT`. A transect needs no surveys to have breaks. W
 ends with `surveys-used n`, then `break date cause` or `break none`, and `breaks-waiting n`. Its `surveys`
 line counts them all, and its other figures come from those used.
 
-**Warnings come one at a time.** You're sent the earliest of yours that's due, and the next after you
+**Warnings come one at a time.** You're sent the earliest of yours once it's due, and the next after you
 `ACK` it. Until then it stays in the queue, so you may get it again, as when you reconnect. Whenever a
 parcel's date changes, that's a new warning. Only the officer who registered a parcel is warned of it,
-or can withdraw it.
+or can withdraw it. A refused `ACK` gets the first that applies of `missing`, `denied`, `stale` and
+`future`.
+
+**Notice** makes a warning due once its date is at most that many days after today. It's the same warning,
+with the parcel's own date, so once it's acknowledged it isn't sent again on the day. A parcel starts with
+0 days, needs no date to have notice, and keeps it until it's withdrawn. If it isn't 0, `WHY` has
+`notice days` as its very last line. Warnings still go in order of their dates, so **to hear of a parcel
+in good time, give notice to those ahead of it in your `QUEUE` too.**
 
 Dates are `YYYY-MM-DD` in UTC, and a survey or a break can't be dated after today. Meters have up to
 three decimals, within ±100,000. A name or a cause is 1 to 64 ASCII characters, with no spaces or control
@@ -135,26 +144,31 @@ The proofs take it that memory doesn't run out, and rely on the claims of Stet's
   other survey is lost or made up. The answer lists each date that moved, once.
 - The same goes for marking and removing a break, whose answer also has the number of surveys used.
   Neither loses or changes a survey, and no other command changes a break.
-- A new parcel is registered unless its transect is full. Its own officer's `WITHDRAW`, or `ACK` of its
-  current date, is accepted and takes effect. None of the three touches another parcel.
+- A new parcel is registered unless its transect is full. Its own officer's `WITHDRAW` or `NOTICE` is
+  accepted and takes effect, and so is their `ACK` of its current date, just if that's due or already
+  acknowledged. None of the four touches another parcel.
+- A parcel starts with no notice, and only its own officer's `NOTICE` changes that. Setting notice changes
+  neither its date nor whether it's acknowledged.
 - A withdrawn parcel stays out until it's registered again. No command removes a parcel but its own
   officer's `WITHDRAW`, and none marks it acknowledged but their `ACK`. It then stays acknowledged until
   its date moves, and no longer.
 - A refused command changes nothing.
 - Only a crew changes surveys or breaks, and an officer acts only in their own name, given who signed in.
-  No survey, break or `ACK` that's dated after today gets through.
+  No survey or break that's dated after today gets through.
 - A command gets its `OK` only after the state machine has run and saved it.
 - No command or query overflows, panics or runs forever in the engine. That leaves out a queue of 2^48
   dates, and running out of stack in the library that multiplies big numbers.
 
 **Warnings**
-- The warning that the engine finds for an officer is due, and is for a registered parcel of theirs,
-  with its current date. It's the first of their unacknowledged dates, with ties in order of name, and if
-  any is due, one is found.
+- The warning that the engine finds for an officer is for a registered parcel of theirs, with its current
+  date. It's the first of their unacknowledged dates, with ties in order of name, and it's found just if
+  it's due, by its parcel's notice.
+- Notice makes no warning late: once an unacknowledged date has come, the engine finds that warning or
+  one ahead of it, whatever notice any parcel has.
 - Each time that a watching connection looks, it sends that warning unless its last look found the
   same one, and it sends no other. When it looks is only tested, and so is that a warning which left the
-  queue and came back counts as new. A change on another connection can come between the look and the
-  send.
+  queue, or was put off by shorter notice, counts as new when it's back. A change on another connection
+  can come between the look and the send.
 - The engine's page for `QUEUE` has the officer's next 100 unacknowledged dates, in that order, and
   skips none. `WHY` is answered from the parcel and its transect's current forecast.
 
@@ -164,17 +178,18 @@ The proofs take it that memory doesn't run out, and rely on the claims of Stet's
   tested, and so are the lines' wording and order, and that nobody else is named.
 
 **Snapshots**
-- Restoring a snapshot's rows gives the same surveys, breaks, parcels, dates and acknowledgments, and
-  nothing else. Writing those rows to the disk and reading them back is only tested.
+- Restoring a snapshot's rows gives the same surveys, breaks, parcels, dates, notice and
+  acknowledgments, and nothing else. Writing those rows to the disk and reading them back is only tested.
 
 ## What's checked as it runs
-- Names, dates and distances are checked against their ranges as they're read, from a client or the disk.
+- Names, dates, distances and days of notice are checked against their ranges as they're read, from a
+  client or the disk.
 - A snapshot with a parcel twice, or with a transect's surveys or breaks out of order or over the limit,
   stops the server from starting. That the server's own snapshots pass this check is only tested.
 
 ## What's only tested
 - That each t in the table covers 95%, and the rounded figures that `WHY` shows.
-- That a request's words become the right names, dates and distances, that sign-in finds the right
+- That a request's words become the right names, dates and numbers, that sign-in finds the right
   caller, and the wording of the replies, the warnings and the log, including which `ERR` is sent.
 - That today's date is read rightly from the clock.
 - That main joins these parts together, and that a watcher looks again after each change and each
@@ -183,8 +198,8 @@ The proofs take it that memory doesn't run out, and rely on the claims of Stet's
 - That confirmed writes survive shutdowns, kills, power failures and disk faults, and that clients can
   act at the same time.
 - That a full server answers `ERR busy` and keeps serving its watchers. test/full_server.py fills it.
-- The largest sizes. test/run.py has a transect with 1,000 parcels and 100 breaks, and
-  slow/full_transect.sh, which you run by hand, also gives it 100,000 surveys.
+- The largest sizes. test/run.py has a transect with 1,000 parcels and 100 breaks, and another whose
+  1,000 all have notice. slow/full_transect.sh, which you run by hand, gives the first 100,000 surveys.
 
 ## The code
 forecast.stet has the statistics, transect.stet the surveys and breaks, and parcels.stet the queue.
