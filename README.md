@@ -115,7 +115,8 @@ the connection after those two, after `busy` or `unknown`, and after a failed si
 reply, a write may or may not have been saved, and it's safe to send it again.
 
 ## What's proved
-The proofs take it that memory doesn't run out, and rely on the claims of Stet's own libraries.
+The proofs take it that memory doesn't run out, and rely on the claims of Stet's own libraries. Most are
+about the *engine*, which holds the data and runs each request once it's been parsed.
 
 **Dates**
 - A transect's line is the least-squares line of the surveys that it uses, and is level if there's only
@@ -123,10 +124,10 @@ The proofs take it that memory doesn't run out, and rely on the claims of Stet's
   table itself is only tested.
 - A parcel's date is the one described at the top. It's never later than the central estimate's date,
   which also counts from the newest survey's day, and it's only `never` if that is too.
-- Given its transect's number of surveys, a parcel is `never` only if at least two are used, and their
-  line and band stay clear of its setback. It's `undetermined` just if there's one, seaward of the
-  setback, and `unsurveyed` just if there are none. That replies and the log use the right number is
-  only tested.
+- A parcel is `never` only if at least two surveys are used, and their line and band stay clear of its
+  setback. It's `undetermined` just if its transect has one survey, seaward of the setback, and
+  `unsurveyed` just if it has none. That replies and the log show the right one of these words is only
+  tested.
 - After any change, every parcel's date comes from the surveys that its transect uses now.
 - Transects with the same surveys and breaks have the same line and band, however those arrived.
 
@@ -139,20 +140,22 @@ The proofs take it that memory doesn't run out, and rely on the claims of Stet's
   Its page for `SURVEYS` has the next 100, skips none, and says rightly which are used. `WHY` is given
   that list of breaks, and the number of all the surveys. Making its lines from those is only tested.
 
-**Commands,** from when they're parsed until the engine answers
-- A survey is recorded unless its transect is full, and a retraction removes the one that it names. No
-  other survey is lost or made up. The answer lists each date that moved, once.
-- The same goes for marking and removing a break, whose answer also has the number of surveys used.
+**Commands,** from when they're parsed until the engine answers. A failing disk can still give any of them
+`ERR down`.
+- A survey replaces one of the same date, or else is added unless its transect is full. A retraction
+  removes the one that it names. No other survey is lost or made up. The engine reports each date that
+  moved, once, for the log.
+- The same goes for marking and removing a break, and the engine also reports the number of surveys used.
   Neither loses or changes a survey, and no other command changes a break.
-- A new parcel is registered unless its transect is full. Its own officer's `WITHDRAW` or `NOTICE` is
-  accepted and takes effect, and so is their `ACK` of its current date, just if that's due or already
-  acknowledged. None of the four touches another parcel.
+- A new parcel is registered unless its transect is full. Its own officer can always withdraw it or set
+  its notice. Their `ACK` is accepted just if it names the parcel's current date, and that warning is due
+  or already acknowledged. None of these touches another parcel.
 - A parcel starts with no notice, and only its own officer's `NOTICE` changes that. Setting notice changes
   neither its date nor whether it's acknowledged.
 - A withdrawn parcel stays out until it's registered again. No command removes a parcel but its own
   officer's `WITHDRAW`, and none marks it acknowledged but their `ACK`. It then stays acknowledged until
   its date moves, and no longer.
-- A refused command changes nothing.
+- A command that the engine refuses changes nothing.
 - Only a crew changes surveys or breaks, and an officer acts only in their own name, given who signed in.
   No survey or break that's dated after today gets through.
 - A command gets its `OK` only after the state machine has run and saved it.
@@ -160,15 +163,14 @@ The proofs take it that memory doesn't run out, and rely on the claims of Stet's
   dates, and running out of stack in the library that multiplies big numbers.
 
 **Warnings**
-- The warning that the engine finds for an officer is for a registered parcel of theirs, with its current
-  date. It's the first of their unacknowledged dates, with ties in order of name, and it's found just if
-  it's due, by its parcel's notice.
-- Notice makes no warning late: once an unacknowledged date has come, the engine finds that warning or
-  one ahead of it, whatever notice any parcel has.
-- Each time that a watching connection looks, it sends that warning unless its last look found the
-  same one, and it sends no other. When it looks is only tested, and so is that a warning which left the
-  queue, or was put off by shorter notice, counts as new when it's back. A change on another connection
-  can come between the look and the send.
+- The engine offers an officer only their earliest unacknowledged date, with ties in order of name, and
+  offers it just if it's due. It's always the current date of a registered parcel of theirs.
+- Notice holds no warning past its own date. From that day until it's acknowledged, the engine offers it
+  or one ahead of it. You may still get less notice than you asked for, if an earlier date isn't due yet.
+- Each time that a watching connection checks, it sends the warning on offer, unless its last check found
+  the same one. It sends no other, though a change on another connection can come between the check and
+  the send. That a warning is sent again after it has left the queue, or been put off by shorter notice,
+  is only tested.
 - The engine's page for `QUEUE` has the officer's next 100 unacknowledged dates, in that order, and
   skips none. `WHY` is answered from the parcel and its transect's current forecast.
 
@@ -178,8 +180,8 @@ The proofs take it that memory doesn't run out, and rely on the claims of Stet's
   tested, and so are the lines' wording and order, and that nobody else is named.
 
 **Snapshots**
-- Restoring a snapshot's rows gives the same surveys, breaks, parcels, dates, notice and
-  acknowledgments, and nothing else. Writing those rows to the disk and reading them back is only tested.
+- A snapshot restores exactly the surveys, breaks, parcels, dates, notice and acknowledgments that it was
+  made from. Writing it to the disk and reading it back is only tested.
 
 ## What's checked as it runs
 - Names, dates, distances and days of notice are checked against their ranges as they're read, from a
@@ -192,7 +194,8 @@ The proofs take it that memory doesn't run out, and rely on the claims of Stet's
 - That a request's words become the right names, dates and numbers, that sign-in finds the right
   caller, and the wording of the replies, the warnings and the log, including which `ERR` is sent.
 - That today's date is read rightly from the clock.
-- That main joins these parts together, and that a watcher looks again after each change and each
+- That `WATCH` and `QUEUE` ask the engine about the officer who signed in, and so show nobody else's dates.
+- That main joins these parts together, and that a watcher checks again after each change and each
   midnight. The whole server is compared with a plain model, across restarts. That model has no breaks,
   but the engine's does.
 - That confirmed writes survive shutdowns, kills, power failures and disk faults, and that clients can
