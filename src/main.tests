@@ -965,6 +965,89 @@ test "notice sends no warning ahead of an earlier date, and holds none back" {
   })
 }
 
+// ## Notice that brings earlier warnings forward
+
+test "notice brings forward a warning that's two days ahead of it, or has the same date" {
+  (lot, setback, date) = each(("shed", "75.01", "2032-07-30"), ("cabin", "75", "2032-08-01"))
+  with_server(() => {
+    move_clock(-day * 53)
+    survey_spit()
+    expect send("ann", "REGISTER {lot} spit {setback}") == "OK {date}"
+    expect send("ann", "REGISTER farm spit 75") == "OK 2032-08-01"
+    expect send("ann", "WATCH") == "OK"
+    expect send("ann", "NOTICE farm 3650") == "OK\nWARNING {date} {lot}"
+    expect send("ann", "ACK {date} {lot}") == "OK\nWARNING 2032-08-01 farm"
+    expect send("ann", "ACK 2032-08-01 farm") == "OK"
+    move_clock(day * 3_650)
+    expect receive("ann") == ""
+  })
+}
+
+// Sets the clock back to 2027-01-07, from which barn's date is 586 days off. Both officers watch.
+fn register_six_on_spit() {
+  move_clock(-day * 53)
+  survey_spit()
+  expect send("ann", "REGISTER inn spit 82") == "OK 2027-12-10"
+  expect send("ann", "REGISTER barn spit 81") == "OK 2028-08-15"
+  expect send("ann", "REGISTER farm spit 75") == "OK 2032-08-01"
+  for lot in ["a", "b", "c"] {
+    expect send("bob", "REGISTER {lot} spit 82") == "OK 2027-12-10"
+  }
+
+  for name in ["ann", "bob"] { expect send(name, "WATCH") == "OK" }
+}
+
+test "notice brings forward only its own officer's warnings, and only those ahead of it" {
+  with_server(() => {
+    register_six_on_spit()
+    explanation = send("ann", "WHY inn")
+    expect send("ann", "NOTICE barn 585") == "OK"
+    expect receive("ann") == ""
+    expect send("ann", "ACK 2027-12-10 inn") == "ERR future"
+
+    expect send("ann", "NOTICE barn 586") == "OK\nWARNING 2027-12-10 inn"
+    expect send("ann", "WHY inn") == explanation and explanation.starts_with("OK 11\n")
+    expect send("ann", "ACK 2032-08-01 farm") == "ERR future"
+    expect receive("bob") == ""
+    expect send("bob", "ACK 2027-12-10 a") == "ERR future"
+  })
+}
+
+test "a warning that was brought forward can be put off, and comes back after a restart" {
+  is_clean = each(false, true)
+  with_server(() => {
+    register_six_on_spit()
+    expect send("ann", "NOTICE barn 586") == "OK\nWARNING 2027-12-10 inn"
+    expect send("ann", "NOTICE barn 0") == "OK"
+    expect send("ann", "ACK 2027-12-10 inn") == "ERR future"
+    expect send("ann", "NOTICE barn 730") == "OK\nWARNING 2027-12-10 inn"
+
+    if is_clean { send_sigterm() } else { power_loss() }
+    restart()
+    expect send("bob", "WATCH") == "OK"
+    expect send("ann", "WATCH") == "OK\nWARNING 2027-12-10 inn"
+    expect send("ann", "ACK 2027-12-10 inn") == "OK\nWARNING 2028-08-15 barn"
+    expect send("ann", "ACK 2028-08-15 barn") == "OK"
+    expect receive("ann") == ""
+    kill()
+    restart()
+    expect send("ann", "QUEUE") == "OK 1\n2032-08-01 farm"
+  })
+}
+
+test "on a tied date, notice reaches the names ahead of it, until it leaves the queue" {
+  with_server(() => {
+    register_six_on_spit()
+    expect send("bob", "NOTICE b 365") == "OK\nWARNING 2027-12-10 a"
+    expect send("bob", "ACK 2027-12-10 c") == "ERR future"
+    expect send("bob", "WITHDRAW b") == "OK"
+    expect send("bob", "ACK 2027-12-10 a") == "ERR future"
+    expect send("bob", "NOTICE c 365") == "OK\nWARNING 2027-12-10 a"
+    expect send("bob", "ACK 2027-12-10 c") == "OK"
+    expect send("bob", "ACK 2027-12-10 a") == "ERR future"
+  })
+}
+
 // ## Officers who have left
 
 // Starts the server with these settings, and returns the lines that it logs about silent parcels.
