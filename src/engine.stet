@@ -293,7 +293,7 @@ pub fn look_up(coast: Coast, query: Query) -> Finding {
   }
 
   // A feed is given the officer's earliest warning once it's due, and never a withdrawn parcel's.
-  // Notice doesn't hold any warning past its date.
+  // No officer is left without a warning while any of their dates is within its notice.
   claim if query is :next_due(officer, today) {
     result is :due(offer)
       and coast.parcels.is_next_due(officer, today, offer?.deadline)

@@ -70,8 +70,11 @@ fn Model.queue(self, officer: Str) -> List<(Day, Text)> {
   queue.sorted()
 }
 
+// A warning is due if it, or one behind it in its officer's queue, is due by its own notice.
 fn Model.is_due(self, lot: Name, today: Day) -> Bool {
-  @date(lot) is some(date) and date - today <= @plots[lot].notice
+  queue = @queue(@plots[lot].registration.officer)
+  at = queue.find_where(((_, each)) => each == lot) else return false
+  queue[at..].any(((date, each)) => date - today <= @plots[each].notice)
 }
 
 fn Model.owns(self, officer: Str, lot: Name) -> Bool {
@@ -236,6 +239,24 @@ test "the engine agrees with the model once a break is in force" (
   var opening: List<Step> = [:register(:ann, :inn, :north, 0), :mark_break(:north, 3, :jetty)]
   for week in 0..8 { opening.push(:survey(:north, week, levels[week])) }
   expect_agreement(opening + [:acknowledge(:ann, :inn, true, none)] + steps)
+}
+
+// Random steps seldom put several dates in one queue, so this starts with three, which may tie.
+fn full_queue(lots: [(Beach, Level, Week); 3]) -> List<Step> {
+  var steps = List<Step>()
+  for beach in Beach.all { steps += [:survey(beach, 0, 2), :survey(beach, 1, 2)] }
+  for at, (beach, level, notice) in lots {
+    steps += [:register(:ann, Lot.all[at], beach, level), :set_notice(:ann, Lot.all[at], notice, 0)]
+  }
+
+  steps
+}
+
+test "the engine agrees with the model when a queue's parcels have different notice" (
+  lots: [(Beach, Level, Week); 3],
+  steps: List<Step>,
+) {
+  expect_agreement(full_queue(lots) + steps)
 }
 
 test "a full transect refuses more, and can still be corrected" {

@@ -1449,8 +1449,8 @@ fn Model.queue(self) -> List<(Int, Text)> {
 }
 
 fn Model.due(self) -> (Int, Text)? {
-  (date, lot) = try @queue().first()
-  if date - @today <= @plots[lot].notice { (date, lot) } else { none }
+  queue = @queue()
+  if queue.any(((date, lot)) => date - @today <= @plots[lot].notice) { queue[0] } else { none }
 }
 
 // Takes the action in both. Ann's requests go on her first connection, which doesn't watch.

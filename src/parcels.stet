@@ -237,11 +237,13 @@ pub spec fn Parcels.is_next_due(self, officer: Str, today: Day, offer: Deadline?
     }
 }
 
-// Once a parcel's own date has come, its warning or an earlier one is offered, whatever notice any
-// parcel has.
+// Once a parcel's date is within its notice, its warning or an earlier one is offered, whatever
+// dates and notice the other parcels have.
 pub spec fn Parcels.is_never_late(self, officer: Str, today: Day, offer: Deadline?) -> Bool {
   every name, parcel in @by_name {
-    if parcel.date is some(date) and date <= today and parcel.is_owed(officer, date) {
+    if parcel.date is some(date)
+        and date - today <= parcel.notice
+        and parcel.is_owed(officer, date) {
       offer is some(first) and (first.parcel == name or first.is_ahead_of(date, name))
     }
   }
