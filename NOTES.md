@@ -1,12 +1,7 @@
 # Notes
 
 ## Open questions about the spec
-**May notice send a warning ahead of an earlier date?** Say that Ann's inn is 337 days off with no notice,
-and her barn is 600 days off with 730 days' notice. The ticket for notice would have her hear of the barn
-now, and of the inn later. But SPEC.md says that warnings are always delivered in order of their dates
-(rule 1), and the ticket doesn't lift that. So the barn's warning waits until the inn's is acknowledged,
-and **Ann gets less notice than she asked for,** unless she gives the inn notice too. The alternatives are
-to send the barn's out of order, or to send the inn's early, which then wouldn't come on its day.
+None.
 
 ## Rules that must always hold
 1. My warnings reach me in order of their dates: none is sent while an earlier one is waiting.
@@ -17,7 +12,7 @@ to send the barn's out of order, or to send the inn's early, which then wouldn't
    found the shoreline there already. It's never later than the central estimate's date.
 5. The same surveys and breaks give the same dates, whenever and in whatever order they arrive, unless
    a survey replaces another of its day.
-6. I miss no warning: once it's due, it's offered to me until I acknowledge it.
+6. I miss no warning: while any of mine is due, I'm offered the first in my queue, until I acknowledge it.
 7. Whatever the server has confirmed is still there after a restart.
 8. I'm told `never` only when at least two surveys say so.
 9. The server never starts without naming each officer whose parcels nobody can be warned of.
@@ -30,8 +25,8 @@ to send the barn's out of order, or to send the inn's early, which then wouldn't
 ## Other rules
 - A new survey, break or parcel can bring a date that's earlier than a warning already delivered. It goes
   out as soon as it's due, ahead of every warning that's still waiting.
-- A warning that's due by its notice waits its turn behind its officer's earlier dates, even those that
-  aren't due yet. Its `ACK` is accepted meanwhile.
+- A due warning's `ACK` is accepted while it's still waiting its turn. Its notice then stops making the
+  warnings ahead of it due.
 - A warning that shorter notice puts off is sent again when it's due, however quickly that happens. One
   that stays due through a `NOTICE` isn't sent again.
 - `NOTICE`'s days are digits alone, so `+5` gets `ERR bad`. An officer gets `bad` before `missing` or

@@ -102,8 +102,9 @@ or can withdraw it. A refused `ACK` gets the first that applies of `missing`, `d
 **Notice** makes a warning due once its date is at most that many days after today. It's the same warning,
 with the parcel's own date, so once it's acknowledged it isn't sent again on the day. A parcel starts with
 0 days, needs no date to have notice, and keeps it until it's withdrawn. If it isn't 0, `WHY` has
-`notice days` as its very last line. Warnings still go in order of their dates, so **to hear of a parcel
-in good time, give notice to those ahead of it in your `QUEUE` too.**
+`notice days` as its very last line. Warnings still go in order of their dates, so **a warning is also due
+while one behind it in your `QUEUE` is due by its own notice,** even if their dates tie. That changes no
+parcel's own notice or `WHY`. If it stops being due before you acknowledge it, it's put off.
 
 Dates are `YYYY-MM-DD` in UTC, and a survey or a break can't be dated after today. Meters have up to
 three decimals, within ±100,000. A name or a cause is 1 to 64 ASCII characters, with no spaces or control

@@ -11,7 +11,7 @@ import ./breaks { Break, BreakState }
 import ./explanation { Explanation }
 import ./forecast { max_surveys, one_survey_gives_no_date }
 import ./outlook { Outlook }
-import ./parcels { Parcel, Parcels, Registration }
+import ./parcels { Deadline, Parcel, Parcels, Registration }
 import ./refusal { Refusal }
 import ./transect { ListedSurvey, Transect }
 import ./values { Day, Name, Notice, Survey, last_day }
@@ -260,7 +260,8 @@ pub fn Coast.acknowledge(edit self, officer: Str, name: Name, date: Day, today: 
   @check_owner(officer, name)
   parcel = @parcels.by_name[name]
   if parcel.date != date { fail Refusal.stale }
-  if not parcel.is_acknowledged and not parcel.is_due(today) { fail Refusal.future }
+  is_due = @parcels.is_due(Deadline { officer, date, parcel: name }, today)
+  if not parcel.is_acknowledged and not is_due { fail Refusal.future }
   @parcels.acknowledge(name)
 }
 

@@ -78,13 +78,14 @@ spec fn Command.leaves_break(self, before: Coast, transect: Name, mark: Break) -
   }
 }
 
-spec fn Command.acknowledges(self, name: Name, parcel: Parcel) -> Bool {
+spec fn Command.acknowledges(self, before: Coast, name: Name, parcel: Parcel) -> Bool {
   self is :acknowledge(officer, named, date) | :acknowledge_if_due(officer, named, date, _)
     and officer == parcel.registration.officer
     and named == name
     and parcel.date == date
     and if self is :acknowledge_if_due(_, _, _, today) {
-      parcel.is_due(today) or parcel.is_acknowledged
+      parcel.is_acknowledged
+        or before.parcels.is_within_notice(Deadline { officer, date, parcel: name }, today)
     }
 }
 
@@ -169,7 +170,7 @@ pub fn execute(edit coast: Coast, command: Command) -> Answer {
   // A parcel's own officer can always acknowledge its current date once it's due, or do so again.
   // Nobody else can, and nobody can sooner.
   claim if command is :acknowledge(_, name, _) | :acknowledge_if_due(_, name, _, _) {
-    succeeds == (before.get(name) is some(was) and command.acknowledges(name, was))
+    succeeds == (before.get(name) is some(was) and command.acknowledges(old coast, name, was))
       and if succeeds {
         coast.parcels.by_name.get(name) == Parcel { ..before[name], is_acknowledged: true }
       }
@@ -209,7 +210,7 @@ pub fn execute(edit coast: Coast, command: Command) -> Answer {
       now.registration == was.registration
         and (not now.is_acknowledged
           or (was.is_acknowledged and now.date == was.date)
-          or command.acknowledges(name, now))
+          or command.acknowledges(old coast, name, now))
     } else {
       command == :withdraw(was.registration.officer, name)
     }

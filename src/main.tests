@@ -954,13 +954,12 @@ test "notice sends no warning ahead of an earlier date, and holds none back" {
   with_server(() => {
     register_three()
     expect send("ann", "WATCH") == "OK"
-    for parcel in ["inn", "farm"] { expect send("ann", "NOTICE {parcel} 90") == "OK" }
-    expect receive("ann") == ""
-    expect send("ann", "ACK 2027-03-11 camp") == "ERR future"
+    expect send("ann", "NOTICE inn 90") == "OK\nWARNING 2027-03-11 camp"
+    expect send("ann", "NOTICE farm 90") == "OK"
     expect send("ann", "ACK 2027-03-21 farm") == "OK"
 
     move_clock(day * 10)
-    expect receive("ann") == "WARNING 2027-03-11 camp"
+    expect receive("ann") == ""
     expect send("ann", "ACK 2027-03-11 camp") == "OK\nWARNING 2027-03-31 inn"
   })
 }

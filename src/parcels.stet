@@ -29,10 +29,16 @@ fn Parcel.deadline(self, name: Name) -> Deadline? {
   Deadline { officer: @registration.officer, date: try @date, parcel: name }
 }
 
-pub fn Parcel.is_due(self, today: Day) -> Bool {
-  claim result == (@date is some(date) and date - today <= @notice)
+// A deadline, in order of the day from which its own notice makes it due.
+data Trigger is Ordered { officer: Text, day: Int, date: Day, parcel: Text }
 
-  @date is some(date) and date <= today + @notice
+fn Deadline.trigger(self, notice: Notice) -> Trigger {
+  Trigger { officer: @officer, day: @date - notice, date: @date, parcel: @parcel }
+}
+
+// This sorts ahead of all the officer's triggers for that day.
+fn start_of_day(officer: Str, day: Int) -> Trigger {
+  Trigger { officer, day, date: first_day, parcel: "" }
 }
 
 // An officer's warnings go in order of date, and then of name.
@@ -53,9 +59,10 @@ pub type Parcels {
   pub readonly by_name: Map<Name, Parcel> = Map(),
   by_transect: Map<Name, Set<Name>> = Map(),
   queue: sorted.SortedMap<Deadline, u64> = sorted.SortedMap.new(),  // Its values are serials.
+  triggers: sorted.SortedMap<Trigger, ()> = sorted.SortedMap.new(),
   last_serial: u64 = 0,
 }
-  claim @queue.is_valid()
+  claim @queue.is_valid() and @triggers.is_valid()
 
   // The queue holds just the warnings that are still owed.
   claim every name, parcel in @by_name {
@@ -64,6 +71,16 @@ pub type Parcels {
   claim every entry in @queue.entries() {
     @by_name.get(entry.key.parcel) is some(parcel)
       and parcel.is_owed(entry.key.officer, entry.key.date)
+  }
+
+  // Each of them has one trigger, for the notice that its parcel has now.
+  claim every name, parcel in @by_name {
+    if parcel.deadline(name) is some(deadline) { @triggers.has(deadline.trigger(parcel.notice)) }
+  }
+  claim every entry in @triggers.entries() {
+    @by_name.get(entry.key.parcel) is some(parcel)
+      and parcel.is_owed(entry.key.officer, entry.key.date)
+      and entry.key.day == entry.key.date - parcel.notice
   }
 
   // Each parcel is listed under its own transect, and no other.
@@ -147,6 +164,7 @@ pub fn Parcels.add(edit self, name: Name, parcel: Parcel) {
   @by_transect.get_or_insert(parcel.registration.transect, Set()).add(name)
   if parcel.deadline(name) is some(deadline) {
     _ = @queue.put(deadline, next_serial(edit @last_serial))
+    _ = @triggers.put(deadline.trigger(parcel.notice), ())
   }
 }
 
@@ -155,7 +173,11 @@ pub fn Parcels.remove(edit self, name: Name) {
 
   claim not @by_name.has(name) and @differs_only_in(old self, name)
 
-  if @by_name[name].deadline(name) is some(deadline) { _ = @queue.remove(deadline) }
+  if @by_name[name].deadline(name) is some(deadline) {
+    _ = @queue.remove(deadline)
+    _ = @triggers.remove(deadline.trigger(@by_name[name].notice))
+  }
+
   transect = @by_name[name].registration.transect
   @by_transect[transect].swap_remove(name)
   if @by_transect[transect].is_empty() { @by_transect.swap_remove(transect) }
@@ -170,11 +192,16 @@ pub fn Parcels.move_date(edit self, name: Name, date: Day?) {
   claim @differs_only_in(old self, name)
 
   edit parcel = @by_name[name]
-  if parcel.deadline(name) is some(deadline) { _ = @queue.remove(deadline) }
+  if parcel.deadline(name) is some(deadline) {
+    _ = @queue.remove(deadline)
+    _ = @triggers.remove(deadline.trigger(parcel.notice))
+  }
+
   parcel.date = date
   parcel.is_acknowledged = false
   if parcel.deadline(name) is some(deadline) {
     _ = @queue.put(deadline, next_serial(edit @last_serial))
+    _ = @triggers.put(deadline.trigger(parcel.notice), ())
   }
 }
 
@@ -185,7 +212,11 @@ pub fn Parcels.acknowledge(edit self, name: Name) {
   claim @differs_only_in(old self, name)
 
   edit parcel = @by_name[name]
-  if parcel.deadline(name) is some(deadline) { _ = @queue.remove(deadline) }
+  if parcel.deadline(name) is some(deadline) {
+    _ = @queue.remove(deadline)
+    _ = @triggers.remove(deadline.trigger(parcel.notice))
+  }
+
   parcel.is_acknowledged = true
 }
 
@@ -196,10 +227,15 @@ pub fn Parcels.set_notice(edit self, name: Name, notice: Notice, today: Day) {
   claim @differs_only_in(old self, name)
 
   edit parcel = @by_name[name]
+  if parcel.deadline(name) is some(deadline) {
+    _ = @triggers.remove(deadline.trigger(parcel.notice))
+    _ = @triggers.put(deadline.trigger(notice), ())
+  }
+
   parcel.notice = notice
 
   // A watcher that had this warning has to be sent it again, even if it's due by the next look.
-  if not parcel.is_due(today) and parcel.deadline(name) is some(deadline) {
+  if @by_name[name].deadline(name) is some(deadline) and not @is_due(deadline, today) {
     _ = @queue.put(deadline, next_serial(edit @last_serial))
   }
 }
@@ -223,14 +259,24 @@ pub spec fn Parcels.is_first(self, officer: Str, warning: Deadline) -> Bool {
   }
 }
 
+// This warning, or one behind it in its officer's queue, has a date that's within its own notice.
+pub spec fn Parcels.is_within_notice(self, warning: Deadline, today: Day) -> Bool {
+  any name, parcel in @by_name {
+    parcel.date is some(date)
+      and parcel.is_owed(warning.officer, date)
+      and date - today <= parcel.notice
+      and ((warning.date == date and warning.parcel == name) or warning.is_ahead_of(date, name))
+  }
+}
+
 // The offer is the officer's first warning, and it's made just if that one is due.
 pub spec fn Parcels.is_next_due(self, officer: Str, today: Day, offer: Deadline?) -> Bool {
   (if offer is some(warning) {
-    @is_first(officer, warning) and @by_name[warning.parcel].is_due(today)
+    @is_first(officer, warning) and @is_within_notice(warning, today)
   })
     and every name, parcel in @by_name {
       if parcel.date is some(date)
-          and parcel.is_due(today)
+          and @is_within_notice(Deadline { officer, date, parcel: name }, today)
           and @is_first(officer, Deadline { officer, date, parcel: name }) {
         offer is not none
       }
@@ -269,15 +315,25 @@ pub spec fn Parcels.is_page(self, after: Deadline, max_count: Int, page: [Deadli
     }
 }
 
-// Returns the warning that the officer should be sent now. Warnings go in order of their dates, so
-// one that's due by its notice still waits for an earlier one that isn't.
+// Warnings go in order of their dates, so one that's due by its notice makes all those ahead of it
+// due too. For the front of a queue, the first trigger settles it, however long the queue is.
+pub fn Parcels.is_due(self, warning: Deadline, today: Day) -> Bool {
+  claim result == @is_within_notice(warning, today)
+
+  @triggers.iter()
+    .at_least(start_of_day(warning.officer, Int.min_value()))
+    .less_than(start_of_day(warning.officer, today + 1))
+    .any((trigger, _) => (trigger.date, trigger.parcel[..]) >= (warning.date, warning.parcel[..]))
+}
+
+// Returns the warning that the officer should be sent now.
 pub fn Parcels.next_due(self, officer: Str, today: Day) -> Warning? {
   claim @is_next_due(officer, today, result?.deadline)
   claim @is_never_late(officer, today, result?.deadline)
 
   var entries = @queue.iter().at_least(start_of_queue(officer))
   front = try entries.next()
-  if front.key.officer != officer or not @by_name[front.key.parcel].is_due(today) { return none }
+  if front.key.officer != officer or not @is_due(front.key, today) { return none }
   Warning { deadline: front.key, serial: front.value }
 }
 
