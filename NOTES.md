@@ -27,8 +27,9 @@ None.
   out as soon as it's due, ahead of every warning that's still waiting.
 - A due warning's `ACK` is accepted while it's still waiting its turn. Its notice then stops making the
   warnings ahead of it due.
-- A warning that shorter notice puts off is sent again when it's due, however quickly that happens. One
-  that stays due through a `NOTICE` isn't sent again.
+- A warning that's put off is sent again when it's due, however quickly that happens. Shorter notice can
+  put it off, and so can the `WITHDRAW`, `ACK` or move of a warning behind it. One that stays due and at
+  the front isn't sent again.
 - `NOTICE`'s days are digits alone, so `+5` gets `ERR bad`. An officer gets `bad` before `missing` or
   `denied`.
 - Once the band has reached a setback, each newer survey that still has it there moves the parcel's date

@@ -103,7 +103,7 @@ pub spec fn Coast.has_survey(self, transect: Name, survey: Survey) -> Bool {
 // A parcel whose date was changed by a survey or a break.
 pub data Move { parcel: Name, from: Day?, to: Day? }
 
-pub fn Coast.record_survey(edit self, transect: Name, survey: Survey) -> List<Move> {
+pub fn Coast.record_survey(edit self, transect: Name, survey: Survey, today: Day?) -> List<Move> {
   claim if succeeds {
     @transects.get(transect) is some(after) and after.surveys.has(survey)
   }
@@ -111,15 +111,15 @@ pub fn Coast.record_survey(edit self, transect: Name, survey: Survey) -> List<Mo
   claim if fails { (old @transects).get(transect)?.surveys.size == max_surveys }
 
   @transects.get_or_insert(transect, Transect.new()).record(survey)
-  update_dates(edit @parcels, @transects, transect)
+  update_dates(edit @parcels, @transects, transect, today)
 }
 
 // A survey that was sent with the wrong day or transect would otherwise skew the dates for good.
-pub fn Coast.retract_survey(edit self, transect: Name, day: Day) -> List<Move> {
+pub fn Coast.retract_survey(edit self, transect: Name, day: Day, today: Day?) -> List<Move> {
   if not @transects.has(transect) { fail Refusal.missing }
   @transects[transect].retract(day)
   if @transects[transect].is_empty() { @transects.swap_remove(transect) }
-  update_dates(edit @parcels, @transects, transect)
+  update_dates(edit @parcels, @transects, transect, today)
 }
 
 // The parcels are the same, and one loses its acknowledgment just if its date has moved.
@@ -151,6 +151,7 @@ fn update_dates(
   edit parcels: Parcels,
   transects: Map<Name, Transect>,
   changed: Name,
+  today: Day?,
 ) -> List<Move> {
   proved require every _, parcel in parcels.by_name {
     parcel.registration.transect == changed or is_current(parcel, transects)
@@ -160,7 +161,7 @@ fn update_dates(
   claim only_dates_moved(old parcels, parcels)
   claim are_the_moves(result, old parcels, parcels)
 
-  var moves = List<Move>()
+  var moves = List<Move>(), officers = Set<Text>()
   names = parcels.names_on(changed)
   for at, name in names {
     invariant only_dates_moved(old parcels, parcels)
@@ -179,8 +180,12 @@ fn update_dates(
     if to != from {
       parcels.move_date(name, to)
       moves.push(Move { parcel: name, from, to })
+      officers.add(parcels.by_name[name].registration.officer)
     }
   }
+
+  // This waits until all the dates have moved, since a later move can keep a warning due.
+  for officer in officers { parcels.put_off_unless_due(officer, today) }
 
   moves
 }
@@ -204,16 +209,16 @@ pub spec fn Coast.has_break(self, transect: Name, mark: Break) -> Bool {
   @transects.get(transect) is some(found) and found.breaks.has(mark)
 }
 
-pub fn Coast.mark_break(edit self, transect: Name, mark: Break) -> List<Move> {
+pub fn Coast.mark_break(edit self, transect: Name, mark: Break, today: Day?) -> List<Move> {
   @transects.get_or_insert(transect, Transect.new()).mark_break(mark)
-  update_dates(edit @parcels, @transects, transect)
+  update_dates(edit @parcels, @transects, transect, today)
 }
 
-pub fn Coast.remove_break(edit self, transect: Name, day: Day) -> List<Move> {
+pub fn Coast.remove_break(edit self, transect: Name, day: Day, today: Day?) -> List<Move> {
   if not @transects.has(transect) { fail Refusal.missing }
   @transects[transect].remove_break(day)
   if @transects[transect].is_empty() { @transects.swap_remove(transect) }
-  update_dates(edit @parcels, @transects, transect)
+  update_dates(edit @parcels, @transects, transect, today)
 }
 
 pub fn Coast.used_count(self, transect: Name) -> Size {
@@ -245,13 +250,14 @@ pub fn Coast.register(edit self, name: Name, registration: Registration) {
   @parcels.add(name, Parcel { registration, date: date_for(@transects, registration) })
 }
 
-pub fn Coast.withdraw(edit self, officer: Str, name: Name) {
+pub fn Coast.withdraw(edit self, officer: Str, name: Name, today: Day?) {
   claim succeeds == ((old @parcels.by_name).get(name)?.registration.officer == officer)
   claim if succeeds { not @parcels.by_name.has(name) }
   claim @parcels.differs_only_in(old @parcels, name)
 
   @check_owner(officer, name)
   @parcels.remove(name)
+  @parcels.put_off_unless_due(officer, today)
 }
 
 // The date has to match, so that a late reply to one warning can't silence a newer one. It has
@@ -263,11 +269,13 @@ pub fn Coast.acknowledge(edit self, officer: Str, name: Name, date: Day, today: 
   is_due = @parcels.is_due(Deadline { officer, date, parcel: name }, today)
   if not parcel.is_acknowledged and not is_due { fail Refusal.future }
   @parcels.acknowledge(name)
+  @parcels.put_off_unless_due(officer, today)
 }
 
 pub fn Coast.set_notice(edit self, officer: Str, name: Name, notice: Notice, today: Day) {
   @check_owner(officer, name)
-  @parcels.set_notice(name, notice, today)
+  @parcels.set_notice(name, notice)
+  @parcels.put_off_unless_due(officer, today)
 }
 
 fn Coast.check_owner(self, officer: Str, name: Name) {
@@ -305,7 +313,7 @@ spec fn Row.holds(self, transect: Transect) -> Bool {
 
 fn Coast.restore_transect(edit self, name: Name, take transect: Transect) {
   @transects[name] = transect
-  _ = update_dates(edit @parcels, @transects, name)
+  _ = update_dates(edit @parcels, @transects, name, today: none)
 }
 
 pub Coast is state_machine.InRows {

@@ -27,6 +27,17 @@ pub type Command is Bytes =
   | acknowledge_if_due(officer: Text, parcel: Name, date: Day, today: Day)
   | set_notice(officer: Text, parcel: Name, notice: Notice, today: Day)
 
+// What the log holds. Most commands can put a warning off, and it takes today's date to tell.
+pub data DatedCommand { command: Command, today: Day? }
+
+pub DatedCommand is Bytes {
+  is_saved = true
+  version = 2
+
+  // Older builds logged the command alone.
+  fn upgrade(take old: Command) -> DatedCommand { DatedCommand { command: old, today: none } }
+}
+
 pub type Answer =
   | surveyed(transect: Name, count_before: Size, survey_count: Size, moves: List<Move>)
   | breaks_changed(transect: Name, survey_count: Size, used_count: Size, moves: List<Move>)
@@ -49,15 +60,15 @@ pub type Finding =
   | breaks(List<(Break, BreakState)>)
   | parcel_counts(by_officer: Map<Text, Int>)
 
-pub shared port Engine = state_machine.Machine<Coast, Command, Query, Answer, Refusal, Finding>
+pub shared port Engine = state_machine.Machine<Coast, DatedCommand, Query, Answer, Refusal, Finding>
 
-pub fn config() -> state_machine.Config<Command> {
-  state_machine.Config<Command> { may_grow: adds_data(_) }
+pub fn config() -> state_machine.Config<DatedCommand> {
+  state_machine.Config<DatedCommand> { may_grow: adds_data(_) }
 }
 
 // When memory is short, only these commands are refused.
-fn adds_data(command: Command) -> Bool {
-  command is :survey(_, _) | :mark_break(_, _) | :register(_, _)
+fn adds_data(dated: DatedCommand) -> Bool {
+  dated.command is :survey(_, _) | :mark_break(_, _) | :register(_, _)
 }
 
 // Whether a transect has this survey once the command has been accepted.
@@ -89,7 +100,8 @@ spec fn Command.acknowledges(self, before: Coast, name: Name, parcel: Parcel) ->
     }
 }
 
-pub fn execute(edit coast: Coast, command: Command) -> Answer {
+pub fn execute(edit coast: Coast, dated: DatedCommand) -> Answer {
+  spec command = dated.command
   spec before = old coast.parcels.by_name
 
   // A panic here would end the server, and again at each restart. The exceptions are far out of
@@ -242,23 +254,23 @@ pub fn execute(edit coast: Coast, command: Command) -> Answer {
       and count == (coast.transects.get(registration.transect)?.surveys.size else 0)
   }
 
-  match command {
+  match dated.command {
     :survey(transect, survey) => {
       count_before = coast.survey_count(transect)
-      moves = coast.record_survey(transect, survey)
+      moves = coast.record_survey(transect, survey, dated.today)
       :surveyed(transect, count_before, coast.survey_count(transect), moves)
     }
     :retract(transect, day) => {
       count_before = coast.survey_count(transect)
-      moves = coast.retract_survey(transect, day)
+      moves = coast.retract_survey(transect, day, dated.today)
       :surveyed(transect, count_before, coast.survey_count(transect), moves)
     }
     :mark_break(transect, mark) => {
-      moves = coast.mark_break(transect, mark)
+      moves = coast.mark_break(transect, mark, dated.today)
       :breaks_changed(transect, coast.survey_count(transect), coast.used_count(transect), moves)
     }
     :remove_break(transect, day) => {
-      moves = coast.remove_break(transect, day)
+      moves = coast.remove_break(transect, day, dated.today)
       :breaks_changed(transect, coast.survey_count(transect), coast.used_count(transect), moves)
     }
     :register(parcel, registration) => {
@@ -266,7 +278,7 @@ pub fn execute(edit coast: Coast, command: Command) -> Answer {
       :registered(coast.parcels.by_name[parcel].date, coast.survey_count(registration.transect))
     }
     :withdraw(officer, parcel) => {
-      coast.withdraw(officer, parcel)
+      coast.withdraw(officer, parcel, dated.today)
       :done
     }
     :acknowledge(officer, parcel, date) => {

@@ -137,6 +137,8 @@ fn Step.command(self, model: Model) -> Command? {
   }
 }
 
+fn on(today: Day?, take command: Command) -> DatedCommand { DatedCommand { command, today } }
+
 fn from_snapshot(coast: Coast) -> Coast {
   var restored = Coast.new()
   coast.each_row(row => {
@@ -211,7 +213,7 @@ fn expect_agreement(steps: [Step]) {
         .filter(lot => model.plots.has(lot) and model.date(lot) != before.date(lot))
       for lot in moved { model.plots[lot].has_heard = false }
 
-      answer: Answer? = execute(edit coast, command) catch _ { none }
+      answer: Answer? = execute(edit coast, on(none, command)) catch _ { none }
       expect (answer is not none) == was_accepted
       if answer is some(:breaks_changed(beach, _, used_count, _)) {
         expect used_count == model.used(beach).size
@@ -259,31 +261,66 @@ test "the engine agrees with the model when a queue's parcels have different not
   expect_agreement(full_queue(lots) + steps)
 }
 
+// A watcher may look after any two steps, and tells a new offer from an old one by comparing them.
+test "an offer is the same as an earlier one just if it has stood ever since" (
+  lots: [(Beach, Level, Week); 3],
+  steps: List<Step>,
+  today: Week,
+) {
+  var coast = Coast.new(), offers: List<Warning?> = [none]
+  for step in full_queue(lots) + steps {
+    command: Command = match step {
+      :acknowledge(officer, lot, _, _) => {
+        date = coast.parcels.by_name.get(lot.name)?.date else continue
+        :acknowledge_if_due(officer.name, lot.name, date, 7 * today)
+      }
+      :set_notice(officer, lot, notice, _) =>
+        :set_notice(officer.name, lot.name, 7 * notice, 7 * today)
+      else => step.command(Model {}) else continue
+    }
+
+    _ = execute(edit coast, on(7 * today, command)) catch _ { continue }
+    offer = coast.parcels.next_due("ann", 7 * today)
+    previous = offers[offers.size - 1]
+    expect if offer?.deadline == previous?.deadline {
+      offer == previous
+    } else {
+      offer is none or not offers.has(offer)
+    }
+
+    offers.push(offer)
+  }
+}
+
+test "a command in an older build's log can still be read" (command: Command) {
+  expect bytes.try_decode<DatedCommand>(bytes.encode(command)) == on(none, command)
+}
+
 test "a full transect refuses more, and can still be corrected" {
   var coast = Coast.new()
   coast.restore(:transect("north", List.filled_by(max_surveys, day => Survey { day, position: 9 })))
-  expect execute(edit coast, :survey("north", Survey { day: -1, position: 9 })) fails :many
-  expect execute(edit coast, :survey("north", Survey { day: 0, position: 8 }))
+  expect execute(edit coast, on(0, :survey("north", Survey { day: -1, position: 9 }))) fails :many
+  expect execute(edit coast, on(0, :survey("north", Survey { day: 0, position: 8 })))
     is :surveyed(_, 100_000, 100_000, _)
 
   registration = Registration { officer: "ann", transect: "north", setback: 9 }
   for i in 0..1_000 { coast.register("lot-{i}", registration) }
   expect coast.register("inn", registration) fails :many
-  coast.withdraw("ann", "lot-7")
+  coast.withdraw("ann", "lot-7", 0)
   coast.register("inn", registration)
 }
 
 test "when memory is short, only a survey, a break or a registration is refused" {
   registration = Registration { officer: "ann", transect: "north", setback: 9 }
-  expect adds_data(:survey("north", Survey { day: 0, position: 9 }))
-  expect adds_data(:register("inn", registration))
-  expect adds_data(:mark_break("north", Break { day: 0, cause: "fill" }))
-  expect not adds_data(:retract("north", 0))
-  expect not adds_data(:remove_break("north", 0))
-  expect not adds_data(:withdraw("ann", "inn"))
-  expect not adds_data(:acknowledge("ann", "inn", 0))
-  expect not adds_data(:acknowledge_if_due("ann", "inn", 0, 0))
-  expect not adds_data(:set_notice("ann", "inn", 90, 0))
+  expect adds_data(on(0, :survey("north", Survey { day: 0, position: 9 })))
+  expect adds_data(on(0, :register("inn", registration)))
+  expect adds_data(on(0, :mark_break("north", Break { day: 0, cause: "fill" })))
+  expect not adds_data(on(0, :retract("north", 0)))
+  expect not adds_data(on(0, :remove_break("north", 0)))
+  expect not adds_data(on(0, :withdraw("ann", "inn")))
+  expect not adds_data(on(0, :acknowledge("ann", "inn", 0)))
+  expect not adds_data(on(0, :acknowledge_if_due("ann", "inn", 0, 0)))
+  expect not adds_data(on(0, :set_notice("ann", "inn", 90, 0)))
 }
 
 // WHY's figures are floats, which no proof covers.
@@ -294,7 +331,7 @@ test "a parcel can be explained whatever its surveys are" (
   var coast = Coast.new()
   coast.register("inn", Registration { officer: "ann", transect: "north", setback })
   for survey in surveys {
-    _ = coast.record_survey("north", survey)
+    _ = coast.record_survey("north", survey, 0)
     lines = (try coast.explain("inn")).lines()
     expect lines.size == 11
     expect lines[9..].all(line => not line.contains("NaN") and not line.contains("inf"))
@@ -312,7 +349,11 @@ test "each of WHY's figures is written as the nearest millimeter would be" (
   registration = Registration { officer: "ann", transect: "north", setback: Meters.units(setback) }
   coast.register("inn", registration)
   for at, position in positions {
-    _ = coast.record_survey("north", Survey { day: 1_000 * at, position: Meters.units(position) })
+    _ = coast.record_survey(
+      "north",
+      Survey { day: 1_000 * at, position: Meters.units(position) },
+      0,
+    )
     why = try coast.explain("inn")
     forecast = try why.forecast
     (central, half_width) = forecast.estimate(why.parcel.date else forecast.newest.day)

@@ -8,7 +8,7 @@ import tasks
 import server/listener
 import server/state_machine
 import ./coast { Coast }
-import ./engine { Answer, Command, Engine, Finding, Query }
+import ./engine { Answer, DatedCommand, Engine, Finding, Query }
 import ./parcels { Warning }
 import ./refusal { Refusal }
 import ./replies
@@ -41,7 +41,7 @@ pub fn Feed.read_line(edit self, edit connection: listener.Connection, max_size:
 fn Feed.offer_front(edit self, edit connection: listener.Connection) {
   // The only line that's sent is the warning that the engine has just found due for this officer.
   claim before listener.Connection.send(_, line) {
-    last state_machine.look_up<Coast, Command, Query, Answer, Refusal, Finding>(
+    last state_machine.look_up<Coast, DatedCommand, Query, Answer, Refusal, Finding>(
       _, query,
     ) returned found
       and query is :next_due(officer, day)
@@ -54,7 +54,9 @@ fn Feed.offer_front(edit self, edit connection: listener.Connection) {
 
   // What's due is sent and logged, unless the client has it already.
   claim if succeeds {
-    last state_machine.look_up<Coast, Command, Query, Answer, Refusal, Finding>(_, _) returned found
+    last state_machine.look_up<Coast, DatedCommand, Query, Answer, Refusal, Finding>(
+      _, _,
+    ) returned found
       and found == :due(@offered)
       and if @offered is not none and @offered != old @offered {
         listener.Connection.send returned _ and logging.info called

@@ -10,7 +10,7 @@ import tasks
 import server/listener
 import server/state_machine
 import ./coast { Coast }
-import ./engine { Answer, Command, Engine, Finding, Query }
+import ./engine { Answer, DatedCommand, Engine, Finding, Query }
 import ./feed
 import ./refusal { Refusal }
 import ./sign_in { Roster }
@@ -24,7 +24,7 @@ data Options is cli.Cli {
 // Only a parcel's own officer is warned of it, and one who isn't on the roster can't sign in.
 fn log_departed_officers(roster: Roster) {
   claim if succeeds {
-    last state_machine.look_up<Coast, Command, Query, Answer, Refusal, Finding>(
+    last state_machine.look_up<Coast, DatedCommand, Query, Answer, Refusal, Finding>(
       _, query,
     ) returned found
       and query is :parcel_counts

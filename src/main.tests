@@ -1294,6 +1294,33 @@ test "a warning that notice puts off is sent again, however soon, and one that s
   })
 }
 
+// Camp's date is ten days off, and is only due through the notice of pier, which is 20 days off.
+// Each case has the requests, and whether they put camp off for a moment.
+test "a warning that was brought forward is sent again just if it stopped being due meanwhile" {
+  (requests, was_put_off) = each<(List<Str>, Bool)>(
+    (["NOTICE pier 19", "NOTICE pier 20"], true),
+    (["WITHDRAW pier", "NOTICE inn 30"], true),
+    (["ACK 2027-03-21 pier", "NOTICE inn 30"], true),
+    (["SURVEY cove 2026-11-21 100.5", "SURVEY cove 2026-11-21 101"], true),
+    (["RETRACT cove 2026-11-21", "SURVEY cove 2026-11-21 101"], true),
+    (["REGISTER hut cove 100", "NOTICE pier 0", "NOTICE pier 20", "WITHDRAW hut"], true),
+    (["NOTICE camp 10", "NOTICE camp 0"], false),
+    (["NOTICE inn 30", "WITHDRAW pier"], false),
+    (["NOTICE inn 30", "ACK 2027-03-21 pier"], false),
+    (["SURVEY cove 2026-11-21 101.5", "SURVEY cove 2026-11-21 101"], false),
+  )
+  with_server(() => {
+    register_three()
+    expect send("kim", "SURVEY cove 2026-11-21 101") == "OK 1"
+    expect send("kim", "SURVEY cove 2027-03-01 100") == "OK 2"
+    expect send("ann", "REGISTER pier cove 99.8") == "OK 2027-03-21"
+    expect send("ann", "NOTICE pier 20") == "OK"
+    expect watch_as_ann("desk") == "OK\nWARNING 2027-03-11 camp"
+    send_during_one_sync(requests)
+    expect receive("desk") == if was_put_off { "WARNING 2027-03-11 camp" } else { "" }
+  })
+}
+
 test "when shorter notice races an ACK, the warning is acknowledged or still comes on its day" {
   with_server(() => {
     register_three()

@@ -19,9 +19,9 @@ pub data Parcel is Bytes {
 // A place in the queue. Each officer's deadlines are together, in order of date and then of name.
 pub data Deadline is Ordered { officer: Text, date: Day, parcel: Text }
 
-// A deadline gets a new serial number each time that it joins the queue, or that notice puts it
-// off. So one that has left and come back can be told from one that never left. The numbers aren't
-// saved.
+// A deadline gets a new serial number each time that it joins the queue, is overtaken at the front,
+// or is put off there. So one that's on offer again can be told from one that has been all along.
+// The numbers aren't saved.
 pub data Warning { deadline: Deadline, serial: u64 }
 
 fn Parcel.deadline(self, name: Name) -> Deadline? {
@@ -55,10 +55,19 @@ pub fn start_of_queue(officer: Str) -> Deadline {
   Deadline { officer, date: first_day, parcel: "" }
 }
 
+type Queue = sorted.SortedMap<Deadline, u64>  // Its values are serials.
+
+fn front_of(queue: Queue, officer: Str) -> Warning? {
+  var entries = queue.iter().at_least(start_of_queue(officer))
+  front = try entries.next()
+  if front.key.officer != officer { return none }
+  Warning { deadline: front.key, serial: front.value }
+}
+
 pub type Parcels {
   pub readonly by_name: Map<Name, Parcel> = Map(),
   by_transect: Map<Name, Set<Name>> = Map(),
-  queue: sorted.SortedMap<Deadline, u64> = sorted.SortedMap.new(),  // Its values are serials.
+  queue: Queue = sorted.SortedMap.new(),
   triggers: sorted.SortedMap<Trigger, ()> = sorted.SortedMap.new(),
   last_serial: u64 = 0,
 }
@@ -155,6 +164,14 @@ fn next_serial(edit last: u64) -> u64 {
   last
 }
 
+fn enqueue(edit queue: Queue, edit last_serial: u64, deadline: Deadline) {
+  if front_of(queue, deadline.officer) is some(front) and deadline < front.deadline {
+    _ = queue.put(front.deadline, next_serial(edit last_serial))
+  }
+
+  _ = queue.put(deadline, next_serial(edit last_serial))
+}
+
 pub fn Parcels.add(edit self, name: Name, parcel: Parcel) {
   require not @by_name.has(name)
 
@@ -163,7 +180,7 @@ pub fn Parcels.add(edit self, name: Name, parcel: Parcel) {
   @by_name[name] = parcel
   @by_transect.get_or_insert(parcel.registration.transect, Set()).add(name)
   if parcel.deadline(name) is some(deadline) {
-    _ = @queue.put(deadline, next_serial(edit @last_serial))
+    enqueue(edit @queue, edit @last_serial, deadline)
     _ = @triggers.put(deadline.trigger(parcel.notice), ())
   }
 }
@@ -200,7 +217,7 @@ pub fn Parcels.move_date(edit self, name: Name, date: Day?) {
   parcel.date = date
   parcel.is_acknowledged = false
   if parcel.deadline(name) is some(deadline) {
-    _ = @queue.put(deadline, next_serial(edit @last_serial))
+    enqueue(edit @queue, edit @last_serial, deadline)
     _ = @triggers.put(deadline.trigger(parcel.notice), ())
   }
 }
@@ -220,7 +237,7 @@ pub fn Parcels.acknowledge(edit self, name: Name) {
   parcel.is_acknowledged = true
 }
 
-pub fn Parcels.set_notice(edit self, name: Name, notice: Notice, today: Day) {
+pub fn Parcels.set_notice(edit self, name: Name, notice: Notice) {
   require @by_name.has(name)
 
   claim @by_name.get(name) == Parcel { ..(old @by_name)[name], notice }
@@ -233,10 +250,17 @@ pub fn Parcels.set_notice(edit self, name: Name, notice: Notice, today: Day) {
   }
 
   parcel.notice = notice
+}
 
-  // A watcher that had this warning has to be sent it again, even if it's due by the next look.
-  if @by_name[name].deadline(name) is some(deadline) and not @is_due(deadline, today) {
-    _ = @queue.put(deadline, next_serial(edit @last_serial))
+// A watcher that had a warning that's put off has to be sent it again, even if it's due by the next
+// look. So this ends each command that can shorten notice or take a date out of the officer's
+// queue. An older build's command has no day, and only runs at a start, before anyone watches.
+pub fn Parcels.put_off_unless_due(edit self, officer: Str, today: Day?) {
+  claim identical(@by_name, old @by_name)
+
+  front = front_of(@queue, officer) else return
+  if today is some(day) and not @is_due(front.deadline, day) {
+    _ = @queue.put(front.deadline, next_serial(edit @last_serial))
   }
 }
 
@@ -331,10 +355,8 @@ pub fn Parcels.next_due(self, officer: Str, today: Day) -> Warning? {
   claim @is_next_due(officer, today, result?.deadline)
   claim @is_never_late(officer, today, result?.deadline)
 
-  var entries = @queue.iter().at_least(start_of_queue(officer))
-  front = try entries.next()
-  if front.key.officer != officer or not @is_due(front.key, today) { return none }
-  Warning { deadline: front.key, serial: front.value }
+  front = try front_of(@queue, officer)
+  if @is_due(front.deadline, today) { front } else { none }
 }
 
 // Returns the next deadlines of the officer that `after` names.

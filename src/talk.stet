@@ -5,7 +5,7 @@ import net
 import server/listener
 import server/state_machine
 import ./coast { Coast, Move }
-import ./engine { Answer, Command, Engine, Query }
+import ./engine { Answer, DatedCommand, Engine, Query }
 import ./feed { Feed }
 import ./outlook { Outlook }
 import ./protocol
@@ -63,13 +63,14 @@ fn read_request(edit connection: listener.Connection, edit feed: Feed?) -> List<
 fn respond(caller: Caller, line: [u8], edit feed: Feed?) -> Text {
   // The engine is only given the command that was parsed from this caller's line, with today's
   // date, and only once.
-  claim before state_machine.execute<Coast, Command, Query, Answer>(_, command) {
+  claim before state_machine.execute<Coast, DatedCommand, Query, Answer>(_, dated) {
     last protocol.parse(parsed, by, day) returned request
       and parsed == line
       and by == caller
-      and request == :command(command)
+      and request == :command(dated.command)
       and last values.today returned today
       and today == day
+      and dated.today == day
   }
 
   claim state_machine.execute.calls.size <= 1
@@ -79,8 +80,9 @@ fn respond(caller: Caller, line: [u8], edit feed: Feed?) -> Text {
     after protocol.parse(_, _, _) returned :command(_) { state_machine.execute returned _ }
   }
 
-  match protocol.parse(line, caller, values.today()) {
-    :command(command) => run_command(caller, command)
+  today = values.today()
+  match protocol.parse(line, caller, today) {
+    :command(command) => run_command(caller, DatedCommand { command, today })
     :query(query) => replies.for_finding(state_machine.look_up(Engine, query))
     :watch(officer) => {
       feed = Feed.new(officer)
@@ -89,8 +91,8 @@ fn respond(caller: Caller, line: [u8], edit feed: Feed?) -> Text {
   }
 }
 
-fn run_command(caller: Caller, command: Command) -> Text {
-  answer = state_machine.execute(Engine, command)
+fn run_command(caller: Caller, dated: DatedCommand) -> Text {
+  answer = state_machine.execute(Engine, dated)
   match answer {
     :surveyed(transect, count_before, count, moves) =>
       log_moves(caller, transect, count_before, count, moves)
