@@ -29,11 +29,13 @@ fn Parcel.deadline(self, name: Name) -> Deadline? {
   Deadline { officer: @registration.officer, date: try @date, parcel: name }
 }
 
-// A deadline, in order of the day from which its own notice makes it due.
+// A deadline that has notice, in order of the day from which that makes it due.
 data Trigger is Ordered { officer: Text, day: Int, date: Day, parcel: Text }
 
-fn Deadline.trigger(self, notice: Notice) -> Trigger {
-  Trigger { officer: @officer, day: @date - notice, date: @date, parcel: @parcel }
+fn Parcel.trigger(self, name: Name) -> Trigger? {
+  if @is_acknowledged or @notice == 0 { return none }
+  date = try @date
+  Trigger { officer: @registration.officer, day: date - @notice, date, parcel: name }
 }
 
 // This sorts ahead of all the officer's triggers for that day.
@@ -82,14 +84,15 @@ pub type Parcels {
       and parcel.is_owed(entry.key.officer, entry.key.date)
   }
 
-  // Each of them has one trigger, for the notice that its parcel has now.
+  // Each that has notice has one trigger, for the notice that it has now.
   claim every name, parcel in @by_name {
-    if parcel.deadline(name) is some(deadline) { @triggers.has(deadline.trigger(parcel.notice)) }
+    if parcel.trigger(name) is some(trigger) { @triggers.has(trigger) }
   }
   claim every entry in @triggers.entries() {
     @by_name.get(entry.key.parcel) is some(parcel)
       and parcel.is_owed(entry.key.officer, entry.key.date)
       and entry.key.day == entry.key.date - parcel.notice
+      and parcel.notice > 0
   }
 
   // Each parcel is listed under its own transect, and no other.
@@ -179,10 +182,8 @@ pub fn Parcels.add(edit self, name: Name, parcel: Parcel) {
 
   @by_name[name] = parcel
   @by_transect.get_or_insert(parcel.registration.transect, Set()).add(name)
-  if parcel.deadline(name) is some(deadline) {
-    enqueue(edit @queue, edit @last_serial, deadline)
-    _ = @triggers.put(deadline.trigger(parcel.notice), ())
-  }
+  if parcel.deadline(name) is some(deadline) { enqueue(edit @queue, edit @last_serial, deadline) }
+  if parcel.trigger(name) is some(trigger) { _ = @triggers.put(trigger, ()) }
 }
 
 pub fn Parcels.remove(edit self, name: Name) {
@@ -190,11 +191,8 @@ pub fn Parcels.remove(edit self, name: Name) {
 
   claim not @by_name.has(name) and @differs_only_in(old self, name)
 
-  if @by_name[name].deadline(name) is some(deadline) {
-    _ = @queue.remove(deadline)
-    _ = @triggers.remove(deadline.trigger(@by_name[name].notice))
-  }
-
+  if @by_name[name].deadline(name) is some(deadline) { _ = @queue.remove(deadline) }
+  if @by_name[name].trigger(name) is some(trigger) { _ = @triggers.remove(trigger) }
   transect = @by_name[name].registration.transect
   @by_transect[transect].swap_remove(name)
   if @by_transect[transect].is_empty() { @by_transect.swap_remove(transect) }
@@ -209,17 +207,12 @@ pub fn Parcels.move_date(edit self, name: Name, date: Day?) {
   claim @differs_only_in(old self, name)
 
   edit parcel = @by_name[name]
-  if parcel.deadline(name) is some(deadline) {
-    _ = @queue.remove(deadline)
-    _ = @triggers.remove(deadline.trigger(parcel.notice))
-  }
-
+  if parcel.deadline(name) is some(deadline) { _ = @queue.remove(deadline) }
+  if parcel.trigger(name) is some(trigger) { _ = @triggers.remove(trigger) }
   parcel.date = date
   parcel.is_acknowledged = false
-  if parcel.deadline(name) is some(deadline) {
-    enqueue(edit @queue, edit @last_serial, deadline)
-    _ = @triggers.put(deadline.trigger(parcel.notice), ())
-  }
+  if parcel.deadline(name) is some(deadline) { enqueue(edit @queue, edit @last_serial, deadline) }
+  if parcel.trigger(name) is some(trigger) { _ = @triggers.put(trigger, ()) }
 }
 
 pub fn Parcels.acknowledge(edit self, name: Name) {
@@ -229,11 +222,8 @@ pub fn Parcels.acknowledge(edit self, name: Name) {
   claim @differs_only_in(old self, name)
 
   edit parcel = @by_name[name]
-  if parcel.deadline(name) is some(deadline) {
-    _ = @queue.remove(deadline)
-    _ = @triggers.remove(deadline.trigger(parcel.notice))
-  }
-
+  if parcel.deadline(name) is some(deadline) { _ = @queue.remove(deadline) }
+  if parcel.trigger(name) is some(trigger) { _ = @triggers.remove(trigger) }
   parcel.is_acknowledged = true
 }
 
@@ -244,12 +234,9 @@ pub fn Parcels.set_notice(edit self, name: Name, notice: Notice) {
   claim @differs_only_in(old self, name)
 
   edit parcel = @by_name[name]
-  if parcel.deadline(name) is some(deadline) {
-    _ = @triggers.remove(deadline.trigger(parcel.notice))
-    _ = @triggers.put(deadline.trigger(notice), ())
-  }
-
+  if parcel.trigger(name) is some(trigger) { _ = @triggers.remove(trigger) }
   parcel.notice = notice
+  if parcel.trigger(name) is some(trigger) { _ = @triggers.put(trigger, ()) }
 }
 
 // A watcher that had a warning that's put off has to be sent it again, even if it's due by the next
@@ -342,8 +329,9 @@ pub spec fn Parcels.is_page(self, after: Deadline, max_count: Int, page: [Deadli
 // Warnings go in order of their dates, so one that's due by its notice makes all those ahead of it
 // due too. For the front of a queue, the first trigger settles it, however long the queue is.
 pub fn Parcels.is_due(self, warning: Deadline, today: Day) -> Bool {
-  claim result == @is_within_notice(warning, today)
+  claim if @owes(warning.officer, warning) { result == @is_within_notice(warning, today) }
 
+  if warning.date <= today { return true }
   @triggers.iter()
     .at_least(start_of_day(warning.officer, Int.min_value()))
     .less_than(start_of_day(warning.officer, today + 1))
