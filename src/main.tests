@@ -1145,6 +1145,34 @@ test "each start names every officer who has parcels and can't sign in, and no o
   })
 }
 
+// ## Tokens that couldn't be sent
+
+test "a token with white space or over 1,000 bytes stops the start, and the data is left alone" {
+  (variable, tokens, reason) = each<(Str, Text, Str)>(
+    ("OFFICER_TOKENS", "ann:correct horse battery staple", "white space"),
+    ("OFFICER_TOKENS", "ann:the-long-token-of-ann bob:the-long-token-of-bob", "white space"),
+    ("OFFICER_TOKENS", `{"correct horse battery staple": "ann"}`, "white space"),
+    ("OFFICER_TOKENS", "ann:{"a".repeat(1_001)}", "over 1,000 bytes"),
+    ("CREW_TOKENS", "kim:correct horse battery staple", "white space"),
+  )
+  with_server(() => {
+    survey_north()
+    expect send("ann", "REGISTER inn north 99.7") == "OK 2027-03-31"
+    send_sigterm()
+
+    since = checkpoint()
+    start(["{variable}={tokens}"])
+    expect since.exit_codes() == [2] and since.output() == ""
+    expect since.log_lines() is [line] and line.contains(variable) and line.contains(reason)
+    for part in ["horse", "the-long-token", "aaaa"] { expect not since.was_logged(part) }
+
+    longest = "a".repeat(1_000)
+    start(["CREW_TOKENS=kim:the-long-token-of-kim", "OFFICER_TOKENS=ann:{longest}"])
+    expect send("desk", "OFFICER {longest}") == "OK ann"
+    expect send("desk", "QUEUE") == "OK 1\n2027-03-31 inn"
+  })
+}
+
 // ## Races and faults
 
 test "when a survey races a registration, the parcel ends with the new survey's date" {
