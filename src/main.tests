@@ -1,4 +1,5 @@
 // These tests run the real main on a simulated network, disk and clock. Each starts on 2027-03-01.
+import json
 import tasks
 import server/scenarios {
   checkpoint, day, kill, move_clock, close, power_loss, send_sigterm, set_disk_fault, start, wait,
@@ -1170,6 +1171,61 @@ test "a token with white space or over 1,000 bytes stops the start, and the data
     start(["CREW_TOKENS=kim:the-long-token-of-kim", "OFFICER_TOKENS=ann:{longest}"])
     expect send("desk", "OFFICER {longest}") == "OK ann"
     expect send("desk", "QUEUE") == "OK 1\n2027-03-31 inn"
+  })
+}
+
+// The first five are white space, and the last three only fit in the JSON form.
+const token_pieces: List<Text> = [
+  " ",
+  "\t",
+  "\n",
+  "\u{a0}",
+  "\u{3000}",
+  "x",
+  "é",
+  ":",
+  "\\",
+  "/",
+  "\{",
+  "}",
+  ",",
+  "\"",
+  "\",\"",
+]
+
+type Piece = Int where 0 <= it < 15
+type Pieces = List<Piece> where it.size <= 3
+type TokenSize = Int where 999 <= it <= 1_002
+
+test "the server starts just if every token can be sent, and then each signs its owner in" (
+  pieces: Pieces,
+  padded_size: TokenSize?,
+  is_crew: Bool,
+  is_json: Bool,
+  is_first: Bool,
+) {
+  var token = "secret-{pieces.map(piece => token_pieces[piece]).join("")}-of-cyril"
+  if padded_size is some(size) { token.add("x".repeat(size - token.size)) }
+  var entries: List<(Text, Text)> = [("cy ril", token), ("di", "the-long-secret-of-di")]
+  if not is_first { entries.reverse() }
+  tokens = if is_json or pieces.any(piece => piece >= 12) {
+    json.pretty(json.encode(Map.of(entries, ((name, secret)) => (secret, name))))
+  } else {
+    entries.map(((name, secret)) => "{name}:{secret}").join(",")
+  }
+
+  role = if is_crew { "CREW" } else { "OFFICER" }
+  with_server(() => {
+    send_sigterm()
+    since = checkpoint()
+    start(["{role}_TOKENS={tokens}"])
+    if token.size <= 1_000 and pieces.all(piece => piece >= 5) {
+      for (name, secret) in entries { expect send(name, "{role} {secret}") == "OK {name}" }
+    } else {
+      expect since.exit_codes() == [2] and since.was_logged("{role}_TOKENS")
+    }
+
+    expect not since.was_logged("secret")
   })
 }
 
