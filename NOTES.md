@@ -21,6 +21,7 @@ None.
 11. Marking or removing a break never loses or changes a survey.
 12. Setting notice never changes a parcel's date, or whether it's acknowledged.
 13. Notice never makes a warning come later than it would without.
+14. Everyone whose token the server starts with can sign in.
 
 ## Other rules
 - A new survey, break or parcel can bring a date that's earlier than a warning already delivered. It goes
@@ -55,6 +56,7 @@ None.
 - The lines that name departed officers go in order of name, and count all of a name's parcels, dated or
   not, acknowledged or not. Being in `CREW_TOKENS` doesn't stop one.
 - A connection that's silent for ten minutes is closed, unless it has sent `WATCH`.
+- White space in a token includes Unicode's, such as a no-break space. A name may have spaces inside it.
 - A token under 16 bytes gets a warning at startup, and is accepted. Wrong guesses at a token aren't
   slowed down from a private or local address.
 - The log may miss lines. A crash or a failed sync can keep a survey or a break and lose its moves'

@@ -12,11 +12,14 @@ and the forecast starts afresh from there. NOTES.md has the other rules.
     export CREW_TOKENS=kim:the-long-token-of-kim OFFICER_TOKENS=ann:the-long-token-of-ann
     tmp/main --listen 127.0.0.1:9000 --data data
 
-Each variable is a comma-separated list of `name:token`. Use random tokens of 16 bytes or more. There's
-no TLS, so keep the server on a network that you trust. It logs each warning that it sends, and each
-date that a survey or a break moves, to standard error. Stop it with SIGTERM before you change builds.
-A build from before notice can't open a folder once this one has saved a parcel there, even with no
-notice, so copy the folder first if you may want to go back.
+Each variable is a comma-separated list of `name:token`. Use random tokens of 16 bytes or more. If one
+has white space in it or is over 1,000 bytes, the server says which variable and why, and doesn't start.
+There's no TLS, so keep the server on a network that you trust.
+
+It logs each warning that it sends, and each date that a survey or a break moves, to standard error.
+
+Stop it with SIGTERM before you change builds. A build from before notice can't open a folder once this
+one has saved a parcel there, even with no notice, so copy the folder first if you may want to go back.
 
 Parcels belong to a name in `OFFICER_TOKENS`, and stay that name's if it's dropped. The server still
 starts, and each time it logs `nobody is warned of these parcels`, with the `officer` and their number of
