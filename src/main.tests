@@ -186,6 +186,19 @@ test "a survey moves the dates on its transect alone, and logs each move" {
   })
 }
 
+test "a survey from before 1700 is refused, and moves no date" {
+  with_server(() => {
+    survey_spit()
+    expect send("ann", "REGISTER inn spit 82") == "OK 2027-12-10"
+    for date in ["0224-06-01", "1699-12-31"] {
+      expect send("kim", "SURVEY spit {date} 88") == "ERR bad"
+    }
+
+    expect send("ann", "QUEUE") == "OK 1\n2027-12-10 inn"
+    expect send("kim", "SURVEY old 1700-01-01 88") == "OK 1"
+  })
+}
+
 test "retracting a survey with a mistyped year puts the dates back" {
   with_server(() => {
     survey_north()
