@@ -199,6 +199,25 @@ test "a survey from before 1700 is refused, and moves no date" {
   })
 }
 
+type Year = Int where 0 <= it <= 2_100
+
+test "a survey's year can be from 1700 to now, and no other date has that limit" (
+  year: Year,
+  is_first_day: Bool,
+) {
+  date = "{year.zero_pad(4)}-{if is_first_day { "01-01" } else { "12-31" }}"
+  is_future = date > "2027-03-01"
+  is_accepted = year >= 1700 and not is_future
+  with_server(() => {
+    expect send("kim", "SURVEY old {date} 88")
+      == if is_accepted { "OK 1" } else if is_future { "ERR future" } else { "ERR bad" }
+    expect send("kim", "SURVEYS old {date}") == "OK 0"
+    expect send("kim", "RETRACT old {date}") == if is_accepted { "OK 0" } else { "ERR missing" }
+    expect send("kim", "BREAK old {date} storm") == if is_future { "ERR future" } else { "OK 0" }
+    expect send("kim", "UNBREAK old {date}") == if is_future { "ERR missing" } else { "OK 0" }
+  })
+}
+
 test "retracting a survey with a mistyped year puts the dates back" {
   with_server(() => {
     survey_north()

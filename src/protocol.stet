@@ -32,6 +32,9 @@ pub fn parse(line: [u8], caller: Caller, today: Day) -> Request {
     }
   }
 
+  // No new survey is dated before 1700-01-01.
+  claim if succeeds and result is :command(:survey(_, survey)) { survey.day >= -98_615 }
+
   text = line.utf8() else fail Refusal.unknown
   match text.words().list() {
     ["SURVEY", transect, day, position] => {
