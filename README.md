@@ -113,6 +113,13 @@ Dates are `YYYY-MM-DD` in UTC, and a survey or a break can't be dated after toda
 three decimals, within ±100,000. A name or a cause is 1 to 64 ASCII characters, with no spaces or control
 characters. A transect holds 100,000 surveys, used or not, 100 breaks and 1,000 parcels.
 
+**A mistyped year can make a parcel look safe.** A `SURVEY` dated before 1700-01-01 gets `ERR bad`, though
+any that's already saved stays. But no rule can tell a mistyped 1924 from a real old survey, so that's
+accepted, and can put a date off by decades or make it `never`. To find such a slip, send
+`SURVEYS transect`, which lists the oldest first, and compare its dates with your field notes. The log's
+`deadline moved` lines show which transect and crew moved a date. To mend it, `RETRACT` the wrong date, and
+send the `SURVEY` again with the right one. The parcels' dates are then as if it had never been sent.
+
 A refused request gets `ERR word` and changes nothing. src/refusal.stet explains the words, apart from
 `long`, for a line over 1,024 bytes, and `down`, for a failing disk or full memory. The server closes
 the connection after those two, after `busy` or `unknown`, and after a failed sign-in. After `down` or no

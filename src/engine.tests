@@ -3,6 +3,7 @@
 import ./coast { Row }
 import ./forecast { Forecast, max_surveys }
 import ./parcels { start_of_queue }
+import ./replies
 import ./values { Distance, Meters, first_day }
 
 // There are few of each thing, so that random steps often meet.
@@ -294,6 +295,16 @@ test "an offer is the same as an earlier one just if it has stood ever since" (
 
 test "a command in an older build's log can still be read" (command: Command) {
   expect bytes.try_decode<DatedCommand>(bytes.encode(command)) == on(none, command)
+}
+
+test "a survey that an older build saved from before 1700 stays, and can be listed and retracted" {
+  var coast = Coast.new()
+  coast.restore(:transect("old", [Survey { day: first_day, position: 88 }]))
+  coast = from_snapshot(coast)
+  expect replies.for_finding(look_up(coast, :surveys("old", none)))
+    == "OK 1\n0000-01-01 88.000 used"
+  expect look_up(coast, :surveys("old", first_day)) == :surveys([])
+  expect replies.for_answer(execute(edit coast, on(0, :retract("old", first_day)))) == "OK 0"
 }
 
 test "a full transect refuses more, and can still be corrected" {

@@ -222,13 +222,13 @@ test "retracting a survey with a mistyped year puts the dates back" {
   with_server(() => {
     survey_north()
     expect send("ann", "REGISTER inn north 99.7") == "OK 2027-03-31"
-    expect send("kim", "SURVEY north 1026-12-01 100.9") == "OK 3"
+    expect send("kim", "SURVEY north 1926-12-01 100.9") == "OK 3"
     expect send("ann", "QUEUE") == "OK 1\n2027-03-01 inn"
 
-    expect send("ann", "RETRACT north 1026-12-01") == "ERR denied"
-    expect send("kim", "RETRACT south 1026-12-01") == "ERR missing"
-    expect send("kim", "RETRACT north 1026-12-01") == "OK 2"
-    expect send("kim", "RETRACT north 1026-12-01") == "ERR missing"
+    expect send("ann", "RETRACT north 1926-12-01") == "ERR denied"
+    expect send("kim", "RETRACT south 1926-12-01") == "ERR missing"
+    expect send("kim", "RETRACT north 1926-12-01") == "OK 2"
+    expect send("kim", "RETRACT north 1926-12-01") == "ERR missing"
     expect send("ann", "QUEUE") == "OK 1\n2027-03-31 inn"
   })
 }
@@ -810,15 +810,14 @@ test "a transect needs no surveys to keep its breaks" {
 
 test "surveys come in pages, after any valid date" {
   with_server(() => {
-    for year in reverse 0..102 {
-      _ = send("kim", "SURVEY old {year.zero_pad(4)}-01-01 -{year}")
-    }
+    for year in reverse 0..102 { _ = send("kim", "SURVEY old {1700 + year}-01-01 -{year}") }
 
     page = send("ann", "SURVEYS old")
-    expect page.starts_with("OK 100\n0000-01-01 0.000 used\n")
-    expect page.ends_with("\n0099-01-01 -99.000 used")
-    expect send("ann", "SURVEYS old 0000-01-01").starts_with("OK 100\n0001-01-01 -1.000 used\n")
-    expect send("ann", "SURVEYS old 0100-12-31") == "OK 1\n0101-01-01 -101.000 used"
+    expect page.starts_with("OK 100\n1700-01-01 0.000 used\n")
+    expect page.ends_with("\n1799-01-01 -99.000 used")
+    expect send("ann", "SURVEYS old 0000-01-01") == page
+    expect send("ann", "SURVEYS old 1700-01-01").starts_with("OK 100\n1701-01-01 -1.000 used\n")
+    expect send("ann", "SURVEYS old 1800-12-31") == "OK 1\n1801-01-01 -101.000 used"
     expect send("ann", "SURVEYS old 9999-12-31") == "OK 0"
     for request in ["SURVEYS old 2019-02-30", "SURVEYS öld", "BREAKS öld"] {
       expect send("ann", request) == "ERR bad"

@@ -7,6 +7,8 @@ import ./refusal { Refusal }
 import ./sign_in { Caller }
 import ./values { Day, Distance, Meters, Name, Notice, Survey }
 
+const first_survey_day = time.Date { year: 1700, month: 1, day: 1 }.day_number()
+
 pub type Request = command(Command) | query(Query) | watch(officer: Text)
 
 spec fn is_officer(caller: Caller, name: Str) -> Bool {
@@ -39,7 +41,7 @@ pub fn parse(line: [u8], caller: Caller, today: Day) -> Request {
   match text.words().list() {
     ["SURVEY", transect, day, position] => {
       caller.check_is(:crew)
-      survey = Survey { day: parse_past_day(day, today), position: parse_distance(position) }
+      survey = Survey { day: parse_survey_day(day, today), position: parse_distance(position) }
       :command(:survey(parse_name(transect), survey))
     }
     ["RETRACT", transect, day] => {
@@ -96,6 +98,14 @@ fn parse_day(word: Str) -> Day { (time.Date.read(word) else fail Refusal.bad).da
 fn parse_past_day(word: Str, today: Day) -> Day {
   day = parse_day(word)
   if day > today { fail Refusal.future }
+  day
+}
+
+// An earlier year is taken for a slip. It isn't part of Survey's type, since older builds saved
+// such surveys, and those have to stay.
+fn parse_survey_day(word: Str, today: Day) -> Day {
+  day = parse_past_day(word, today)
+  if day < first_survey_day { fail Refusal.bad }
   day
 }
 
