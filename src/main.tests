@@ -1177,6 +1177,21 @@ test "each start names every officer who has parcels and can't sign in, and no o
   })
 }
 
+// ## Lines that aren't commands
+
+test "a stray Enter or a mistyped command doesn't end a watch or a crew's connection" {
+  with_server(() => {
+    move_clock(-day * 53)
+    survey_spit()
+    expect send("ann", "REGISTER farm spit 75") == "OK 2032-08-01"
+    expect send("ann", "WATCH") == "OK"
+    for line in ["", "queue", "WHY"] { expect send("ann", line) == "ERR unknown" }
+    expect send("ann", "NOTICE farm 3650") == "OK\nWARNING 2032-08-01 farm"
+    expect send("kim", "HELLO") == "ERR unknown"
+    expect send("kim", "BREAKS spit") == "OK 0"
+  })
+}
+
 // ## Tokens that couldn't be sent
 
 test "a token with white space or over 1,000 bytes stops the start, and the data is left alone" {
