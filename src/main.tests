@@ -1192,6 +1192,41 @@ test "a stray Enter or a mistyped command doesn't end a watch or a crew's connec
   })
 }
 
+// No line of these words can change Ann's camp, but they can earn most of the refusals.
+const stray_words: List<Text> = [
+  "ACK", "WITHDRAW", "NOTICE", "REGISTER", "SURVEY", "WHY", "OFFICER", "queue", "inn", "2027-03-31",
+]
+
+type StrayWord = Int where 0 <= it < 10
+type StrayWords = List<StrayWord> where it.size <= 3
+type StrayBytes = List<u8> where it.size <= 20
+type StrayLine = words(StrayWords) | bytes(StrayBytes)
+type StrayLines = List<StrayLine> where it.size <= 6
+
+test "whatever a watcher is refused, its next warning still comes, and only once" (
+  lines: StrayLines,
+) {
+  with_server(() => {
+    register_three()
+    expect send("ann", "WATCH") == "OK"
+    for is_due in [false, true] {
+      for line in lines {
+        request = match line {
+          :words(picks) => copy picks.map(pick => stray_words[pick]).join(" ").bytes
+          :bytes(bytes) => bytes.filter(byte => byte != '\n')
+        }
+
+        reply = write_bytes("ann", concat([request, "\n"]), 1s)
+        expect not reply.is_closed() and not reply.bytes().contains("WARNING")
+        expect reply.bytes().starts_with("ERR ") or reply.bytes().starts_with("OK")
+      }
+
+      if not is_due { move_clock(day * 10) }
+      expect receive("ann") == if is_due { "" } else { "WARNING 2027-03-11 camp" }
+    }
+  })
+}
+
 // ## Tokens that couldn't be sent
 
 test "a token with white space or over 1,000 bytes stops the start, and the data is left alone" {
