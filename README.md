@@ -122,8 +122,9 @@ send the `SURVEY` again with the right one. The parcels' dates are then as if it
 
 A refused request gets `ERR word` and changes nothing. src/refusal.stet explains the words, apart from
 `long`, for a line over 1,024 bytes, and `down`, for a failing disk or full memory. The server closes
-the connection after those two, after `busy` or `unknown`, and after a failed sign-in. After `down` or no
-reply, a write may or may not have been saved, and it's safe to send it again.
+the connection after those two, after `busy`, and after a failed sign-in. Any other refusal leaves it open,
+and any watch running. After `down` or no reply, a write may or may not have been saved, and it's safe to
+send it again.
 
 ## What's proved
 The proofs take it that memory doesn't run out, and rely on the claims of Stet's own libraries. Most are

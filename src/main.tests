@@ -61,11 +61,11 @@ test "a wrong token, or any other first line, closes the connection" {
   })
 }
 
-test "a line that isn't UTF-8 is refused, and closes the connection" {
+test "a line that isn't UTF-8 is refused, and closes the connection unless it has signed in" {
   with_server(() => {
     for (connection, refusal) in [("stranger", "ERR denied\n"), ("kim", "ERR unknown\n")] {
       reply = write_bytes(connection, [0xff, '\n'], 1s)
-      expect reply.bytes() == refusal and reply.is_closed()
+      expect reply.bytes() == refusal and reply.is_closed() == (connection == "stranger")
     }
   })
 }
@@ -128,15 +128,14 @@ test "a survey that's malformed or from the future is refused" {
   })
 }
 
-test "a line that isn't a command closes the connection, and the lines after it aren't run" {
+test "a line that isn't a command is skipped, and one that's too long closes the connection" {
   with_server(() => {
     reply = write_bytes("kim", "HELLO\nSURVEY north 2020-01-01 1\n", 1s)
-    expect reply.bytes() == "ERR unknown\n"
-    expect reply.is_closed()
+    expect reply.bytes() == "ERR unknown\nOK 1\n" and not reply.is_closed()
+    last_reply = write_bytes("kim", "{"x".repeat(2_000)}\nSURVEY north 2019-01-01 1\n", 1s)
+    expect last_reply.bytes() == "ERR long\n" and last_reply.is_closed()
     reconnect("kim")
-    expect send("kim", "x".repeat(2_000)) == "ERR long"
-    reconnect("kim")
-    expect send("kim", "SURVEY north 2021-01-01 1") == "OK 1"
+    expect send("kim", "SURVEY north 2021-01-01 1") == "OK 2"
   })
 }
 

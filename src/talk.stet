@@ -41,12 +41,7 @@ fn serve_requests(edit connection: listener.Connection, caller: Caller) {
   var feed: Feed? = none
   loop {
     line = read_request(edit connection, edit feed)
-    reply = respond(caller, line, edit feed) catch Refusal(reason) {
-      // The client may be speaking another protocol, so its later lines mustn't run as commands.
-      if reason is :unknown { return connection.send("ERR unknown\n") }
-      "ERR {reason.name}"
-    }
-
+    reply = respond(caller, line, edit feed) catch Refusal(reason) { "ERR {reason.name}" }
     connection.send("{reply}\n")
   }
 }
