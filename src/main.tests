@@ -1176,6 +1176,46 @@ test "each start names every officer who has parcels and can't sign in, and no o
   })
 }
 
+// ## Surveys that are replaced or retracted
+
+// Sends a request, expects its reply, and returns what it logs about surveys and moves.
+fn logged_by(connection: Str, request: Str, reply: Str) -> List<Text> {
+  since = checkpoint()
+  expect send(connection, request) == reply
+  since.log_lines().filter(line => not line.contains("warning sent"))
+}
+
+test "a survey that's replaced or retracted is logged with its position, and who did that" {
+  with_server(() => {
+    start(["CREW_TOKENS=kim:the-long-token-of-kim,lee:the-long-token-of-lee"])
+    for name in people { reconnect(name) }
+    expect send("lee", "CREW the-long-token-of-lee") == "OK lee"
+    register_inn_and_farm()
+    expect send("ann", "NOTICE inn 365") == "OK"
+    expect send("ann", "WATCH") == "OK\nWARNING 2027-12-10 inn"
+
+    expect logged_by("lee", "SURVEY spit 2023-06-01 91.101", "OK 9") == [
+      `info: survey replaced transect="spit" date="2023-06-01" from="91.100" to="91.101" crew="lee"`,
+      `info: deadline moved parcel="inn" from="2027-12-10" to="2027-12-11" transect="spit" crew="lee"`,
+      `info: deadline moved parcel="farm" from="2032-08-01" to="2032-08-02" transect="spit" crew="lee"`,
+    ]
+    expect receive("ann") == "WARNING 2027-12-11 inn"
+    expect logged_by("lee", "SURVEY spit 2023-06-01 91.101", "OK 9") == []
+
+    expect logged_by("kim", "SURVEY old 1700-01-01 88", "OK 1") == []
+    expect logged_by("ann", "SURVEY old 1700-01-01 89", "ERR denied") == []
+    expect logged_by("kim", "RETRACT old 1700-01-01", "OK 0")
+      == [`info: survey retracted transect="old" date="1700-01-01" from="88.000" crew="kim"`]
+    expect logged_by("kim", "RETRACT old 1700-01-01", "ERR missing") == []
+
+    // The first start runs those commands again, and the second reads a snapshot.
+    since = checkpoint()
+    kill()
+    for _ in 0..2 { start([]) }
+    expect not since.was_logged("survey re")
+  })
+}
+
 // ## Lines that aren't commands
 
 test "a stray Enter or a mistyped command doesn't end a watch or a crew's connection" {
