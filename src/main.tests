@@ -1216,6 +1216,56 @@ test "a survey that's replaced or retracted is logged with its position, and who
   })
 }
 
+fn position_line(change: Str, date: Str, positions: Str) -> Text {
+  "info: survey {change} transect=\"one\" date=\"{date}\" {positions} crew=\"kim\""
+}
+
+test "each position that leaves SURVEYS is in the log, with what took its place" (season: Season) {
+  with_server(() => {
+    for work in season {
+      before = send("kim", "SURVEYS one")
+      since = checkpoint()
+      _ = send("kim", match work {
+        :survey(week, position) => "SURVEY one {values.date_of(7 * week)} {position}"
+        :retract(week) => "RETRACT one {values.date_of(7 * week)}"
+      })
+
+      after = send("kim", "SURVEYS one")
+      var expected = List<Text>()
+      for line in before.lines()[1..] {
+        if after.contains(line) { continue }
+        [date, from, _] = line.words().list() else panic("that's a survey's line")
+        expected.push(match after.lines().first_where(each => each.starts_with(date)) {
+          some(now) =>
+            position_line("replaced", date, "from=\"{from}\" to=\"{now.words().list()[1]}\"")
+          none => position_line("retracted", date, "from=\"{from}\"")
+        })
+      }
+
+      expect since.log_lines() == expected
+    }
+  })
+}
+
+test "when two crews replace a survey at once, the log has both positions that were lost" {
+  with_server(() => {
+    expect send("kim", "SURVEY one 2026-01-01 1") == "OK 1"
+    expect send("truck", "CREW the-long-token-of-kim") == "OK kim"
+    since = checkpoint()
+    _ = simulate(
+      only: [],
+      () => tasks.all(
+        () => send("kim", "SURVEY one 2026-01-01 2"),
+        () => send("truck", "SURVEY one 2026-01-01 3"),
+      ),
+    )
+    (first, last) = if send("kim", "SURVEYS one").contains(" 3.000 ") { (2, 3) } else { (3, 2) }
+    expect since.log_lines().sorted() == [(1, first), (first, last)].map(
+      ((from, to)) => position_line("replaced", "2026-01-01", "from=\"{from}.000\" to=\"{to}.000\"")
+    )
+  })
+}
+
 // ## Lines that aren't commands
 
 test "a stray Enter or a mistyped command doesn't end a watch or a crew's connection" {
