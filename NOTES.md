@@ -35,7 +35,9 @@ None.
   `denied`.
 - Once the band has reached a setback, each newer survey that still has it there moves the parcel's date
   to its own day, and so warns the officer again.
-- A survey replaces one of its day, whichever crew sent that.
+- A survey replaces one of its day, whichever crew sent that. `survey replaced` or `survey retracted` is
+  logged ahead of the request's moves, even if there are none. A new survey, a repeat of the same position,
+  a refused request and a restart log neither.
 - Any crew may replace or remove a break, whichever crew marked it.
 - `UNBREAK` with a date after today gets `ERR missing`, as `RETRACT` does.
 - A break that's older than every survey comes into force like any other, and leaves none unused.
@@ -59,9 +61,9 @@ None.
 - White space in a token includes Unicode's, such as a no-break space. A name may have spaces inside it.
 - A token under 16 bytes gets a warning at startup, and is accepted. Wrong guesses at a token aren't
   slowed down from a private or local address.
-- The log may miss lines. A crash or a failed sync can keep a survey or a break and lose its moves'
-  lines, and lines are dropped if standard error isn't read in time. Until it's listening, the server
-  waits instead.
+- The log may miss lines. A crash or a failed sync can keep a crew's change and lose its lines, even the
+  one with a replaced or retracted position. Lines are dropped if standard error isn't read in time. Until
+  it's listening, the server waits instead.
 - A logged move's `from` and `to` are what `REGISTER` would have answered just before and just after it.
   Going from one word to another, such as `unsurveyed` to `undetermined`, isn't a move.
 - A figure in `WHY` that rounds to zero is `0.000`, with no sign.

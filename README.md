@@ -16,7 +16,12 @@ Each variable is a comma-separated list of `name:token`. Use random tokens of 16
 has white space in it or is over 1,000 bytes, the server says which variable and why, and doesn't start.
 There's no TLS, so keep the server on a network that you trust.
 
-It logs each warning that it sends, and each date that a survey or a break moves, to standard error.
+It logs each warning that it sends, and each date that a survey or a break moves, to standard error. It
+also logs each position that's replaced or retracted, with the crew that did so. To undo a slip, send the
+`from` position in a new `SURVEY`:
+
+    info: survey replaced transect="spit" date="2023-06-01" from="91.100" to="91.101" crew="lee"
+    info: survey retracted transect="old" date="1700-01-01" from="88.000" crew="kim"
 
 Stop it with SIGTERM before you change builds. A build from before notice can't open a folder once this
 one has saved a parcel there, even with no notice, so copy the folder first if you may want to go back.

@@ -14,7 +14,7 @@ import ./outlook { Outlook }
 import ./parcels { Deadline, Parcel, Parcels, Registration }
 import ./refusal { Refusal }
 import ./transect { ListedSurvey, Transect }
-import ./values { Day, Name, Notice, Survey, last_day }
+import ./values { Day, Distance, Name, Notice, Survey, last_day }
 
 // A survey works out the date of each parcel on its transect while everyone else waits.
 const max_parcels_per_transect = 1_000
@@ -102,6 +102,15 @@ pub spec fn Coast.has_survey(self, transect: Name, survey: Survey) -> Bool {
 
 // A parcel whose date was changed by a survey or a break.
 pub data Move { parcel: Name, from: Day?, to: Day? }
+
+// A position that a survey replaced, or that was retracted if there's no `to`.
+pub data Correction { day: Day, from: Distance, to: Distance? }
+
+// Returns what would be lost if the transect's position on that day became `to`.
+pub fn Coast.correction(self, transect: Name, day: Day, to: Distance?) -> Correction? {
+  from = try (try @transects.get(transect)).position_on(day)
+  if to == from { none } else { Correction { day, from, to } }
+}
 
 pub fn Coast.record_survey(edit self, transect: Name, survey: Survey, today: Day?) -> List<Move> {
   claim if succeeds {

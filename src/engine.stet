@@ -6,7 +6,7 @@ import bytes { Bytes }
 import sorted
 import server/state_machine
 import ./breaks { Break, BreakState }
-import ./coast { Coast, Move, are_the_moves, only_dates_moved }
+import ./coast { Coast, Correction, Move, are_the_moves, only_dates_moved }
 import ./explanation { Explanation }
 import ./parcels { Deadline, Parcel, Registration, Warning, registered_on }
 import ./refusal { Refusal }
@@ -39,7 +39,13 @@ pub DatedCommand is Bytes {
 }
 
 pub type Answer =
-  | surveyed(transect: Name, count_before: Size, survey_count: Size, moves: List<Move>)
+  | surveyed(
+    transect: Name,
+    count_before: Size,
+    survey_count: Size,
+    moves: List<Move>,
+    correction: Correction?,
+  )
   | breaks_changed(transect: Name, survey_count: Size, used_count: Size, moves: List<Move>)
   | registered(date: Day?, survey_count: Size)
   | done
@@ -231,11 +237,32 @@ pub fn execute(edit coast: Coast, dated: DatedCommand) -> Answer {
   // A crew's answer has its transect's number of surveys, before and after, and each date that
   // moved, for the log.
   claim if succeeds and command is :survey(name, _) | :retract(name, _) {
-    result is :surveyed(transect, count_before, count, moves)
+    result is :surveyed(transect, count_before, count, moves, _)
       and transect == name
       and count_before == ((old coast.transects).get(name)?.surveys.size else 0)
       and count == (coast.transects.get(name)?.surveys.size else 0)
       and are_the_moves(moves, old coast.parcels, coast.parcels)
+  }
+
+  // No position vanishes unless the answer has it, for the log.
+  claim if succeeds {
+    every transect: Name {
+      every survey: Survey {
+        if (old coast).has_survey(transect, survey) and not coast.has_survey(transect, survey) {
+          result is :surveyed(named, _, _, _, some(lost))
+            and named == transect
+            and lost.day == survey.day
+            and lost.from == survey.position
+        }
+      }
+    }
+  }
+
+  // It has no position but one that has just gone, and it says what took its place.
+  claim if succeeds and result is :surveyed(name, _, _, _, some(lost)) {
+    (old coast).has_survey(name, Survey { day: lost.day, position: lost.from })
+      and not coast.has_survey(name, Survey { day: lost.day, position: lost.from })
+      and if command is :survey(_, sent) { lost.to == sent.position } else { lost.to is none }
   }
 
   // For a break, it also has the number of surveys that are now used.
@@ -257,13 +284,15 @@ pub fn execute(edit coast: Coast, dated: DatedCommand) -> Answer {
   match dated.command {
     :survey(transect, survey) => {
       count_before = coast.survey_count(transect)
+      correction = coast.correction(transect, survey.day, survey.position)
       moves = coast.record_survey(transect, survey, dated.today)
-      :surveyed(transect, count_before, coast.survey_count(transect), moves)
+      :surveyed(transect, count_before, coast.survey_count(transect), moves, correction)
     }
     :retract(transect, day) => {
       count_before = coast.survey_count(transect)
+      correction = coast.correction(transect, day, none)
       moves = coast.retract_survey(transect, day, dated.today)
-      :surveyed(transect, count_before, coast.survey_count(transect), moves)
+      :surveyed(transect, count_before, coast.survey_count(transect), moves, correction)
     }
     :mark_break(transect, mark) => {
       moves = coast.mark_break(transect, mark, dated.today)

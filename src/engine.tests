@@ -220,7 +220,7 @@ fn expect_agreement(steps: [Step]) {
         expect used_count == model.used(beach).size
       }
 
-      if answer is some(:surveyed(_, _, _, moves) | :breaks_changed(_, _, _, moves)) {
+      if answer is some(:surveyed(_, _, _, moves, _) | :breaks_changed(_, _, _, moves)) {
         expect moves.sorted_by(move => move.parcel[..]) == moved.sorted()
           .map(lot => Move { parcel: lot, from: before.date(lot), to: model.date(lot) })
       }
@@ -312,7 +312,7 @@ test "a full transect refuses more, and can still be corrected" {
   coast.restore(:transect("north", List.filled_by(max_surveys, day => Survey { day, position: 9 })))
   expect execute(edit coast, on(0, :survey("north", Survey { day: -1, position: 9 }))) fails :many
   expect execute(edit coast, on(0, :survey("north", Survey { day: 0, position: 8 })))
-    is :surveyed(_, 100_000, 100_000, _)
+    is :surveyed(_, 100_000, 100_000, _, _)
 
   registration = Registration { officer: "ann", transect: "north", setback: 9 }
   for i in 0..1_000 { coast.register("lot-{i}", registration) }

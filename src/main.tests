@@ -179,7 +179,9 @@ test "a survey moves the dates on its transect alone, and logs each move" {
     expect send("kim", "SURVEY north 2026-11-21 103") == "OK 2"
     expect send("kim", "SURVEY north 2026-11-21 99") == "OK 2"
     expect since.log_lines() == [
+      `info: survey replaced transect="north" date="2026-11-21" from="101.000" to="103.000" crew="kim"`,
       `info: deadline moved parcel="inn" from="2027-03-31" to="2027-03-11" transect="north" crew="kim"`,
+      `info: survey replaced transect="north" date="2026-11-21" from="103.000" to="99.000" crew="kim"`,
       `info: deadline moved parcel="inn" from="2027-03-11" to="never" transect="north" crew="kim"`,
     ]
   })
@@ -569,8 +571,10 @@ test "the log says why a parcel had no date before a move, or has none after it"
     expect since.log_lines() == [
       move_line("hut", "undetermined", "2026-01-11"),
       move_line("dock", "2026-01-01", "2026-01-11"),
+      position_line("retracted", "2026-01-11", `from="99.000"`),
       move_line("hut", "2026-01-11", "undetermined"),
       move_line("dock", "2026-01-11", "2026-01-01"),
+      position_line("retracted", "2026-01-01", `from="100.000"`),
       move_line("dock", "2026-01-01", "unsurveyed"),
     ]
   })
@@ -629,7 +633,7 @@ test "REGISTER, WHY and the log agree on every date, and `never` takes two surve
         if from != to and involves_date { moves.push(move_line(parcel, from, to)) }
       }
 
-      expect since.log_lines() == moves
+      expect since.log_lines().filter(line => not line.starts_with("info: survey re")) == moves
     }
   })
 }

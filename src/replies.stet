@@ -9,7 +9,7 @@ import ./refusal { Refusal }
 
 pub fn for_answer(answer: Answer) -> Text {
   match answer {
-    :surveyed(_, _, survey_count, _) => "OK {survey_count}"
+    :surveyed(_, _, survey_count, _, _) => "OK {survey_count}"
     :breaks_changed(_, _, used_count, _) => "OK {used_count}"
     :registered(date, survey_count) => "OK {Outlook.of(date, survey_count)}"
     :done => "OK"

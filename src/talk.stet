@@ -4,7 +4,7 @@ import logging
 import net
 import server/listener
 import server/state_machine
-import ./coast { Coast, Move }
+import ./coast { Coast, Correction, Move }
 import ./engine { Answer, DatedCommand, Engine, Query }
 import ./feed { Feed }
 import ./outlook { Outlook }
@@ -12,7 +12,7 @@ import ./protocol
 import ./refusal { Refusal }
 import ./replies
 import ./sign_in { Caller, Roster }
-import ./values { Name }
+import ./values { Name, date_of }
 
 const max_line_size = 1_024
 
@@ -89,13 +89,27 @@ fn respond(caller: Caller, line: [u8], edit feed: Feed?) -> Text {
 fn run_command(caller: Caller, dated: DatedCommand) -> Text {
   answer = state_machine.execute(Engine, dated)
   match answer {
-    :surveyed(transect, count_before, count, moves) =>
+    :surveyed(transect, count_before, count, moves, correction) => {
+      // This goes first, since the log may drop the end of a long run of moves.
+      if correction is some(lost) { log_correction(caller, transect, lost) }
       log_moves(caller, transect, count_before, count, moves)
+    }
     :breaks_changed(transect, count, _, moves) => log_moves(caller, transect, count, count, moves)
     :registered(_, _) | :done => {}
   }
 
   replies.for_answer(answer)
+}
+
+fn log_correction(crew: Caller, transect: Name, correction: Correction) {
+  var fields: List<(LogLine, LogLine)> = [
+    ("transect", "{transect}"),
+    ("date", "{date_of(correction.day)}"),
+    ("from", "{correction.from.text()}"),
+  ]
+  if correction.to is some(to) { fields.push(("to", "{to.text()}")) }
+  fields.push(("crew", "{crew.name}"))
+  logging.info(if correction.to is none { "survey retracted" } else { "survey replaced" }, fields)
 }
 
 fn log_moves(crew: Caller, transect: Name, count_before: Size, survey_count: Size, moves: [Move]) {

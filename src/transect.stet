@@ -8,7 +8,7 @@ import ./breaks {
 }
 import ./forecast { Forecast, max_surveys }
 import ./refusal { Refusal }
-import ./values { Day, Survey }
+import ./values { Day, Distance, Survey }
 
 pub type Transect {
   pub readonly surveys: List<Survey> = [],
@@ -46,6 +46,17 @@ pub fn Transect.new() -> Transect { Transect {} }
 pub fn Transect.is_empty(self) -> Bool { @surveys.is_empty() and @breaks.is_empty() }
 
 pub fn Transect.used_surveys(self) -> [Survey] { @surveys[unused_count(@surveys, @breaks)..] }
+
+pub fn Transect.position_on(self, day: Day) -> Distance? {
+  claim every survey in @surveys {
+    if survey.day == day { result == survey.position }
+  }
+
+  claim if result is some(position) { @surveys.has(Survey { day, position }) }
+
+  survey = try @surveys.get(@surveys.partition_point(each => each.day < day))
+  if survey.day == day { survey.position } else { none }
+}
 
 // A survey replaces any other of the same day, so a crew can correct one, or safely send it again.
 pub fn Transect.record(edit self, survey: Survey) {
