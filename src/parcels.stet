@@ -209,6 +209,7 @@ pub fn Parcels.move_date(edit self, name: Name, date: Day?) {
   edit parcel = @by_name[name]
   if parcel.deadline(name) is some(deadline) { _ = @queue.remove(deadline) }
   if parcel.trigger(name) is some(trigger) { _ = @triggers.remove(trigger) }
+  prove every entry in @triggers.entries() { entry.key.parcel != name }
   parcel.date = date
   parcel.is_acknowledged = false
   if parcel.deadline(name) is some(deadline) { enqueue(edit @queue, edit @last_serial, deadline) }
@@ -224,6 +225,7 @@ pub fn Parcels.acknowledge(edit self, name: Name) {
   edit parcel = @by_name[name]
   if parcel.deadline(name) is some(deadline) { _ = @queue.remove(deadline) }
   if parcel.trigger(name) is some(trigger) { _ = @triggers.remove(trigger) }
+  prove every entry in @triggers.entries() { entry.key.parcel != name }
   parcel.is_acknowledged = true
 }
 
@@ -235,6 +237,7 @@ pub fn Parcels.set_notice(edit self, name: Name, notice: Notice) {
 
   edit parcel = @by_name[name]
   if parcel.trigger(name) is some(trigger) { _ = @triggers.remove(trigger) }
+  prove every entry in @triggers.entries() { entry.key.parcel != name }
   parcel.notice = notice
   if parcel.trigger(name) is some(trigger) { _ = @triggers.put(trigger, ()) }
 }
