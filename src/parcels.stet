@@ -167,6 +167,7 @@ fn next_serial(edit last: u64) -> u64 {
   last
 }
 
+// A front that's overtaken gets a new serial, since it could be put off unnoticed while it waits.
 fn enqueue(edit queue: Queue, edit last_serial: u64, deadline: Deadline) {
   if front_of(queue, deadline.officer) is some(front) and deadline < front.deadline {
     _ = queue.put(front.deadline, next_serial(edit last_serial))

@@ -24,6 +24,7 @@ fn rows_of(coast: Coast) -> List<Row> {
 
   var rows = List<Row>()
   coast.each_row(row => {
+    // The rows so far are the transects and then the parcels, in their maps' order.
     invariant every at, each in rows { is_row_at(coast, at, each) }
 
     rows.push(row)
