@@ -123,7 +123,8 @@ any that's already saved stays. But no rule can tell a mistyped 1924 from a real
 accepted, and can put a date off by decades or make it `never`. To find such a slip, send
 `SURVEYS transect`, which lists the oldest first, and compare its dates with your field notes. The log's
 `deadline moved` lines show which transect and crew moved a date. To mend it, `RETRACT` the wrong date, and
-send the `SURVEY` again with the right one. The parcels' dates are then as if it had never been sent.
+send the `SURVEY` again with the right one. If the slip replaced a real survey, send that again too, from
+the log's `survey replaced` line.
 
 A refused request gets `ERR word` and changes nothing. src/refusal.stet explains the words, apart from
 `long`, for a line over 1,024 bytes, and `down`, for a failing disk or full memory. The server closes
@@ -164,6 +165,8 @@ about the *engine*, which holds the data and runs each request once it's been pa
   moved, once, for the log.
 - The same goes for marking and removing a break, and the engine also reports the number of surveys used.
   Neither loses or changes a survey, and no other command changes a break.
+- Whenever a position is replaced by another or retracted, and at no other time, the engine reports it,
+  with its transect, its date and what took its place. Logging that is only tested.
 - A new parcel is registered unless its transect is full. Its own officer can always withdraw it or set
   its notice. Their `ACK` is accepted just if it names the parcel's current date, and that warning is due
   or already acknowledged. None of these touches another parcel.
@@ -174,20 +177,21 @@ about the *engine*, which holds the data and runs each request once it's been pa
   its date moves, and no longer.
 - A command that the engine refuses changes nothing.
 - Only a crew changes surveys or breaks, and an officer acts only in their own name, given who signed in.
-  No survey or break that's dated after today gets through.
+  No survey or break that's dated after today gets through, and no survey from before 1700. That the
+  dates between do get through is only tested.
 - A command gets its `OK` only after the state machine has run and saved it.
 - No command or query overflows, panics or runs forever in the engine. That leaves out a queue of 2^48
   dates, and running out of stack in the library that multiplies big numbers.
 
 **Warnings**
 - The engine offers an officer only their earliest unacknowledged date, with ties in order of name, and
-  offers it just if it's due. It's always the current date of a registered parcel of theirs.
-- Notice holds no warning past its own date. From that day until it's acknowledged, the engine offers it
-  or one ahead of it. You may still get less notice than you asked for, if an earlier date isn't due yet.
+  offers it just if it's due, by its own notice or that of one behind it. It's always the current date of
+  a registered parcel of theirs.
+- From the day that a parcel's date is within its notice until it's acknowledged, the engine offers its
+  warning or one ahead of it, whatever dates and notice the other parcels have.
 - Each time that a watching connection checks, it sends the warning on offer, unless its last check found
   the same one. It sends no other, though a change on another connection can come between the check and
-  the send. That a warning is sent again after it has left the queue, or been put off by shorter notice,
-  is only tested.
+  the send. That a warning is sent again after it has left the queue, or been put off, is only tested.
 - The engine's page for `QUEUE` has the officer's next 100 unacknowledged dates, in that order, and
   skips none. `WHY` is answered from the parcel and its transect's current forecast.
 
@@ -203,6 +207,7 @@ about the *engine*, which holds the data and runs each request once it's been pa
 ## What's checked as it runs
 - Names, dates, distances and days of notice are checked against their ranges as they're read, from a
   client or the disk.
+- Each token is checked for white space and size as the server starts.
 - A snapshot with a parcel twice, or with a transect's surveys or breaks out of order or over the limit,
   stops the server from starting. That the server's own snapshots pass this check is only tested.
 
@@ -210,6 +215,9 @@ about the *engine*, which holds the data and runs each request once it's been pa
 - That each t in the table covers 95%, and the rounded figures that `WHY` shows.
 - That a request's words become the right names, dates and numbers, that sign-in finds the right
   caller, and the wording of the replies, the warnings and the log, including which `ERR` is sent.
+- That the server starts just if every token can be sent, in either form of list, and that each then signs
+  its owner in.
+- That a refused line leaves a signed-in connection open, and its watch running.
 - That today's date is read rightly from the clock.
 - That `WATCH` and `QUEUE` ask the engine about the officer who signed in, and so show nobody else's dates.
 - That main joins these parts together, and that a watcher checks again after each change and each
@@ -220,6 +228,8 @@ about the *engine*, which holds the data and runs each request once it's been pa
 - That a full server answers `ERR busy` and keeps serving its watchers. test/full_server.py fills it.
 - The largest sizes. test/run.py has a transect with 1,000 parcels and 100 breaks, and another whose
   1,000 all have notice. slow/full_transect.sh, which you run by hand, gives the first 100,000 surveys.
+  test/long_queue.py has a queue of 20,000, and checks that the next warning typically follows an `ACK`
+  within 10 ms, besides the time that any write takes.
 
 ## The code
 forecast.stet has the statistics, transect.stet the surveys and breaks, and parcels.stet the queue.
