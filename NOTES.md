@@ -53,7 +53,7 @@ None.
 - A warning that was already on its way can cross with a `WITHDRAW` on another connection. On the
   connection that withdrew the parcel, none follows the `OK`.
 - Each of an officer's watching connections is sent the front of the queue, and any may acknowledge
-  it. Parcels that share a date go in order of name.
+  it. Parcels that share a date go in order of name. A second `WATCH` sends the warning on offer again.
 - A warning that comes due at midnight is sent within ten seconds.
 - The lines that name departed officers go in order of name, and count all of a name's parcels, dated or
   not, acknowledged or not. Being in `CREW_TOKENS` doesn't stop one.

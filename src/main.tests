@@ -1285,6 +1285,14 @@ test "a stray Enter or a mistyped command doesn't end a watch or a crew's connec
   })
 }
 
+test "a second WATCH sends the warning on offer again" {
+  with_server(() => {
+    register_three()
+    move_clock(day * 10)
+    for _ in 0..2 { expect send("ann", "WATCH") == "OK\nWARNING 2027-03-11 camp" }
+  })
+}
+
 // No line of these words can change Ann's camp, but they can earn most of the refusals.
 const stray_words: List<Text> = [
   "ACK", "WITHDRAW", "NOTICE", "REGISTER", "SURVEY", "WHY", "OFFICER", "queue", "inn", "2027-03-31",
@@ -1310,7 +1318,11 @@ test "whatever a watcher is refused, its next warning still comes, and only once
         }
 
         reply = write_bytes("ann", concat([request, "\n"]), 1s)
-        expect not reply.is_closed() and not reply.bytes().contains("WARNING")
+        expect not reply.is_closed()
+
+        // Bytes can spell a real command, such as WATCH or ACK, which may change what's sent next.
+        if line is :bytes(_) and reply.bytes().starts_with("OK") { return }
+        expect not reply.bytes().contains("WARNING")
         expect reply.bytes().starts_with("ERR ") or reply.bytes().starts_with("OK")
       }
 
