@@ -139,6 +139,44 @@ test "a line that isn't a command is skipped, and one that's too long closes the
   })
 }
 
+test "a request can have 1,024 bytes before its newline, and no more" {
+  with_server(() => {
+    register_inns_and_barn()
+    expect send("ann", "QUEUE".pad_end(1_024)) == "OK 2\n2027-12-10 Inn\n2027-12-10 inn"
+    reply = write_bytes("ann", "{"QUEUE".pad_end(1_025)}\n", 1s)
+    expect reply.bytes() == "ERR long\n" and reply.is_closed()
+  })
+}
+
+test "a request's words can have any white space around them, and a number has several forms" {
+  with_server(() => {
+    survey_spit()
+    expect send("ann", "  REGISTER\tinn spit 82\r") == "OK 2027-12-10"
+    for setback in ["82.000", "+82", "8.2e1"] {
+      expect send("ann", "  REGISTER\tinn spit {setback}\r") == "OK 2027-12-10"
+    }
+
+    expect send("ann", "  REGISTER\tinn spit 82.001\r") == "ERR exists"
+  })
+}
+
+test "a request with several things wrong is refused for the first that's checked" {
+  with_server(() => {
+    register_inns_and_barn()
+    for (person, request, reply) in [
+      ("kim", "SURVEY spït 9999-01-01 x", "ERR future"),
+      ("kim", "BREAK spït 9999-01-01 störm", "ERR future"),
+      ("kim", "NOTICE inn soon", "ERR denied"),
+      ("kim", "ACK soon inn", "ERR denied"),
+      ("ann", "SURVEY spït 9999-01-01 x", "ERR denied"),
+      ("ann", "SURVEY spit 2020-01-01", "ERR unknown"),
+      ("ann", "NOTICE nowhere soon", "ERR bad"),
+    ] {
+      expect send(person, request) == reply
+    }
+  })
+}
+
 test "a survey that can't be saved isn't confirmed or kept" {
   with_server(() => {
     expect send("kim", "SURVEY north 2019-01-01 1") == "OK 1"
@@ -263,6 +301,22 @@ test "a name's parcels go to whoever has its new token" {
   })
 }
 
+test "a name can have two tokens, and each gets its warnings" {
+  with_server(() => {
+    bring_hut_forward_by_jetty()
+    expect send("bob", "ACK 2029-12-31 hut") == "OK\nWARNING 2033-01-02 farm"
+    send_sigterm()
+    start([
+      "OFFICER_TOKENS=ann:the-long-token-of-ann,bob:the-long-token-of-bob,bob:the-spare-token-of-bob",
+    ])
+    for kind in ["long", "spare"] {
+      expect send(kind, "OFFICER the-{kind}-token-of-bob") == "OK bob"
+      expect send(kind, "WATCH") == "OK\nWARNING 2033-01-02 farm"
+      expect send(kind, "QUEUE") == "OK 1\n2033-01-02 farm"
+    }
+  })
+}
+
 test "when two officers register one parcel at once, only one gets it" {
   with_server(() => {
     replies =
@@ -303,6 +357,26 @@ test "a long queue comes in pages, and parcels that share a date are in order of
     page = send("ann", "QUEUE")
     expect page.starts_with("OK 100\n2027-03-31 lot-100\n") and page.ends_with(" lot-199")
     expect send("ann", "QUEUE 2027-03-31 lot-199") == "OK 2\n2027-03-31 lot-200\n2027-03-31 lot-201"
+  })
+}
+
+// Gives ann two parcels whose names differ only by a capital, and one on a mistyped transect.
+fn register_inns_and_barn() {
+  survey_spit()
+  for lot in ["inn", "Inn"] {
+    expect send("ann", "REGISTER {lot} spit 82") == "OK 2027-12-10"
+  }
+
+  expect send("ann", "REGISTER barn Spit 81") == "OK unsurveyed"
+}
+
+test "capitals matter in names, and a page can start after a parcel that doesn't exist" {
+  with_server(() => {
+    register_inns_and_barn()
+    expect send("ann", "QUEUE") == "OK 2\n2027-12-10 Inn\n2027-12-10 inn"
+    expect send("ann", "QUEUE 2027-12-10 J") == "OK 1\n2027-12-10 inn"
+    expect send("ann", "QUEUE 2027-02-30 inn") == "ERR bad"
+    expect send("ann", "QUEUE 2027-12-10") == "ERR unknown"
   })
 }
 
@@ -1079,6 +1153,45 @@ test "on a tied date, notice reaches the names ahead of it, until it leaves the 
     expect send("bob", "NOTICE c 365") == "OK\nWARNING 2027-12-10 a"
     expect send("bob", "ACK 2027-12-10 c") == "OK"
     expect send("bob", "ACK 2027-12-10 a") == "ERR future"
+  })
+}
+
+// Bob watches. His farm has ten years' notice, and the jetty's break brings its date within that.
+fn bring_hut_forward_by_jetty() {
+  move_clock(-day * 53)
+  survey_spit()
+  expect send("kim", "SURVEY spit 2024-06-01 87.9") == "OK 10"
+  expect send("kim", "SURVEY cove 2025-01-01 100") == "OK 1"
+  expect send("kim", "SURVEY cove 2026-01-01 99") == "OK 2"
+  expect send("bob", "REGISTER hut cove 95") == "OK 2029-12-31"
+  expect send("bob", "REGISTER farm spit 60") == "OK 2038-09-05"
+  expect send("bob", "NOTICE farm 3650") == "OK"
+  expect send("bob", "WATCH") == "OK" and receive("bob") == ""
+  expect send("kim", "BREAK spit 2020-06-01 jetty") == "OK 5"
+  expect receive("bob") == "WARNING 2029-12-31 hut"
+}
+
+test "a break can bring forward a warning on another transect, and its removal puts that off" {
+  with_server(() => {
+    bring_hut_forward_by_jetty()
+    expect send("kim", "UNBREAK spit 2020-06-01") == "OK 10"
+    expect send("bob", "ACK 2029-12-31 hut") == "ERR future"
+    expect send("kim", "BREAK spit 2020-06-01 jetty") == "OK 5"
+    expect receive("bob") == "WARNING 2029-12-31 hut"
+  })
+}
+
+test "a warning with notice is sent each time that the one ahead of it leaves the queue" {
+  with_server(() => {
+    bring_hut_forward_by_jetty()
+    expect logged_by("kim", "RETRACT cove 2025-01-01", "OK 1") == [
+      `info: survey retracted transect="cove" date="2025-01-01" from="100.000" crew="kim"`,
+      `info: deadline moved parcel="hut" from="2029-12-31" to="undetermined" transect="cove" crew="kim"`,
+    ]
+    expect receive("bob") == "WARNING 2033-01-02 farm"
+    expect send("kim", "SURVEY cove 2025-01-01 100") == "OK 2"
+    expect receive("bob") == "WARNING 2029-12-31 hut"
+    expect send("bob", "ACK 2029-12-31 hut") == "OK\nWARNING 2033-01-02 farm"
   })
 }
 
