@@ -14,7 +14,7 @@ import ./outlook { Outlook }
 import ./parcels { Deadline, Parcel, Parcels, Registration }
 import ./refusal { Refusal }
 import ./transect { ListedSurvey, Transect }
-import ./values { Day, Distance, Name, Notice, Survey, last_day }
+import ./values { Day, Distance, Name, Notice, Survey, first_day, last_day }
 
 // A survey works out the date of each parcel on its transect while everyone else waits.
 const max_parcels_per_transect = 1_000
@@ -112,7 +112,7 @@ pub fn Coast.correction(self, transect: Name, day: Day, to: Distance?) -> Correc
   if to == from { none } else { Correction { day, from, to } }
 }
 
-pub fn Coast.record_survey(edit self, transect: Name, survey: Survey, today: Day?) -> List<Move> {
+pub fn Coast.record_survey(edit self, transect: Name, survey: Survey, today: Day) -> List<Move> {
   claim if succeeds {
     @transects.get(transect) is some(after) and after.surveys.has(survey)
   }
@@ -124,7 +124,7 @@ pub fn Coast.record_survey(edit self, transect: Name, survey: Survey, today: Day
 }
 
 // A survey that was sent with the wrong day or transect would otherwise skew the dates for good.
-pub fn Coast.retract_survey(edit self, transect: Name, day: Day, today: Day?) -> List<Move> {
+pub fn Coast.retract_survey(edit self, transect: Name, day: Day, today: Day) -> List<Move> {
   if not @transects.has(transect) { fail Refusal.missing }
   @transects[transect].retract(day)
   if @transects[transect].is_empty() { @transects.swap_remove(transect) }
@@ -160,7 +160,7 @@ fn update_dates(
   edit parcels: Parcels,
   transects: Map<Name, Transect>,
   changed: Name,
-  today: Day?,
+  today: Day,
 ) -> List<Move> {
   proved require every _, parcel in parcels.by_name {
     parcel.registration.transect == changed or is_current(parcel, transects)
@@ -218,12 +218,12 @@ pub spec fn Coast.has_break(self, transect: Name, mark: Break) -> Bool {
   @transects.get(transect) is some(found) and found.breaks.has(mark)
 }
 
-pub fn Coast.mark_break(edit self, transect: Name, mark: Break, today: Day?) -> List<Move> {
+pub fn Coast.mark_break(edit self, transect: Name, mark: Break, today: Day) -> List<Move> {
   @transects.get_or_insert(transect, Transect.new()).mark_break(mark)
   update_dates(edit @parcels, @transects, transect, today)
 }
 
-pub fn Coast.remove_break(edit self, transect: Name, day: Day, today: Day?) -> List<Move> {
+pub fn Coast.remove_break(edit self, transect: Name, day: Day, today: Day) -> List<Move> {
   if not @transects.has(transect) { fail Refusal.missing }
   @transects[transect].remove_break(day)
   if @transects[transect].is_empty() { @transects.swap_remove(transect) }
@@ -259,7 +259,7 @@ pub fn Coast.register(edit self, name: Name, registration: Registration) {
   @parcels.add(name, Parcel { registration, date: date_for(@transects, registration) })
 }
 
-pub fn Coast.withdraw(edit self, officer: Str, name: Name, today: Day?) {
+pub fn Coast.withdraw(edit self, officer: Str, name: Name, today: Day) {
   claim succeeds == ((old @parcels.by_name).get(name)?.registration.officer == officer)
   claim if succeeds { not @parcels.by_name.has(name) }
   claim @parcels.differs_only_in(old @parcels, name)
@@ -322,7 +322,9 @@ spec fn Row.holds(self, transect: Transect) -> Bool {
 
 fn Coast.restore_transect(edit self, name: Name, take transect: Transect) {
   @transects[name] = transect
-  _ = update_dates(edit @parcels, @transects, name, today: none)
+
+  // A snapshot has its transects ahead of its parcels, so no date moves and any day will do.
+  _ = update_dates(edit @parcels, @transects, name, today: first_day)
 }
 
 pub Coast is state_machine.InRows {

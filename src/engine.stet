@@ -8,6 +8,7 @@ import server/state_machine
 import ./breaks { Break, BreakState }
 import ./coast { Coast, Correction, Move, are_the_moves, only_dates_moved }
 import ./explanation { Explanation }
+import ./old_logs { DatedCommandV2 }
 import ./parcels { Deadline, Parcel, Registration, Warning, registered_on }
 import ./refusal { Refusal }
 import ./transect { ListedSurvey }
@@ -15,27 +16,25 @@ import ./values { Day, Name, Notice, Survey }
 
 const page_size = 100
 
-pub type Command is Bytes =
+pub type Command =
   | survey(transect: Name, survey: Survey)
   | retract(transect: Name, day: Day)
-  | register(parcel: Name, registration: Registration)
-  | withdraw(officer: Text, parcel: Name)
-  // Only older builds' logs have this. They refused a date after today before it was logged.
-  | acknowledge(officer: Text, parcel: Name, date: Day)
   | mark_break(transect: Name, mark: Break)
   | remove_break(transect: Name, day: Day)
-  | acknowledge_if_due(officer: Text, parcel: Name, date: Day, today: Day)
-  | set_notice(officer: Text, parcel: Name, notice: Notice, today: Day)
+  | register(parcel: Name, registration: Registration)
+  | withdraw(officer: Text, parcel: Name)
+  | acknowledge(officer: Text, parcel: Name, date: Day)
+  | set_notice(officer: Text, parcel: Name, notice: Notice)
 
-// What the log holds. Most commands can put a warning off, and it takes today's date to tell.
-pub data DatedCommand { command: Command, today: Day? }
+// What the log holds. The engine has no clock, so this day decides what's due when the command
+// runs, and again if a restart replays it.
+pub data DatedCommand { command: Command, today: Day }
 
 pub DatedCommand is Bytes {
   is_saved = true
-  version = 2
+  version = 3
 
-  // Older builds logged the command alone.
-  fn upgrade(take old: Command) -> DatedCommand { DatedCommand { command: old, today: none } }
+  fn upgrade(take old: DatedCommandV2) -> DatedCommand { old.upgraded() }
 }
 
 pub type Answer =
@@ -95,15 +94,13 @@ spec fn Command.leaves_break(self, before: Coast, transect: Name, mark: Break) -
   }
 }
 
-spec fn Command.acknowledges(self, before: Coast, name: Name, parcel: Parcel) -> Bool {
-  self is :acknowledge(officer, named, date) | :acknowledge_if_due(officer, named, date, _)
+spec fn DatedCommand.acknowledges(self, before: Coast, name: Name, parcel: Parcel) -> Bool {
+  @command is :acknowledge(officer, named, date)
     and officer == parcel.registration.officer
     and named == name
     and parcel.date == date
-    and if self is :acknowledge_if_due(_, _, _, today) {
-      parcel.is_acknowledged
-        or before.parcels.is_within_notice(Deadline { officer, date, parcel: name }, today)
-    }
+    and (parcel.is_acknowledged
+      or before.parcels.is_within_notice(Deadline { officer, date, parcel: name }, @today))
 }
 
 pub fn execute(edit coast: Coast, dated: DatedCommand) -> Answer {
@@ -187,15 +184,15 @@ pub fn execute(edit coast: Coast, dated: DatedCommand) -> Answer {
 
   // A parcel's own officer can always acknowledge its current date once it's due, or do so again.
   // Nobody else can, and nobody can sooner.
-  claim if command is :acknowledge(_, name, _) | :acknowledge_if_due(_, name, _, _) {
-    succeeds == (before.get(name) is some(was) and command.acknowledges(old coast, name, was))
+  claim if command is :acknowledge(_, name, _) {
+    succeeds == (before.get(name) is some(was) and dated.acknowledges(old coast, name, was))
       and if succeeds {
         coast.parcels.by_name.get(name) == Parcel { ..before[name], is_acknowledged: true }
       }
   }
 
   // Only its own officer can set its notice, which changes neither its date nor its acknowledgment.
-  claim if command is :set_notice(officer, name, notice, _) {
+  claim if command is :set_notice(officer, name, notice) {
     succeeds == (before.get(name)?.registration.officer == officer)
       and if succeeds {
         coast.parcels.by_name.get(name) == Parcel { ..before[name], notice }
@@ -212,8 +209,7 @@ pub fn execute(edit coast: Coast, dated: DatedCommand) -> Answer {
   claim if command is :register(name, _)
       | :withdraw(_, name)
       | :acknowledge(_, name, _)
-      | :acknowledge_if_due(_, name, _, _)
-      | :set_notice(_, name, _, _) {
+      | :set_notice(_, name, _) {
     coast.parcels.differs_only_in(old coast.parcels, name)
   }
 
@@ -228,7 +224,7 @@ pub fn execute(edit coast: Coast, dated: DatedCommand) -> Answer {
       now.registration == was.registration
         and (not now.is_acknowledged
           or (was.is_acknowledged and now.date == was.date)
-          or command.acknowledges(old coast, name, now))
+          or dated.acknowledges(old coast, name, now))
     } else {
       command == :withdraw(was.registration.officer, name)
     }
@@ -311,15 +307,11 @@ pub fn execute(edit coast: Coast, dated: DatedCommand) -> Answer {
       :done
     }
     :acknowledge(officer, parcel, date) => {
-      coast.acknowledge(officer, parcel, date, today: date)
+      coast.acknowledge(officer, parcel, date, dated.today)
       :done
     }
-    :acknowledge_if_due(officer, parcel, date, today) => {
-      coast.acknowledge(officer, parcel, date, today)
-      :done
-    }
-    :set_notice(officer, parcel, notice, today) => {
-      coast.set_notice(officer, parcel, notice, today)
+    :set_notice(officer, parcel, notice) => {
+      coast.set_notice(officer, parcel, notice, dated.today)
       :done
     }
   }

@@ -2,6 +2,7 @@
 // each date out afresh. It shares Forecast with the engine, which forecast.tests checks.
 import ./coast { Row }
 import ./forecast { Forecast, max_surveys }
+import ./old_logs { CommandV1 }
 import ./parcels { start_of_queue }
 import ./replies
 import ./values { Distance, Meters, first_day }
@@ -22,7 +23,7 @@ type Step =
   | register(Officer, Lot, Beach, Level)
   | withdraw(Officer, Lot)
   | acknowledge(Officer, Lot, is_current: Bool, today: Week?)  // An older build logged no day.
-  | set_notice(Officer, Lot, notice: Week, today: Week)
+  | set_notice(Officer, Lot, notice: Week)
   | restart
 
 data Plot { registration: Registration, has_heard: Bool = false, notice: Int = 0 }
@@ -82,9 +83,9 @@ fn Model.owns(self, officer: Str, lot: Name) -> Bool {
   @plots.get(lot)?.registration.officer == officer
 }
 
-// Returns whether the command is accepted.
-fn Model.apply(edit self, command: Command) -> Bool {
-  match command {
+// Returns whether the command is accepted. The oldest builds only logged an ACK that wasn't early.
+fn Model.apply(edit self, dated: DatedCommand, is_old_ack: Bool) -> Bool {
+  match dated.command {
     :survey(beach, survey) => @surveys[(beach, survey.day)] = survey.position
     :retract(beach, day) => return @surveys.swap_remove((beach, day)) is not none
     :mark_break(beach, mark) => @breaks[(beach, mark.day)] = mark.cause
@@ -97,14 +98,10 @@ fn Model.apply(edit self, command: Command) -> Bool {
     }
     :acknowledge(officer, lot, date) => {
       if not @owns(officer, lot) or @date(lot) != date { return false }
-      @plots[lot].has_heard = true
-    }
-    :acknowledge_if_due(officer, lot, date, today) => {
-      if not @owns(officer, lot) or @date(lot) != date { return false }
-      if @is_due(lot, today) { @plots[lot].has_heard = true }
+      if is_old_ack or @is_due(lot, dated.today) { @plots[lot].has_heard = true }
       return @plots[lot].has_heard
     }
-    :set_notice(officer, lot, notice, _) => {
+    :set_notice(officer, lot, notice) => {
       if not @owns(officer, lot) { return false }
       @plots[lot].notice = notice
     }
@@ -127,18 +124,27 @@ fn Step.command(self, model: Model) -> Command? {
       setback: Meters.units(4 * level),
     })
     :withdraw(officer, lot) => :withdraw(officer.name, lot.name)
-    :acknowledge(officer, lot, is_current, today) => {
+    :acknowledge(officer, lot, is_current, _) => {
       date: Day = (model.date(lot.name) else 0) - if is_current { 0 } else { 1 }
-      week = today else return :acknowledge(officer.name, lot.name, date)
-      :acknowledge_if_due(officer.name, lot.name, date, 7 * week)
+      :acknowledge(officer.name, lot.name, date)
     }
-    :set_notice(officer, lot, notice, today) =>
-      :set_notice(officer.name, lot.name, 7 * notice, 7 * today)
+    :set_notice(officer, lot, notice) => :set_notice(officer.name, lot.name, 7 * notice)
     :restart => none
   }
 }
 
-fn on(today: Day?, take command: Command) -> DatedCommand { DatedCommand { command, today } }
+fn on(today: Day, take command: Command) -> DatedCommand { DatedCommand { command, today } }
+
+// Of the model's answers, only an ACK's depends on the day.
+fn Step.dated_command(self, model: Model) -> DatedCommand? {
+  match (self, try @command(model)) {
+    (:acknowledge(_, _, _, none), :acknowledge(officer, lot, date)) =>
+      bytes.try_decode<DatedCommand>(bytes.encode(CommandV1.acknowledge(officer, lot, date)))
+        else panic("an old ACK reads back")
+    (:acknowledge(_, _, _, some(week)), command) => on(7 * week, command)
+    (_, command) => on(0, command)
+  }
+}
 
 fn from_snapshot(coast: Coast) -> Coast {
   var restored = Coast.new()
@@ -207,14 +213,14 @@ fn expect_same_state(coast: Coast, model: Model) {
 fn expect_agreement(steps: [Step]) {
   var coast = Coast.new(), model = Model {}
   for step in steps {
-    if step.command(model) is some(command) {
+    if step.dated_command(model) is some(dated) {
       before = copy model
-      was_accepted = model.apply(command)
+      was_accepted = model.apply(dated, is_old_ack: step is :acknowledge(_, _, _, none))
       moved = before.plots.keys()
         .filter(lot => model.plots.has(lot) and model.date(lot) != before.date(lot))
       for lot in moved { model.plots[lot].has_heard = false }
 
-      answer: Answer? = execute(edit coast, on(none, command)) catch _ { none }
+      answer: Answer? = execute(edit coast, dated) catch _ { none }
       expect (answer is not none) == was_accepted
       if answer is some(:breaks_changed(beach, _, used_count, _)) {
         expect used_count == model.used(beach).size
@@ -249,7 +255,7 @@ fn full_queue(lots: [(Beach, Level, Week); 3]) -> List<Step> {
   var steps = List<Step>()
   for beach in Beach.all { steps += [:survey(beach, 0, 2), :survey(beach, 1, 2)] }
   for at, (beach, level, notice) in lots {
-    steps += [:register(:ann, Lot.all[at], beach, level), :set_notice(:ann, Lot.all[at], notice, 0)]
+    steps += [:register(:ann, Lot.all[at], beach, level), :set_notice(:ann, Lot.all[at], notice)]
   }
 
   steps
@@ -273,10 +279,8 @@ test "an offer is the same as an earlier one just if it has stood ever since" (
     command: Command = match step {
       :acknowledge(officer, lot, _, _) => {
         date = coast.parcels.by_name.get(lot.name)?.date else continue
-        :acknowledge_if_due(officer.name, lot.name, date, 7 * today)
+        :acknowledge(officer.name, lot.name, date)
       }
-      :set_notice(officer, lot, notice, _) =>
-        :set_notice(officer.name, lot.name, 7 * notice, 7 * today)
       else => step.command(Model {}) else continue
     }
 
@@ -291,10 +295,6 @@ test "an offer is the same as an earlier one just if it has stood ever since" (
 
     offers.push(offer)
   }
-}
-
-test "a command in an older build's log can still be read" (command: Command) {
-  expect bytes.try_decode<DatedCommand>(bytes.encode(command)) == on(none, command)
 }
 
 test "a survey that an older build saved from before 1700 stays, and can be listed and retracted" {
@@ -330,8 +330,7 @@ test "when memory is short, only a survey, a break or a registration is refused"
   expect not adds_data(on(0, :remove_break("north", 0)))
   expect not adds_data(on(0, :withdraw("ann", "inn")))
   expect not adds_data(on(0, :acknowledge("ann", "inn", 0)))
-  expect not adds_data(on(0, :acknowledge_if_due("ann", "inn", 0, 0)))
-  expect not adds_data(on(0, :set_notice("ann", "inn", 90, 0)))
+  expect not adds_data(on(0, :set_notice("ann", "inn", 90)))
 }
 
 // WHY's figures are floats, which no proof covers.

@@ -245,12 +245,12 @@ pub fn Parcels.set_notice(edit self, name: Name, notice: Notice) {
 
 // A watcher that had a warning that's put off has to be sent it again, even if it's due by the next
 // look. So this ends each command that can shorten notice or take a date out of the officer's
-// queue. An older build's command has no day, and only runs at a start, before anyone watches.
-pub fn Parcels.put_off_unless_due(edit self, officer: Str, today: Day?) {
+// queue.
+pub fn Parcels.put_off_unless_due(edit self, officer: Str, today: Day) {
   claim identical(@by_name, old @by_name)
 
   front = front_of(@queue, officer) else return
-  if today is some(day) and not @is_due(front.deadline, day) {
+  if not @is_due(front.deadline, today) {
     _ = @queue.put(front.deadline, next_serial(edit @last_serial))
   }
 }

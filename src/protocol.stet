@@ -17,20 +17,20 @@ spec fn is_officer(caller: Caller, name: Str) -> Bool {
 
 pub fn parse(line: [u8], caller: Caller, today: Day) -> Request {
   // Only a crew changes surveys or breaks, and an officer acts and listens only in their own name.
-  // No survey or break is dated after today, and an ACK or a NOTICE is judged by today's date.
+  // No survey or break is dated after today.
   claim if succeeds {
     match result {
       :command(:survey(_, survey)) => caller.role is :crew and survey.day <= today
       :command(:mark_break(_, mark)) => caller.role is :crew and mark.day <= today
       :command(:retract(_, _) | :remove_break(_, _)) => caller.role is :crew
       :command(:register(_, registration)) => is_officer(caller, registration.officer)
-      :command(:withdraw(officer, _)) | :watch(officer) => is_officer(caller, officer)
-      :command(:acknowledge_if_due(officer, _, _, day) | :set_notice(officer, _, _, day)) =>
-        is_officer(caller, officer) and day == today
+      :command(:withdraw(officer, _) | :acknowledge(officer, _, _) | :set_notice(officer, _, _)) =>
+        is_officer(caller, officer)
+      :watch(officer) => is_officer(caller, officer)
       :query(:queue(after)) => is_officer(caller, after.officer)
       :query(:why(_)) => caller.role is :officer
       :query(:surveys(_, _) | :breaks(_)) => true
-      :command(:acknowledge(_, _, _)) | :query(:next_due(_, _) | :parcel_counts) => false
+      :query(:next_due(_, _) | :parcel_counts) => false
     }
   }
 
@@ -71,7 +71,7 @@ pub fn parse(line: [u8], caller: Caller, today: Day) -> Request {
     }
     ["WITHDRAW", parcel] => :command(:withdraw(caller.officer_name(), parse_name(parcel)))
     ["NOTICE", parcel, days] =>
-      :command(:set_notice(caller.officer_name(), parse_name(parcel), parse_notice(days), today))
+      :command(:set_notice(caller.officer_name(), parse_name(parcel), parse_notice(days)))
     ["QUEUE"] => :query(:queue(parcels.start_of_queue(caller.officer_name())))
     ["QUEUE", date, parcel] => :query(:queue(parse_deadline(caller, date, parcel)))
     ["WHY", parcel] => {
@@ -79,9 +79,8 @@ pub fn parse(line: [u8], caller: Caller, today: Day) -> Request {
       :query(:why(parse_name(parcel)))
     }
     ["WATCH"] => :watch(caller.officer_name())
-    ["ACK", date, parcel] => :command(
-      :acknowledge_if_due(caller.officer_name(), parse_name(parcel), parse_day(date), today)
-    )
+    ["ACK", date, parcel] =>
+      :command(:acknowledge(caller.officer_name(), parse_name(parcel), parse_day(date)))
     else => fail Refusal.unknown
   }
 }
