@@ -11,7 +11,7 @@ import ./breaks { Break, BreakState }
 import ./explanation { Explanation }
 import ./forecast { max_surveys, one_survey_gives_no_date }
 import ./outlook { Outlook }
-import ./parcels { Deadline, Parcel, Parcels, Registration }
+import ./parcels { Deadline, Move, Parcel, Parcels, Registration }
 import ./refusal { Refusal }
 import ./transect { ListedSurvey, Transect }
 import ./values { Day, Distance, Name, Notice, Survey, first_day, last_day }
@@ -100,9 +100,6 @@ pub spec fn Coast.has_survey(self, transect: Name, survey: Survey) -> Bool {
   @transects.get(transect) is some(found) and found.surveys.has(survey)
 }
 
-// A parcel whose date was changed by a survey or a break.
-pub data Move { parcel: Name, from: Day?, to: Day? }
-
 // A position that a survey replaced, or that was retracted if there's no `to`.
 pub data Correction { day: Day, from: Distance, to: Distance? }
 
@@ -170,32 +167,16 @@ fn update_dates(
   claim only_dates_moved(old parcels, parcels)
   claim are_the_moves(result, old parcels, parcels)
 
-  var moves = List<Move>(), officers = Set<Text>()
-  names = parcels.names_on(changed)
-  for at, name in names {
-    invariant only_dates_moved(old parcels, parcels)
-    invariant are_the_moves(moves, old parcels, parcels)
-    invariant every each in names { parcels.by_name.has(each) }
-    invariant every each, parcel in parcels.by_name {
-      (old parcels).by_name.get(each) == parcel or is_current(parcel, transects)
-    }
-
-    invariant every each, parcel in parcels.by_name {
-      names[at..].has(each) or is_current(parcel, transects)
-    }
-
-    from = parcels.by_name[name].date
-    to = date_for(transects, parcels.by_name[name].registration)
-    if to != from {
-      parcels.move_date(name, to)
-      moves.push(Move { parcel: name, from, to })
-      officers.add(parcels.by_name[name].registration.officer)
+  var moves = List<Move>()
+  for name in parcels.names_on(changed) {
+    parcel = parcels.by_name[name]
+    date = date_for(transects, parcel.registration)
+    if date != parcel.date {
+      moves.push(Move { parcel: name, from: parcel.date, to: date })
     }
   }
 
-  // This waits until all the dates have moved, since a later move can keep a warning due.
-  for officer in officers { parcels.put_off_unless_due(officer, today) }
-
+  parcels.move_dates(moves, today)
   moves
 }
 
@@ -265,8 +246,7 @@ pub fn Coast.withdraw(edit self, officer: Str, name: Name, today: Day) {
   claim @parcels.differs_only_in(old @parcels, name)
 
   @check_owner(officer, name)
-  @parcels.remove(name)
-  @parcels.put_off_unless_due(officer, today)
+  @parcels.change(name, none, today)
 }
 
 // The date has to match, so that a late reply to one warning can't silence a newer one. It has
@@ -277,14 +257,12 @@ pub fn Coast.acknowledge(edit self, officer: Str, name: Name, date: Day, today: 
   if parcel.date != date { fail Refusal.stale }
   is_due = @parcels.is_due(Deadline { officer, date, parcel: name }, today)
   if not parcel.is_acknowledged and not is_due { fail Refusal.future }
-  @parcels.acknowledge(name)
-  @parcels.put_off_unless_due(officer, today)
+  @parcels.change(name, Parcel { ..parcel, is_acknowledged: true }, today)
 }
 
 pub fn Coast.set_notice(edit self, officer: Str, name: Name, notice: Notice, today: Day) {
   @check_owner(officer, name)
-  @parcels.set_notice(name, notice)
-  @parcels.put_off_unless_due(officer, today)
+  @parcels.change(name, Parcel { ..@parcels.by_name[name], notice }, today)
 }
 
 fn Coast.check_owner(self, officer: Str, name: Name) {

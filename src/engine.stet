@@ -6,10 +6,10 @@ import bytes { Bytes }
 import sorted
 import server/state_machine
 import ./breaks { Break, BreakState }
-import ./coast { Coast, Correction, Move, are_the_moves, only_dates_moved }
+import ./coast { Coast, Correction, are_the_moves, only_dates_moved }
 import ./explanation { Explanation }
 import ./old_logs { DatedCommandV2 }
-import ./parcels { Deadline, Parcel, Registration, Warning, registered_on }
+import ./parcels { Deadline, Move, Parcel, Registration, Warning, registered_on }
 import ./refusal { Refusal }
 import ./transect { ListedSurvey }
 import ./values { Day, Name, Notice, Survey }

@@ -19,9 +19,7 @@ pub data Parcel is Bytes {
 // A place in the queue. Each officer's deadlines are together, in order of date and then of name.
 pub data Deadline is Ordered { officer: Text, date: Day, parcel: Text }
 
-// A deadline gets a new serial number each time that it joins the queue, is overtaken at the front,
-// or is put off there. So one that's on offer again can be told from one that has been all along.
-// The numbers aren't saved.
+// A deadline that's on offer. "Changing parcels", below, says when it gets a new serial number.
 pub data Warning { deadline: Deadline, serial: u64 }
 
 fn Parcel.deadline(self, name: Name) -> Deadline? {
@@ -161,13 +159,107 @@ pub fn Parcels.count_by_officer(self) -> Map<Text, Int> {
   counts
 }
 
-// Serials are only compared for equality, so it would do no harm if they wrapped.
-fn next_serial(edit last: u64) -> u64 {
-  last = last +% 1
-  last
+// ## Changing parcels
+// A command calls `add`, `change` or `move_dates`, and that's all it has to do. They keep the queue
+// and the indexes in step, and renew the serials.
+//
+// A watcher is sent the warning on offer unless it has the same serial as at the last look, and any
+// number of commands can run between two looks. So a deadline gets a new serial:
+// - when it joins the queue
+// - when it's overtaken at the front, since it could be put off unnoticed while it waits
+// - when a change leaves it at the front and not due, since it could be due again by the next look.
+//
+// Otherwise it keeps its serial. Serials aren't saved.
+
+// This needs no day, since a new parcel can't stop a warning from being due.
+pub fn Parcels.add(edit self, name: Name, take parcel: Parcel) {
+  require not @by_name.has(name)
+
+  claim @by_name.get(name) == parcel and @differs_only_in(old self, name)
+
+  @put(name, parcel)
 }
 
-// A front that's overtaken gets a new serial, since it could be put off unnoticed while it waits.
+// Replaces a parcel, or removes it if `to` is none.
+pub fn Parcels.change(edit self, name: Name, take to: Parcel?, today: Day) {
+  require @by_name.has(name)
+
+  claim @by_name.get(name) == to and @differs_only_in(old self, name)
+
+  officer = copy @by_name[name].registration.officer
+  @put(name, to)
+  @renew_front_unless_due(officer, today)
+}
+
+// A parcel whose date was changed by a survey or a break.
+pub data Move { parcel: Name, from: Day?, to: Day? }
+
+// Each parcel that the moves name has a date from one of them, and no other parcel has changed. A
+// new date is a new warning, even if the officer acknowledged the last one.
+spec fn Parcels.has_moved(self, before: Parcels, moves: [Move]) -> Bool {
+  (every name, _ in @by_name { before.by_name.has(name) }) and every name, was in before.by_name {
+    @by_name.get(name) is some(now)
+      and if moves.any(move => move.parcel == name) {
+        now == Parcel { ..was, date: now.date, is_acknowledged: false }
+          and moves.any(move => move.parcel == name and move.to == now.date)
+      } else {
+        now == was
+      }
+  }
+}
+
+pub fn Parcels.move_dates(edit self, moves: [Move], today: Day) {
+  proved require every move in moves { @by_name.has(move.parcel) }
+
+  claim @has_moved(old self, moves)
+
+  var officers = Set<Text>()
+  for at, move in moves {
+    invariant @has_moved(old self, moves[..at])
+
+    parcel = Parcel { ..@by_name[move.parcel], date: move.to, is_acknowledged: false }
+    officers.add(parcel.registration.officer)
+    @put(move.parcel, parcel)
+  }
+
+  // This waits until all the dates have moved, since a later move can keep a warning due.
+  for officer in officers { @renew_front_unless_due(officer, today) }
+}
+
+// Takes the parcel as it was out of each index, and puts it back as it is now.
+fn Parcels.put(edit self, name: Name, take to: Parcel?) {
+  claim @by_name.get(name) == to and @differs_only_in(old self, name)
+
+  was = if take to is some(parcel) {
+    @by_name.put(name, parcel)
+  } else {
+    @by_name.swap_remove(name)
+  }
+
+  now: read Parcel? = @by_name.get(name)
+
+  old_deadline = was?.deadline(name)
+  new_deadline = now?.deadline(name)
+  if new_deadline != old_deadline {
+    if old_deadline is some(deadline) { _ = @queue.remove(deadline) }
+    if new_deadline is some(deadline) { enqueue(edit @queue, edit @last_serial, deadline) }
+  }
+
+  if was?.trigger(name) is some(trigger) { _ = @triggers.remove(trigger) }
+  if now?.trigger(name) is some(trigger) { _ = @triggers.put(trigger, ()) }
+
+  if now?.registration.transect != was?.registration.transect {
+    if was?.registration.transect is some(transect) {
+      @by_transect[transect].swap_remove(name)
+      if @by_transect[transect].is_empty() { @by_transect.swap_remove(transect) }
+    }
+
+    if now?.registration.transect is some(transect) {
+      @by_transect.get_or_insert(transect, Set()).add(name)
+    }
+  }
+}
+
 fn enqueue(edit queue: Queue, edit last_serial: u64, deadline: Deadline) {
   if front_of(queue, deadline.officer) is some(front) and deadline < front.deadline {
     _ = queue.put(front.deadline, next_serial(edit last_serial))
@@ -176,83 +268,19 @@ fn enqueue(edit queue: Queue, edit last_serial: u64, deadline: Deadline) {
   _ = queue.put(deadline, next_serial(edit last_serial))
 }
 
-pub fn Parcels.add(edit self, name: Name, parcel: Parcel) {
-  require not @by_name.has(name)
-
-  claim @by_name.get(name) == parcel and @differs_only_in(old self, name)
-
-  @by_name[name] = parcel
-  @by_transect.get_or_insert(parcel.registration.transect, Set()).add(name)
-  if parcel.deadline(name) is some(deadline) { enqueue(edit @queue, edit @last_serial, deadline) }
-  if parcel.trigger(name) is some(trigger) { _ = @triggers.put(trigger, ()) }
-}
-
-pub fn Parcels.remove(edit self, name: Name) {
-  require @by_name.has(name)
-
-  claim not @by_name.has(name) and @differs_only_in(old self, name)
-
-  if @by_name[name].deadline(name) is some(deadline) { _ = @queue.remove(deadline) }
-  if @by_name[name].trigger(name) is some(trigger) { _ = @triggers.remove(trigger) }
-  transect = @by_name[name].registration.transect
-  @by_transect[transect].swap_remove(name)
-  if @by_transect[transect].is_empty() { @by_transect.swap_remove(transect) }
-  @by_name.swap_remove(name)
-}
-
-// A new date is a new warning, even if the officer acknowledged the last one.
-pub fn Parcels.move_date(edit self, name: Name, date: Day?) {
-  require @by_name.has(name)
-
-  claim @by_name.get(name) == Parcel { ..(old @by_name)[name], date, is_acknowledged: false }
-  claim @differs_only_in(old self, name)
-
-  edit parcel = @by_name[name]
-  if parcel.deadline(name) is some(deadline) { _ = @queue.remove(deadline) }
-  if parcel.trigger(name) is some(trigger) { _ = @triggers.remove(trigger) }
-  prove every entry in @triggers.entries() { entry.key.parcel != name }
-  parcel.date = date
-  parcel.is_acknowledged = false
-  if parcel.deadline(name) is some(deadline) { enqueue(edit @queue, edit @last_serial, deadline) }
-  if parcel.trigger(name) is some(trigger) { _ = @triggers.put(trigger, ()) }
-}
-
-pub fn Parcels.acknowledge(edit self, name: Name) {
-  require @by_name.has(name)
-
-  claim @by_name.get(name) == Parcel { ..(old @by_name)[name], is_acknowledged: true }
-  claim @differs_only_in(old self, name)
-
-  edit parcel = @by_name[name]
-  if parcel.deadline(name) is some(deadline) { _ = @queue.remove(deadline) }
-  if parcel.trigger(name) is some(trigger) { _ = @triggers.remove(trigger) }
-  prove every entry in @triggers.entries() { entry.key.parcel != name }
-  parcel.is_acknowledged = true
-}
-
-pub fn Parcels.set_notice(edit self, name: Name, notice: Notice) {
-  require @by_name.has(name)
-
-  claim @by_name.get(name) == Parcel { ..(old @by_name)[name], notice }
-  claim @differs_only_in(old self, name)
-
-  edit parcel = @by_name[name]
-  if parcel.trigger(name) is some(trigger) { _ = @triggers.remove(trigger) }
-  prove every entry in @triggers.entries() { entry.key.parcel != name }
-  parcel.notice = notice
-  if parcel.trigger(name) is some(trigger) { _ = @triggers.put(trigger, ()) }
-}
-
-// A watcher that had a warning that's put off has to be sent it again, even if it's due by the next
-// look. So this ends each command that can shorten notice or take a date out of the officer's
-// queue.
-pub fn Parcels.put_off_unless_due(edit self, officer: Str, today: Day) {
+fn Parcels.renew_front_unless_due(edit self, officer: Str, today: Day) {
   claim identical(@by_name, old @by_name)
 
   front = front_of(@queue, officer) else return
   if not @is_due(front.deadline, today) {
     _ = @queue.put(front.deadline, next_serial(edit @last_serial))
   }
+}
+
+// Serials are only compared for equality, so it would do no harm if they wrapped.
+fn next_serial(edit last: u64) -> u64 {
+  last = last +% 1
+  last
 }
 
 // ## Reading the queue

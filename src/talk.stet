@@ -4,10 +4,11 @@ import logging
 import net
 import server/listener
 import server/state_machine
-import ./coast { Coast, Correction, Move }
+import ./coast { Coast, Correction }
 import ./engine { Answer, DatedCommand, Engine, Query }
 import ./feed { Feed }
 import ./outlook { Outlook }
+import ./parcels { Move }
 import ./protocol
 import ./refusal { Refusal }
 import ./replies
