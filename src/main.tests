@@ -3,7 +3,7 @@ import json
 import tasks
 import server/scenarios {
   checkpoint, day, kill, move_clock, close, power_loss, send_sigterm, set_disk_fault, start, wait,
-  write_bytes, write_bytes_until,
+  write_bytes, write_bytes_until, Reply,
 }
 import ./forecast { Forecast }
 import ./samples
@@ -24,27 +24,81 @@ fn with_server(scenario: fn()) {
   })
 }
 
+fn text_of(reply: Reply) -> Text { reply.bytes().utf8_lossy().trim_end() }
+
 // Sends a request on the named connection, which stays open, and returns what arrives in reply.
 fn send(connection: Str, request: Str) -> Text {
-  write_bytes(connection, "{request}\n", 5s).bytes().utf8_lossy().trim_end()
+  text_of(write_bytes(connection, "{request}\n", 5s))
 }
+
+// Returns what arrives unasked. It waits long enough for the server to notice a new day.
+fn receive(connection: Str) -> Text { text_of(write_bytes(connection, "", 15s)) }
 
 const people: List<Text> = ["kim", "ann", "bob"]
+const crews: List<Text> = ["kim", "lee"]
+
+fn sign_in_on(connection: Str, name: Str) {
+  role = if crews.has(name) { "CREW" } else { "OFFICER" }
+  expect send(connection, "{role} the-long-token-of-{name}") == "OK {name}"
+}
 
 // Opens a connection that's named after the person.
-fn sign_in(name: Str) {
-  role = if name == "kim" { "CREW" } else { "OFFICER" }
-  expect send(name, "{role} the-long-token-of-{name}") == "OK {name}"
-}
+fn sign_in(name: Str) { sign_in_on(name, name) }
 
 fn reconnect(name: Str) {
   close(name)
   sign_in(name)
 }
 
-fn restart() {
-  start([])
+// A clean stop takes a snapshot. After a power loss, the next start runs the log's commands again.
+type Stop = clean | power_loss
+
+fn stop(how: Stop) {
+  match how {
+    :clean => send_sigterm()
+    :power_loss => power_loss()
+  }
+}
+
+fn restart(settings: [Text] = []) {
+  start(settings)
   for name in people { reconnect(name) }
+}
+
+fn restart_after(how: Stop) {
+  stop(how)
+  restart()
+}
+
+// Makes today 2027-01-07, in a scene that's still on its first day.
+fn go_back_to_january_7() { move_clock(-day * 53) }
+
+// Sends a request, expects its reply, and returns what it logs about surveys and moves.
+fn logged_by(connection: Str, request: Str, reply: Str) -> List<Text> {
+  since = checkpoint()
+  expect send(connection, request) == reply
+  since.log_lines().filter(line => not line.contains("warning sent"))
+}
+
+// Writes the lines that the log should have for one crew's work on one transect.
+data CrewLog { crew: Text, transect: Text }
+
+const kim_on_one = CrewLog { crew: "kim", transect: "one" }
+const kim_on_spit = CrewLog { crew: "kim", transect: "spit" }
+
+fn CrewLog.moved(self, parcel: Str, from: Str, to: Str) -> Text {
+  move = "parcel=\"{parcel}\" from=\"{from}\" to=\"{to}\""
+  "info: deadline moved {move} transect=\"{@transect}\" crew=\"{@crew}\""
+}
+
+fn CrewLog.replaced(self, date: Str, from: Str, to: Str) -> Text {
+  change = "date=\"{date}\" from=\"{from}\" to=\"{to}\""
+  "info: survey replaced transect=\"{@transect}\" {change} crew=\"{@crew}\""
+}
+
+fn CrewLog.retracted(self, date: Str, from: Str) -> Text {
+  change = "date=\"{date}\" from=\"{from}\""
+  "info: survey retracted transect=\"{@transect}\" {change} crew=\"{@crew}\""
 }
 
 test "a wrong token, or any other first line, closes the connection" {
@@ -93,11 +147,9 @@ test "a connection that isn't watching is closed after ten silent minutes" {
 test "surveys survive a power failure and a shutdown" {
   with_server(() => {
     expect send("kim", "SURVEY north 2020-01-01 100") == "OK 1"
-    power_loss()
-    restart()
+    restart_after(:power_loss)
     expect send("kim", "SURVEY north 2021-01-01 99.5") == "OK 2"
-    send_sigterm()
-    restart()
+    restart_after(:clean)
     expect send("kim", "SURVEY north 2019-01-01 101.125") == "OK 3"
   })
 }
@@ -276,8 +328,7 @@ test "only the officer who registered a parcel can withdraw it, even after a res
   with_server(() => {
     survey_north()
     expect send("ann", "REGISTER inn north 99.7") == "OK 2027-03-31"
-    send_sigterm()
-    restart()
+    restart_after(:clean)
     expect send("ann", "REGISTER inn north 99.7") == "OK 2027-03-31"
     expect send("ann", "REGISTER inn north 99") == "ERR exists"
     expect send("bob", "REGISTER inn north 99.7") == "ERR exists"
@@ -382,10 +433,6 @@ test "capitals matter in names, and a page can start after a parcel that doesn't
 
 // ## Warnings
 
-fn receive(connection: Str) -> Text {
-  write_bytes(connection, "", 15s).bytes().utf8_lossy().trim_end()
-}
-
 // Gives ann three parcels, which are due on March 11, 21 and 31.
 fn register_three() {
   survey_north()
@@ -425,8 +472,7 @@ test "an ACK is only told that it's early if nothing else is wrong with it" {
 
     // The log has that refused ACK, and running it again once it's due mustn't accept it.
     move_clock(day * 10)
-    power_loss()
-    restart()
+    restart_after(:power_loss)
     expect send("ann", "WATCH") == "OK\nWARNING 2027-03-11 camp"
   })
 }
@@ -449,16 +495,14 @@ test "a warning is sent again until it's acknowledged, across restarts" {
     register_three()
     move_clock(day * 20)
     expect send("ann", "WATCH") == "OK\nWARNING 2027-03-11 camp"
-    for is_clean in [false, true] {
-      if is_clean { send_sigterm() } else { power_loss() }
-      restart()
+    for how in [Stop.power_loss, :clean] {
+      restart_after(how)
       expect send("ann", "WATCH") == "OK\nWARNING 2027-03-11 camp"
     }
 
     expect send("ann", "ACK 2027-03-11 camp") == "OK\nWARNING 2027-03-21 farm"
-    for is_clean in [false, true] {
-      if is_clean { send_sigterm() } else { power_loss() }
-      restart()
+    for how in [Stop.power_loss, :clean] {
+      restart_after(how)
       expect send("ann", "WATCH") == "OK\nWARNING 2027-03-21 farm"
     }
   })
@@ -500,7 +544,7 @@ test "a date that turns up late goes ahead of every warning that's waiting" {
 
 // Opens another connection for ann, and returns all that it's sent once it watches.
 fn watch_as_ann(connection: Str) -> Text {
-  expect send(connection, "OFFICER the-long-token-of-ann") == "OK ann"
+  sign_in_on(connection, "ann")
   send(connection, "WATCH")
 }
 
@@ -597,11 +641,6 @@ test "a rate that rounds to zero has no sign" {
 
 // ## Parcels without a date
 
-fn move_line(parcel: Str, from: Str, to: Str, transect: Str = "one") -> Text {
-  move = "parcel=\"{parcel}\" from=\"{from}\" to=\"{to}\""
-  "info: deadline moved {move} transect=\"{transect}\" crew=\"kim\""
-}
-
 test "one survey leaves a parcel undetermined, unless it found the shoreline at the setback" {
   with_server(() => {
     since = checkpoint()
@@ -643,13 +682,13 @@ test "the log says why a parcel had no date before a move, or has none after it"
     expect send("kim", "RETRACT one 2026-01-11") == "OK 1"
     expect send("kim", "RETRACT one 2026-01-01") == "OK 0"
     expect since.log_lines() == [
-      move_line("hut", "undetermined", "2026-01-11"),
-      move_line("dock", "2026-01-01", "2026-01-11"),
-      position_line("retracted", "2026-01-11", `from="99.000"`),
-      move_line("hut", "2026-01-11", "undetermined"),
-      move_line("dock", "2026-01-11", "2026-01-01"),
-      position_line("retracted", "2026-01-01", `from="100.000"`),
-      move_line("dock", "2026-01-01", "unsurveyed"),
+      kim_on_one.moved("hut", "undetermined", "2026-01-11"),
+      kim_on_one.moved("dock", "2026-01-01", "2026-01-11"),
+      kim_on_one.retracted("2026-01-11", "99.000"),
+      kim_on_one.moved("hut", "2026-01-11", "undetermined"),
+      kim_on_one.moved("dock", "2026-01-11", "2026-01-01"),
+      kim_on_one.retracted("2026-01-01", "100.000"),
+      kim_on_one.moved("dock", "2026-01-01", "unsurveyed"),
     ]
   })
 }
@@ -704,7 +743,7 @@ test "REGISTER, WHY and the log agree on every date, and `never` takes two surve
         expect (why(parcel, "retreat-per-year") == "undetermined") == (surveys.size == 1)
 
         involves_date = from.has('-') or to.has('-')
-        if from != to and involves_date { moves.push(move_line(parcel, from, to)) }
+        if from != to and involves_date { moves.push(kim_on_one.moved(parcel, from, to)) }
       }
 
       expect since.log_lines().filter(line => not line.starts_with("info: survey re")) == moves
@@ -713,14 +752,6 @@ test "REGISTER, WHY and the log agree on every date, and `never` takes two surve
 }
 
 // ## Breaks
-
-// Sends a request from kim, and expects its reply and each `(parcel, from, to)` that it logs.
-fn expect_moves(request: Str, reply: Str, moves: [(Str, Str, Str)]) {
-  since = checkpoint()
-  expect send("kim", request) == reply
-  expect since.log_lines().filter(line => line.contains("deadline moved"))
-    == moves.map(((parcel, from, to)) => move_line(parcel, from, to, "spit"))
-}
 
 fn survey_spit() {
   for at, position in ["100.2", "99.7", "100.4", "99.8", "100.1", "99.9", "97.2", "93.8", "91.1"] {
@@ -734,16 +765,16 @@ fn survey_spit_and_mark_jetty() {
   expect send("ann", "REGISTER inn spit 82") == "OK 2027-12-10"
   expect send("ann", "REGISTER pier spit 95") == "OK 2023-06-01"
   expect send("bob", "REGISTER farm spit 60") == "OK 2042-02-04"
-  expect_moves("BREAK spit 2020-06-01 jetty", "OK 9", [])
+  expect logged_by("kim", "BREAK spit 2020-06-01 jetty", "OK 9") == []
 }
 
 fn bring_jetty_into_force() {
   survey_spit_and_mark_jetty()
-  expect_moves("SURVEY spit 2024-06-01 87.9", "OK 10", [
-    ("inn", "2027-12-10", "2026-01-29"),
-    ("pier", "2023-06-01", "2024-06-01"),
-    ("farm", "2042-02-04", "2033-01-02"),
-  ])
+  expect logged_by("kim", "SURVEY spit 2024-06-01 87.9", "OK 10") == [
+    kim_on_spit.moved("inn", "2027-12-10", "2026-01-29"),
+    kim_on_spit.moved("pier", "2023-06-01", "2024-06-01"),
+    kim_on_spit.moved("farm", "2042-02-04", "2033-01-02"),
+  ]
 }
 
 test "a break that's waiting shows in WHY" {
@@ -782,8 +813,10 @@ test "once a break is in force, WHY counts every survey, and its figures come fr
 test "a survey from before the break in force is counted, and moves no date" {
   with_server(() => {
     bring_jetty_into_force()
-    expect_moves("SURVEY spit 2016-06-01 150", "OK 10", [])
-    expect_moves("SURVEY spit 2016-06-01 99.7", "OK 10", [])
+    expect logged_by("kim", "SURVEY spit 2016-06-01 150", "OK 10")
+      == [kim_on_spit.replaced("2016-06-01", "99.700", "150.000")]
+    expect logged_by("kim", "SURVEY spit 2016-06-01 99.7", "OK 10")
+      == [kim_on_spit.replaced("2016-06-01", "150.000", "99.700")]
     for person in ["kim", "bob"] {
       expect send(person, "SURVEYS spit 2018-06-01") == """
         OK 6
@@ -796,8 +829,9 @@ test "a survey from before the break in force is counted, and moves no date" {
         """
     }
 
-    expect_moves("SURVEY spit 2020-05-31 0", "OK 11", [])
-    expect_moves("RETRACT spit 2015-06-01", "OK 10", [])
+    expect logged_by("kim", "SURVEY spit 2020-05-31 0", "OK 11") == []
+    expect logged_by("kim", "RETRACT spit 2015-06-01", "OK 10")
+      == [kim_on_spit.retracted("2015-06-01", "100.200")]
   })
 }
 
@@ -806,36 +840,35 @@ test "a date that a break moves is a new warning, and one that it leaves stays a
     bring_jetty_into_force()
     expect send("ann", "WATCH") == "OK\nWARNING 2024-06-01 pier"
     expect send("ann", "ACK 2024-06-01 pier") == "OK\nWARNING 2026-01-29 inn"
-    expect_moves("UNBREAK spit 2020-06-01", "OK 10", [
-      ("inn", "2026-01-29", "2026-02-28"),
-      ("farm", "2033-01-02", "2038-09-05"),
-    ])
+    expect logged_by("kim", "UNBREAK spit 2020-06-01", "OK 10") == [
+      kim_on_spit.moved("inn", "2026-01-29", "2026-02-28"),
+      kim_on_spit.moved("farm", "2033-01-02", "2038-09-05"),
+    ]
     expect receive("ann") == "WARNING 2026-02-28 inn"
     expect send("ann", "ACK 2026-01-29 inn") == "ERR stale"
     expect send("ann", "WHY pier").starts_with("OK 11\n") and why("pier", "acknowledged") == "yes"
 
-    expect_moves("BREAK spit 2020-06-01 jetty", "OK 5", [
-      ("inn", "2026-02-28", "2026-01-29"),
-      ("farm", "2038-09-05", "2033-01-02"),
-    ])
+    expect logged_by("kim", "BREAK spit 2020-06-01 jetty", "OK 5") == [
+      kim_on_spit.moved("inn", "2026-02-28", "2026-01-29"),
+      kim_on_spit.moved("farm", "2038-09-05", "2033-01-02"),
+    ]
     expect receive("ann") == "WARNING 2026-01-29 inn"
   })
 }
 
 fn mark_storm_and_fill() {
   for mark in ["2017-01-01 storm", "2023-09-01 sand", "2023-09-01 fill"] {
-    expect_moves("BREAK spit {mark}", "OK 5", [])
+    expect logged_by("kim", "BREAK spit {mark}", "OK 5") == []
   }
 }
 
 test "breaks come back after a restart, and the dates that they gave stay acknowledged" {
-  is_clean = each(false, true)
+  how = each(Stop.all)
   with_server(() => {
     bring_jetty_into_force()
     expect send("ann", "ACK 2024-06-01 pier") == "OK"
     mark_storm_and_fill()
-    if is_clean { send_sigterm() } else { power_loss() }
-    restart()
+    restart_after(how)
     expect send("bob", "BREAKS spit") == """
       OK 3
       2017-01-01 storm past
@@ -846,8 +879,7 @@ test "breaks come back after a restart, and the dates that they gave stay acknow
 
     // Without the jetty, inn would have another date.
     expect send("ann", "ACK 2026-01-29 inn") == "OK"
-    if is_clean { send_sigterm() } else { power_loss() }
-    restart()
+    restart_after(how)
     expect send("ann", "QUEUE") == "OK 0"
   })
 }
@@ -857,10 +889,11 @@ test "a retraction sends a break back to waiting, and an earlier one takes over"
     bring_jetty_into_force()
     mark_storm_and_fill()
     expect send("ann", "WHY inn").ends_with("\nbreak 2020-06-01 jetty\nbreaks-waiting 1")
-    expect_moves("RETRACT spit 2022-06-01", "OK 9", [
-      ("inn", "2026-01-29", "2024-12-09"),
-      ("farm", "2033-01-02", "2033-10-10"),
-    ])
+    expect logged_by("kim", "RETRACT spit 2022-06-01", "OK 9") == [
+      kim_on_spit.retracted("2022-06-01", "93.800"),
+      kim_on_spit.moved("inn", "2026-01-29", "2024-12-09"),
+      kim_on_spit.moved("farm", "2033-01-02", "2033-10-10"),
+    ]
     expect why("inn", "surveys") == "9" and why("inn", "retreat-per-year") == "1.827"
     expect send("ann", "WHY inn")
       .ends_with("\nsurveys-used 7\nbreak 2017-01-01 storm\nbreaks-waiting 2")
@@ -868,13 +901,12 @@ test "a retraction sends a break back to waiting, and an earlier one takes over"
 }
 
 test "a transect needs no surveys to keep its breaks" {
-  is_clean = each(false, true)
+  how = each(Stop.all)
   with_server(() => {
     expect send("kim", "BREAK cove 2021-03-01 fill") == "OK 0"
     expect send("kim", "SURVEY cove 2022-01-01 50") == "OK 1"
     expect send("kim", "RETRACT cove 2022-01-01") == "OK 0"
-    if is_clean { send_sigterm() } else { power_loss() }
-    restart()
+    restart_after(how)
     expect send("kim", "BREAKS cove") == "OK 1\n2021-03-01 fill waiting"
     for request in ["SURVEYS cove", "BREAKS nowhere", "SURVEYS nowhere"] {
       expect send("kim", request) == "OK 0"
@@ -939,7 +971,7 @@ test "a break that's malformed, from the future, from an officer or one too many
 
 // Sets the clock back to 2027-01-07, from which inn's date is 337 days off.
 fn register_inn_and_farm() {
-  move_clock(-day * 53)
+  go_back_to_january_7()
   survey_spit()
   expect send("ann", "REGISTER inn spit 82") == "OK 2027-12-10"
   expect send("bob", "REGISTER farm spit 75") == "OK 2032-08-01"
@@ -1015,16 +1047,17 @@ test "shorter notice puts a warning off, and one that's acknowledged isn't sent 
 }
 
 test "a parcel keeps its notice through a moved date, a repeated REGISTER and a restart" {
-  is_clean = each(false, true)
+  how = each(Stop.all)
   with_server(() => {
     register_inn_and_farm()
     expect send("ann", "WATCH") == "OK"
     expect send("ann", "NOTICE inn 365") == "OK\nWARNING 2027-12-10 inn"
     expect send("ann", "ACK 2027-12-10 inn") == "OK"
-    expect_moves("SURVEY spit 2023-06-01 91.5", "OK 9", [
-      ("inn", "2027-12-10", "2028-04-30"),
-      ("farm", "2032-08-01", "2033-02-04"),
-    ])
+    expect logged_by("kim", "SURVEY spit 2023-06-01 91.5", "OK 9") == [
+      kim_on_spit.replaced("2023-06-01", "91.100", "91.500"),
+      kim_on_spit.moved("inn", "2027-12-10", "2028-04-30"),
+      kim_on_spit.moved("farm", "2032-08-01", "2033-02-04"),
+    ]
     expect receive("ann") == "" and why("inn", "notice") == "365"
     expect send("ann", "ACK 2027-12-10 inn") == "ERR stale"
     expect send("ann", "ACK 2028-04-30 inn") == "ERR future"
@@ -1033,8 +1066,7 @@ test "a parcel keeps its notice through a moved date, a repeated REGISTER and a 
 
     expect send("ann", "REGISTER inn spit 82") == "OK 2028-04-30"
     expect send("kim", "BREAK spit 2022-01-01 storm") == "OK 9"
-    if is_clean { send_sigterm() } else { power_loss() }
-    restart()
+    restart_after(how)
     expect send("ann", "WATCH") == "OK\nWARNING 2028-04-30 inn"
     expect send("bob", "WATCH") == "OK"
     reply = send("ann", "WHY inn")
@@ -1078,7 +1110,7 @@ test "notice sends no warning ahead of an earlier date, and holds none back" {
 test "notice brings forward a warning that's two days ahead of it, or has the same date" {
   (lot, setback, date) = each(("shed", "75.01", "2032-07-30"), ("cabin", "75", "2032-08-01"))
   with_server(() => {
-    move_clock(-day * 53)
+    go_back_to_january_7()
     survey_spit()
     expect send("ann", "REGISTER {lot} spit {setback}") == "OK {date}"
     expect send("ann", "REGISTER farm spit 75") == "OK 2032-08-01"
@@ -1093,7 +1125,7 @@ test "notice brings forward a warning that's two days ahead of it, or has the sa
 
 // Sets the clock back to 2027-01-07, from which barn's date is 586 days off. Both officers watch.
 fn register_six_on_spit() {
-  move_clock(-day * 53)
+  go_back_to_january_7()
   survey_spit()
   expect send("ann", "REGISTER inn spit 82") == "OK 2027-12-10"
   expect send("ann", "REGISTER barn spit 81") == "OK 2028-08-15"
@@ -1122,7 +1154,7 @@ test "notice brings forward only its own officer's warnings, and only those ahea
 }
 
 test "a warning that was brought forward can be put off, and comes back after a restart" {
-  is_clean = each(false, true)
+  how = each(Stop.all)
   with_server(() => {
     register_six_on_spit()
     expect send("ann", "NOTICE barn 586") == "OK\nWARNING 2027-12-10 inn"
@@ -1130,8 +1162,7 @@ test "a warning that was brought forward can be put off, and comes back after a 
     expect send("ann", "ACK 2027-12-10 inn") == "ERR future"
     expect send("ann", "NOTICE barn 730") == "OK\nWARNING 2027-12-10 inn"
 
-    if is_clean { send_sigterm() } else { power_loss() }
-    restart()
+    restart_after(how)
     expect send("bob", "WATCH") == "OK"
     expect send("ann", "WATCH") == "OK\nWARNING 2027-12-10 inn"
     expect send("ann", "ACK 2027-12-10 inn") == "OK\nWARNING 2028-08-15 barn"
@@ -1158,7 +1189,7 @@ test "on a tied date, notice reaches the names ahead of it, until it leaves the 
 
 // Bob watches. His farm has ten years' notice, and the jetty's break brings its date within that.
 fn bring_hut_forward_by_jetty() {
-  move_clock(-day * 53)
+  go_back_to_january_7()
   survey_spit()
   expect send("kim", "SURVEY spit 2024-06-01 87.9") == "OK 10"
   expect send("kim", "SURVEY cove 2025-01-01 100") == "OK 1"
@@ -1257,7 +1288,7 @@ fn officer_tokens(names: [Text]) -> Text {
 test "each start names every officer who has parcels and can't sign in, and no other" (
   holdings: Holdings,
   rosters: [[Bool; 4]; 2],
-  is_clean: Bool,
+  how: Stop,
 ) {
   with_server(() => {
     expect send("kim", "SURVEY one 2026-01-01 100") == "OK 1"
@@ -1287,7 +1318,7 @@ test "each start names every officer who has parcels and can't sign in, and no o
         if count > 0 and not is_listed[at] { expected.push(silent_line(name, count)) }
       }
 
-      if is_clean { send_sigterm() } else { power_loss() }
+      stop(how)
       expect silent_parcels_at_start([officer_tokens(roster)]) == expected
     }
   })
@@ -1295,18 +1326,10 @@ test "each start names every officer who has parcels and can't sign in, and no o
 
 // ## Surveys that are replaced or retracted
 
-// Sends a request, expects its reply, and returns what it logs about surveys and moves.
-fn logged_by(connection: Str, request: Str, reply: Str) -> List<Text> {
-  since = checkpoint()
-  expect send(connection, request) == reply
-  since.log_lines().filter(line => not line.contains("warning sent"))
-}
-
 test "a survey that's replaced or retracted is logged with its position, and who did that" {
   with_server(() => {
-    start(["CREW_TOKENS=kim:the-long-token-of-kim,lee:the-long-token-of-lee"])
-    for name in people { reconnect(name) }
-    expect send("lee", "CREW the-long-token-of-lee") == "OK lee"
+    restart(["CREW_TOKENS=kim:the-long-token-of-kim,lee:the-long-token-of-lee"])
+    sign_in("lee")
     register_inn_and_farm()
     expect send("ann", "NOTICE inn 365") == "OK"
     expect send("ann", "WATCH") == "OK\nWARNING 2027-12-10 inn"
@@ -1333,10 +1356,6 @@ test "a survey that's replaced or retracted is logged with its position, and who
   })
 }
 
-fn position_line(change: Str, date: Str, positions: Str) -> Text {
-  "info: survey {change} transect=\"one\" date=\"{date}\" {positions} crew=\"kim\""
-}
-
 test "each position that leaves SURVEYS is in the log, with what took its place" (season: Season) {
   with_server(() => {
     for work in season {
@@ -1353,9 +1372,8 @@ test "each position that leaves SURVEYS is in the log, with what took its place"
         if after.contains(line) { continue }
         [date, from, _] = line.words().list() else panic("that's a survey's line")
         expected.push(match after.lines().first_where(each => each.starts_with(date)) {
-          some(now) =>
-            position_line("replaced", date, "from=\"{from}\" to=\"{now.words().list()[1]}\"")
-          none => position_line("retracted", date, "from=\"{from}\"")
+          some(now) => kim_on_one.replaced(date, from, now.words().list()[1])
+          none => kim_on_one.retracted(date, from)
         })
       }
 
@@ -1367,7 +1385,7 @@ test "each position that leaves SURVEYS is in the log, with what took its place"
 test "when two crews replace a survey at once, the log has both positions that were lost" {
   with_server(() => {
     expect send("kim", "SURVEY one 2026-01-01 1") == "OK 1"
-    expect send("truck", "CREW the-long-token-of-kim") == "OK kim"
+    sign_in_on("truck", "kim")
     since = checkpoint()
     _ = simulate(
       only: [],
@@ -1378,7 +1396,7 @@ test "when two crews replace a survey at once, the log has both positions that w
     )
     (first, last) = if send("kim", "SURVEYS one").contains(" 3.000 ") { (2, 3) } else { (3, 2) }
     expect since.log_lines().sorted() == [(1, first), (first, last)].map(
-      ((from, to)) => position_line("replaced", "2026-01-01", "from=\"{from}.000\" to=\"{to}.000\"")
+      ((from, to)) => kim_on_one.replaced("2026-01-01", "{from}.000", "{to}.000")
     )
   })
 }
@@ -1387,7 +1405,7 @@ test "when two crews replace a survey at once, the log has both positions that w
 
 test "a stray Enter or a mistyped command doesn't end a watch or a crew's connection" {
   with_server(() => {
-    move_clock(-day * 53)
+    go_back_to_january_7()
     survey_spit()
     expect send("ann", "REGISTER farm spit 75") == "OK 2032-08-01"
     expect send("ann", "WATCH") == "OK"
@@ -1549,7 +1567,7 @@ test "when a break races its fifth survey and a registration, the dates are the 
   with_server(() => {
     survey_spit_and_mark_jetty()
     expect send("kim", "UNBREAK spit 2020-06-01") == "OK 9"
-    expect send("truck", "CREW the-long-token-of-kim") == "OK kim"
+    sign_in_on("truck", "kim")
     _ = simulate(
       only: [],
       () => tasks.all(
@@ -1611,8 +1629,7 @@ test "when two of an officer's watchers acknowledge at once, each gets just the 
 fn send_during_one_sync(requests: [Str]) {
   for at, request in requests {
     is_from_crew = request.starts_with("SURVEY") or request.starts_with("RETRACT")
-    line = if is_from_crew { "CREW the-long-token-of-kim" } else { "OFFICER the-long-token-of-ann" }
-    expect send("extra-{at}", line).starts_with("OK")
+    sign_in_on("extra-{at}", if is_from_crew { "kim" } else { "ann" })
   }
 
   set_disk_fault(:slow(700ms))
@@ -1769,10 +1786,7 @@ test "whatever fails, a confirmed notice is kept, and no date changes" {
 
 // A warning waits for any write that's still being synced, so it can come well after the OK.
 fn watch_for_warning(connection: Str) -> Text {
-  write_bytes_until(connection, "WATCH\n", 5s, reply => reply.bytes().contains("WARNING"))
-    .bytes()
-    .utf8_lossy()
-    .trim_end()
+  text_of(write_bytes_until(connection, "WATCH\n", 5s, reply => reply.bytes().contains("WARNING")))
 }
 
 test "a withdrawal that's still being synced when its connection breaks gets no warning" {
@@ -1832,7 +1846,7 @@ type Action =
   | notice(Lot, Days)
   | acknowledge
   | next_day
-  | restart(is_clean: Bool)
+  | restart(Stop)
 
 type Actions = List<Action> where it.size <= 20
 
@@ -1896,10 +1910,7 @@ fn Model.act(edit self, action: Action) {
       move_clock(day)
       @today += 1
     }
-    :restart(is_clean) => {
-      if is_clean { send_sigterm() } else { power_loss() }
-      restart()
-    }
+    :restart(how) => restart_after(how)
   }
 }
 
