@@ -370,8 +370,10 @@ test "a name can have two tokens, and each gets its warnings" {
 
 test "when two officers register one parcel at once, only one gets it" {
   with_server(() => {
-    replies =
-      simulate(only: [], () => tasks.map(people[1..], name => send(name, "REGISTER inn north 1")))
+    replies = simulate(
+      only: [],
+      () => tasks.map(["ann", "bob"], name => send(name, "REGISTER inn north 1")),
+    )
     expect replies.sorted() == ["ERR exists", "OK unsurveyed"]
   })
 }
@@ -1425,11 +1427,19 @@ test "a second WATCH sends the warning on offer again" {
 }
 
 // No line of these words can change Ann's camp, but they can earn most of the refusals.
-const stray_words: List<Text> = [
-  "ACK", "WITHDRAW", "NOTICE", "REGISTER", "SURVEY", "WHY", "OFFICER", "queue", "inn", "2027-03-31",
-]
+table StrayWord | text: Str {
+  ack           | "ACK"
+  withdraw      | "WITHDRAW"
+  notice        | "NOTICE"
+  register      | "REGISTER"
+  survey        | "SURVEY"
+  why           | "WHY"
+  officer       | "OFFICER"
+  lower_case    | "queue"
+  parcel        | "inn"
+  date          | "2027-03-31"
+}
 
-type StrayWord = Int where 0 <= it < 10
 type StrayWords = List<StrayWord> where it.size <= 3
 type StrayBytes = List<u8> where it.size <= 20
 type StrayLine = words(StrayWords) | bytes(StrayBytes)
@@ -1444,7 +1454,7 @@ test "whatever a watcher is refused, its next warning still comes, and only once
     for is_due in [false, true] {
       for line in lines {
         request = match line {
-          :words(picks) => copy picks.map(pick => stray_words[pick]).join(" ").bytes
+          :words(words) => copy words.map(word => word.text).join(" ").bytes
           :bytes(bytes) => bytes.filter(byte => byte != '\n')
         }
 
@@ -1491,26 +1501,24 @@ test "a token with white space or over 1,000 bytes stops the start, and the data
   })
 }
 
-// The first five are white space, and the last three only fit in the JSON form.
-const token_pieces: List<Text> = [
-  " ",
-  "\t",
-  "\n",
-  "\u{a0}",
-  "\u{3000}",
-  "x",
-  "é",
-  ":",
-  "\\",
-  "/",
-  "\{",
-  "}",
-  ",",
-  "\"",
-  "\",\"",
-]
+table Piece      | text: Str  | is_white_space: Bool | needs_json: Bool {
+  space          | " "        | true                 | false
+  tab            | "\t"       | true                 | false
+  newline        | "\n"       | true                 | false
+  no_break_space | "\u{a0}"   | true                 | false
+  wide_space     | "\u{3000}" | true                 | false
+  letter         | "x"        | false                | false
+  accented       | "é"        | false                | false
+  colon          | ":"        | false                | false
+  backslash      | "\\"       | false                | false
+  slash          | "/"        | false                | false
+  open_brace     | "\{"       | false                | false
+  close_brace    | "}"        | false                | false
+  comma          | ","        | false                | true
+  quote          | "\""       | false                | true
+  quoted_comma   | "\",\""    | false                | true
+}
 
-type Piece = Int where 0 <= it < 15
 type Pieces = List<Piece> where it.size <= 3
 type TokenSize = Int where 999 <= it <= 1_002
 
@@ -1521,11 +1529,11 @@ test "the server starts just if every token can be sent, and then each signs its
   is_json: Bool,
   is_first: Bool,
 ) {
-  var token = "secret-{pieces.map(piece => token_pieces[piece]).join("")}-of-cyril"
+  var token = "secret-{pieces.map(piece => piece.text).join("")}-of-cyril"
   if padded_size is some(size) { token.add("x".repeat(size - token.size)) }
   var entries: List<(Text, Text)> = [("cy ril", token), ("di", "the-long-secret-of-di")]
   if not is_first { entries.reverse() }
-  tokens = if is_json or pieces.any(piece => piece >= 12) {
+  tokens = if is_json or pieces.any(piece => piece.needs_json) {
     json.pretty(json.encode(Map.of(entries, ((name, secret)) => (secret, name))))
   } else {
     entries.map(((name, secret)) => "{name}:{secret}").join(",")
@@ -1536,7 +1544,7 @@ test "the server starts just if every token can be sent, and then each signs its
     send_sigterm()
     since = checkpoint()
     start(["{role}_TOKENS={tokens}"])
-    if token.size <= 1_000 and pieces.all(piece => piece >= 5) {
+    if token.size <= 1_000 and not pieces.any(piece => piece.is_white_space) {
       for (name, secret) in entries { expect send(name, "{role} {secret}") == "OK {name}" }
     } else {
       expect since.exit_codes() == [2] and since.was_logged("{role}_TOKENS")
@@ -1657,27 +1665,27 @@ test "a warning that's acknowledged elsewhere and at once raised again is sent a
   })
 }
 
-// The first four take camp's warning out of the queue, and the last two can put it back.
-const changes_to_camp: List<Text> = [
-  "ACK 2027-03-11 camp",
-  "WITHDRAW camp",
-  "RETRACT north 2026-11-21",
-  "SURVEY north 2026-11-21 102",
-  "SURVEY north 2026-11-21 101",
-  "REGISTER camp north 99.9",
-]
+// The requests that leave camp's warning in the queue can also put it back there.
+table CampChange | request: Str                  | takes_it_out: Bool {
+  acknowledge    | "ACK 2027-03-11 camp"         | true
+  withdraw       | "WITHDRAW camp"               | true
+  retract        | "RETRACT north 2026-11-21"    | true
+  move           | "SURVEY north 2026-11-21 102" | true
+  move_back      | "SURVEY north 2026-11-21 101" | false
+  register       | "REGISTER camp north 99.9"    | false
+}
 
 test "whatever happens between two looks, a watcher is sent the front of the queue if it's new" {
-  picks = [each(0..6), each(0..6), each(0..6)]
+  changes = [each(CampChange.all), each(CampChange.all), each(CampChange.all)]
   with_server(() => {
     register_three()
     move_clock(day * 40)
     expect watch_as_ann("desk") == "OK\nWARNING 2027-03-11 camp"
-    send_during_one_sync(picks.map(pick => changes_to_camp[pick][..]))
+    send_during_one_sync(changes.map(change => change.request))
 
     // Every date has passed, so whatever is at the front is due.
     front = send("ann", "QUEUE").lines().get(1).map(line => "WARNING {line}") else ""
-    has_left_queue = picks.any(pick => pick < 4)
+    has_left_queue = changes.any(change => change.takes_it_out)
     expect receive("desk") == if has_left_queue { front } else { "" }
   })
 }
