@@ -72,7 +72,7 @@ fn run_listener(address: net.Address, roster: Roster) {
   if not has_listened { tasks.quit(1) }
 }
 
-fn main() {
+pub fn main() {
   // The server never starts without naming the officers who have left.
   claim before listener.serve { log_departed_officers returned _ }
 

@@ -2,104 +2,23 @@
 import json
 import tasks
 import server/scenarios {
-  checkpoint, day, kill, move_clock, close, power_loss, send_sigterm, set_disk_fault, start, wait,
-  write_bytes, write_bytes_until, Reply,
+  checkpoint, close, day, kill, move_clock, power_loss, send_sigterm, set_disk_fault, start, wait,
+  write_bytes, write_bytes_until,
 }
 import ./forecast { Forecast }
 import ./samples
 import ./values { Distance, Meters, Survey }
+import ./scenes/beaches {
+  Season, bring_hut_forward_by_jetty, register_inn_and_farm, register_inns_and_barn, register_three,
+  survey_north, survey_spit,
+}
+import ./scenes/server {
+  Stop, go_back_to_january_7, kim_on_one, kim_on_spit, logged_by, people, receive, reconnect,
+  restart, restart_after, send, send_during_one_sync, sign_in, sign_in_on, stop, watch_as_ann,
+  watch_for_warning, why, with_server,
+}
 
 with scenarios
-
-fn with_server(scenario: fn()) {
-  settings = [
-    "--listen",
-    "127.0.0.1:8090",
-    "CREW_TOKENS=kim:the-long-token-of-kim",
-    "OFFICER_TOKENS=ann:the-long-token-of-ann,bob:the-long-token-of-bob",
-  ]
-  scenarios.run(main, settings: settings, () => {
-    for name in people { sign_in(name) }
-    scenario()
-  })
-}
-
-fn text_of(reply: Reply) -> Text { reply.bytes().utf8_lossy().trim_end() }
-
-// Sends a request on the named connection, which stays open, and returns what arrives in reply.
-fn send(connection: Str, request: Str) -> Text {
-  text_of(write_bytes(connection, "{request}\n", 5s))
-}
-
-// Returns what arrives unasked. It waits long enough for the server to notice a new day.
-fn receive(connection: Str) -> Text { text_of(write_bytes(connection, "", 15s)) }
-
-const people: List<Text> = ["kim", "ann", "bob"]
-const crews: List<Text> = ["kim", "lee"]
-
-fn sign_in_on(connection: Str, name: Str) {
-  role = if crews.has(name) { "CREW" } else { "OFFICER" }
-  expect send(connection, "{role} the-long-token-of-{name}") == "OK {name}"
-}
-
-// Opens a connection that's named after the person.
-fn sign_in(name: Str) { sign_in_on(name, name) }
-
-fn reconnect(name: Str) {
-  close(name)
-  sign_in(name)
-}
-
-// A clean stop takes a snapshot. After a power loss, the next start runs the log's commands again.
-type Stop = clean | power_loss
-
-fn stop(how: Stop) {
-  match how {
-    :clean => send_sigterm()
-    :power_loss => power_loss()
-  }
-}
-
-fn restart(settings: [Text] = []) {
-  start(settings)
-  for name in people { reconnect(name) }
-}
-
-fn restart_after(how: Stop) {
-  stop(how)
-  restart()
-}
-
-// Makes today 2027-01-07, in a scene that's still on its first day.
-fn go_back_to_january_7() { move_clock(-day * 53) }
-
-// Sends a request, expects its reply, and returns what it logs about surveys and moves.
-fn logged_by(connection: Str, request: Str, reply: Str) -> List<Text> {
-  since = checkpoint()
-  expect send(connection, request) == reply
-  since.log_lines().filter(line => not line.contains("warning sent"))
-}
-
-// Writes the lines that the log should have for one crew's work on one transect.
-data CrewLog { crew: Text, transect: Text }
-
-const kim_on_one = CrewLog { crew: "kim", transect: "one" }
-const kim_on_spit = CrewLog { crew: "kim", transect: "spit" }
-
-fn CrewLog.moved(self, parcel: Str, from: Str, to: Str) -> Text {
-  move = "parcel=\"{parcel}\" from=\"{from}\" to=\"{to}\""
-  "info: deadline moved {move} transect=\"{@transect}\" crew=\"{@crew}\""
-}
-
-fn CrewLog.replaced(self, date: Str, from: Str, to: Str) -> Text {
-  change = "date=\"{date}\" from=\"{from}\" to=\"{to}\""
-  "info: survey replaced transect=\"{@transect}\" {change} crew=\"{@crew}\""
-}
-
-fn CrewLog.retracted(self, date: Str, from: Str) -> Text {
-  change = "date=\"{date}\" from=\"{from}\""
-  "info: survey retracted transect=\"{@transect}\" {change} crew=\"{@crew}\""
-}
 
 test "a wrong token, or any other first line, closes the connection" {
   with_server(() => {
@@ -242,12 +161,6 @@ test "a survey that can't be saved isn't confirmed or kept" {
 }
 
 // ## Parcels
-
-// Sends two surveys that have the shoreline at 100 m today, retreating 1 cm a day.
-fn survey_north() {
-  expect send("kim", "SURVEY north 2026-11-21 101") == "OK 1"
-  expect send("kim", "SURVEY north 2027-03-01 100") == "OK 2"
-}
 
 test "a parcel gets its date when it's registered" {
   with_server(() => {
@@ -413,16 +326,6 @@ test "a long queue comes in pages, and parcels that share a date are in order of
   })
 }
 
-// Gives ann two parcels whose names differ only by a capital, and one on a mistyped transect.
-fn register_inns_and_barn() {
-  survey_spit()
-  for lot in ["inn", "Inn"] {
-    expect send("ann", "REGISTER {lot} spit 82") == "OK 2027-12-10"
-  }
-
-  expect send("ann", "REGISTER barn Spit 81") == "OK unsurveyed"
-}
-
 test "capitals matter in names, and a page can start after a parcel that doesn't exist" {
   with_server(() => {
     register_inns_and_barn()
@@ -434,14 +337,6 @@ test "capitals matter in names, and a page can start after a parcel that doesn't
 }
 
 // ## Warnings
-
-// Gives ann three parcels, which are due on March 11, 21 and 31.
-fn register_three() {
-  survey_north()
-  expect send("ann", "REGISTER inn north 99.7") == "OK 2027-03-31"
-  expect send("ann", "REGISTER camp north 99.9") == "OK 2027-03-11"
-  expect send("ann", "REGISTER farm north 99.8") == "OK 2027-03-21"
-}
 
 test "a warning goes to its officer on its date and not before, and is logged" {
   with_server(() => {
@@ -544,12 +439,6 @@ test "a date that turns up late goes ahead of every warning that's waiting" {
   })
 }
 
-// Opens another connection for ann, and returns all that it's sent once it watches.
-fn watch_as_ann(connection: Str) -> Text {
-  sign_in_on(connection, "ann")
-  send(connection, "WATCH")
-}
-
 test "a warning that's still owed isn't lost when the clock is set back" {
   with_server(() => {
     register_three()
@@ -575,13 +464,6 @@ test "a watching officer may stay silent, and doesn't hold up a shutdown" {
 }
 
 // ## Explanations
-
-// Returns the value that WHY gives for one key.
-fn why(parcel: Str, key: Str) -> Text? {
-  reply = send("ann", "WHY {parcel}")
-  line = try reply.lines().first_where(line => line.starts_with("{key} "))
-  line[key.size + 1..]
-}
 
 test "any officer can ask why a parcel has its date" {
   with_server(() => {
@@ -695,12 +577,6 @@ test "the log says why a parcel had no date before a move, or has none after it"
   })
 }
 
-// There are few days and positions, so the transect often has no surveys, or just one.
-type Week = Int where 0 <= it <= 2
-type Position = Int where 99 <= it <= 101
-type Fieldwork = survey(Week, Position) | retract(Week)
-type Season = List<Fieldwork> where it.size <= 12
-
 // Only with two surveys or more does this rely on Forecast, which forecast.tests checks.
 fn expected_outlook(surveys: [Survey], setback: Distance) -> Text {
   match surveys {
@@ -754,12 +630,6 @@ test "REGISTER, WHY and the log agree on every date, and `never` takes two surve
 }
 
 // ## Breaks
-
-fn survey_spit() {
-  for at, position in ["100.2", "99.7", "100.4", "99.8", "100.1", "99.9", "97.2", "93.8", "91.1"] {
-    expect send("kim", "SURVEY spit {2015 + at}-06-01 {position}") == "OK {at + 1}"
-  }
-}
 
 // The spit was stable until its jetty was built. The break is one survey short of being in force.
 fn survey_spit_and_mark_jetty() {
@@ -971,14 +841,6 @@ test "a break that's malformed, from the future, from an officer or one too many
 
 // ## Notice
 
-// Sets the clock back to 2027-01-07, from which inn's date is 337 days off.
-fn register_inn_and_farm() {
-  go_back_to_january_7()
-  survey_spit()
-  expect send("ann", "REGISTER inn spit 82") == "OK 2027-12-10"
-  expect send("bob", "REGISTER farm spit 75") == "OK 2032-08-01"
-}
-
 test "only a parcel's own officer sets its notice, to a whole number of days up to 3650" {
   with_server(() => {
     register_inn_and_farm()
@@ -1187,21 +1049,6 @@ test "on a tied date, notice reaches the names ahead of it, until it leaves the 
     expect send("bob", "ACK 2027-12-10 c") == "OK"
     expect send("bob", "ACK 2027-12-10 a") == "ERR future"
   })
-}
-
-// Bob watches. His farm has ten years' notice, and the jetty's break brings its date within that.
-fn bring_hut_forward_by_jetty() {
-  go_back_to_january_7()
-  survey_spit()
-  expect send("kim", "SURVEY spit 2024-06-01 87.9") == "OK 10"
-  expect send("kim", "SURVEY cove 2025-01-01 100") == "OK 1"
-  expect send("kim", "SURVEY cove 2026-01-01 99") == "OK 2"
-  expect send("bob", "REGISTER hut cove 95") == "OK 2029-12-31"
-  expect send("bob", "REGISTER farm spit 60") == "OK 2038-09-05"
-  expect send("bob", "NOTICE farm 3650") == "OK"
-  expect send("bob", "WATCH") == "OK" and receive("bob") == ""
-  expect send("kim", "BREAK spit 2020-06-01 jetty") == "OK 5"
-  expect receive("bob") == "WARNING 2029-12-31 hut"
 }
 
 test "a break can bring forward a warning on another transect, and its removal puts that off" {
@@ -1632,24 +1479,6 @@ test "when two of an officer's watchers acknowledge at once, each gets just the 
   })
 }
 
-// Sends each request on a new connection while the disk is slow, so that they all run, in order,
-// before any watcher has looked at the queue again.
-fn send_during_one_sync(requests: [Str]) {
-  for at, request in requests {
-    is_from_crew = request.starts_with("SURVEY") or request.starts_with("RETRACT")
-    sign_in_on("extra-{at}", if is_from_crew { "kim" } else { "ann" })
-  }
-
-  set_disk_fault(:slow(700ms))
-  expect write_bytes("kim", "SURVEY south 2020-01-01 1\n", 10ms).bytes().is_empty()
-  for at, request in requests {
-    expect write_bytes("extra-{at}", "{request}\n", 10ms).bytes().is_empty()
-  }
-
-  wait(5s)
-  set_disk_fault(:ok)
-}
-
 test "a warning that's acknowledged elsewhere and at once raised again is sent again" {
   with_server(() => {
     register_three()
@@ -1790,11 +1619,6 @@ test "whatever fails, a confirmed notice is kept, and no date changes" {
     expect notice == "10" or (notice is none and reply != "OK")
     expect send("ann", "QUEUE") == "OK 3\n2027-03-11 camp\n2027-03-21 farm\n2027-03-31 inn"
   })
-}
-
-// A warning waits for any write that's still being synced, so it can come well after the OK.
-fn watch_for_warning(connection: Str) -> Text {
-  text_of(write_bytes_until(connection, "WATCH\n", 5s, reply => reply.bytes().contains("WARNING")))
 }
 
 test "a withdrawal that's still being synced when its connection breaks gets no warning" {
