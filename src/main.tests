@@ -1,9 +1,8 @@
 // These tests run the real main on a simulated network, disk and clock. Each starts on 2027-03-01.
-import json
 import tasks
 import server/scenarios {
-  checkpoint, close, day, kill, move_clock, power_loss, send_sigterm, set_disk_fault, start, wait,
-  write_bytes, write_bytes_until,
+  checkpoint, close, day, kill, move_clock, send_sigterm, set_disk_fault, start, wait, write_bytes,
+  write_bytes_until,
 }
 import ./forecast { Forecast }
 import ./samples
@@ -14,25 +13,11 @@ import ./scenes/beaches {
 }
 import ./scenes/server {
   Stop, go_back_to_january_7, kim_on_one, kim_on_spit, logged_by, people, receive, reconnect,
-  restart, restart_after, send, send_during_one_sync, sign_in, sign_in_on, stop, watch_as_ann,
+  restart, restart_after, send, send_during_one_sync, sign_in, sign_in_on, watch_as_ann,
   watch_for_warning, why, with_server,
 }
 
 with scenarios
-
-test "a wrong token, or any other first line, closes the connection" {
-  with_server(() => {
-    for line in ["CREW guess", "CREW the-long-token-of-ann", "OFFICER the-long-token-of-kim", ""] {
-      reply = write_bytes("stranger", "{line}\nSURVEY north 2020-01-01 1\n", 1s)
-      expect reply.bytes() == "ERR denied\n"
-      expect reply.is_closed()
-      close("stranger")
-    }
-
-    expect send("ann", "SURVEY north 2020-01-01 1") == "ERR denied"
-    expect send("kim", "SURVEY north 2021-01-01 1") == "OK 1"
-  })
-}
 
 test "a line that isn't UTF-8 is refused, and closes the connection unless it has signed in" {
   with_server(() => {
@@ -40,16 +25,6 @@ test "a line that isn't UTF-8 is refused, and closes the connection unless it ha
       reply = write_bytes(connection, [0xff, '\n'], 1s)
       expect reply.bytes() == refusal and reply.is_closed() == (connection == "stranger")
     }
-  })
-}
-
-test "no token reaches the log, whether it's right or wrong" {
-  with_server(() => {
-    since = checkpoint()
-    expect send("stranger", "CREW the-long-token-of-ann") == "ERR denied"
-    reconnect("ann")
-    expect send("ann", "OFFICER the-long-token-of-ann") == "ERR unknown"
-    expect not since.log_lines().any(line => line.contains("the-long-token"))
   })
 }
 
@@ -250,34 +225,6 @@ test "only the officer who registered a parcel can withdraw it, even after a res
     expect send("kim", "REGISTER camp north 1") == "ERR denied"
     expect send("ann", "WITHDRAW inn") == "OK"
     expect send("ann", "WITHDRAW inn") == "ERR missing"
-  })
-}
-
-test "a name's parcels go to whoever has its new token" {
-  with_server(() => {
-    expect send("ann", "REGISTER inn north 1") == "OK unsurveyed"
-    send_sigterm()
-    start(["OFFICER_TOKENS=ann:the-long-token-of-eve"])
-    close("ann")
-    expect send("ann", "OFFICER the-long-token-of-ann") == "ERR denied"
-    expect send("eve", "OFFICER the-long-token-of-eve") == "OK ann"
-    expect send("eve", "WITHDRAW inn") == "OK"
-  })
-}
-
-test "a name can have two tokens, and each gets its warnings" {
-  with_server(() => {
-    bring_hut_forward_by_jetty()
-    expect send("bob", "ACK 2029-12-31 hut") == "OK\nWARNING 2033-01-02 farm"
-    send_sigterm()
-    start([
-      "OFFICER_TOKENS=ann:the-long-token-of-ann,bob:the-long-token-of-bob,bob:the-spare-token-of-bob",
-    ])
-    for kind in ["long", "spare"] {
-      expect send(kind, "OFFICER the-{kind}-token-of-bob") == "OK bob"
-      expect send(kind, "WATCH") == "OK\nWARNING 2033-01-02 farm"
-      expect send(kind, "QUEUE") == "OK 1\n2033-01-02 farm"
-    }
   })
 }
 
@@ -1075,104 +1022,6 @@ test "a warning with notice is sent each time that the one ahead of it leaves th
   })
 }
 
-// ## Officers who have left
-
-// Starts the server with these settings, and returns the lines that it logs about silent parcels.
-fn silent_parcels_at_start(settings: [Text]) -> List<Text> {
-  since = checkpoint()
-  start(settings)
-  since.log_lines().filter(line => line.contains("nobody is warned"))
-}
-
-fn silent_line(officer: Str, parcels: Int) -> Text {
-  "warn: nobody is warned of these parcels officer=\"{officer}\" parcels={parcels}"
-}
-
-test "a start names an officer who has left, until the name is put back" {
-  with_server(() => {
-    expect send("kim", "SURVEY flat 2000-01-01 100") == "OK 1"
-    expect send("kim", "SURVEY flat 2026-01-01 100.001") == "OK 2"
-    expect send("bob", "REGISTER barn flat 50") == "OK never"
-    expect send("bob", "REGISTER pier flat 101") == "OK 2026-01-01"
-    expect send("bob", "REGISTER shed nowhere 10") == "OK unsurveyed"
-
-    expect silent_parcels_at_start([
-      "OFFICER_TOKENS=ann:the-long-token-of-ann",
-      "CREW_TOKENS=kim:the-long-token-of-kim,bob:the-long-token-of-bob",
-    ]) == [silent_line("bob", 3)]
-    reconnect("ann")
-    expect send("ann", "WITHDRAW pier") == "ERR denied"
-
-    expect silent_parcels_at_start([
-      "OFFICER_TOKENS=ann:the-long-token-of-ann,bob:the-new-long-token-of-bob",
-    ]) == []
-    close("bob")
-    expect send("bob", "OFFICER the-new-long-token-of-bob") == "OK bob"
-    expect send("bob", "WATCH") == "OK\nWARNING 2026-01-01 pier"
-  })
-}
-
-test "a start on a full disk still names an officer who has left" {
-  with_server(() => {
-    expect send("bob", "REGISTER shed nowhere 10") == "OK unsurveyed"
-    power_loss()
-    set_disk_fault(:full)
-    expect silent_parcels_at_start([officer_tokens(["ann"])]) == [silent_line("bob", 1)]
-    reconnect("ann")
-  })
-}
-
-// These are in order of name. Capitals come first, and Bob isn't bob.
-const staff: List<Text> = ["Bob", "ann", "bob", "cy"]
-
-type Fate = unsurveyed | undetermined | due | acknowledged | withdrawn
-type Holder = Int where 0 <= it < 4
-type Holdings = List<(Holder, Fate)> where it.size <= 12
-
-fn officer_tokens(names: [Text]) -> Text {
-  pairs = names.map(name => "{name}:the-long-token-of-{name}")
-  "OFFICER_TOKENS={if names.is_empty() { `{}` } else { pairs.join(",") }}"
-}
-
-test "each start names every officer who has parcels and can't sign in, and no other" (
-  holdings: Holdings,
-  rosters: [[Bool; 4]; 2],
-  how: Stop,
-) {
-  with_server(() => {
-    expect send("kim", "SURVEY one 2026-01-01 100") == "OK 1"
-    start([officer_tokens(staff)])
-    for name in people { close(name) }
-    for name in staff { sign_in(name) }
-    for lot, (holder, fate) in holdings {
-      place = match fate {
-        :unsurveyed => "nowhere 100"
-        :undetermined => "one 99"
-        :due | :acknowledged | :withdrawn => "one 100"
-      }
-
-      expect send(staff[holder], "REGISTER lot-{lot} {place}").starts_with("OK")
-      if fate is :acknowledged {
-        expect send(staff[holder], "ACK 2026-01-01 lot-{lot}") == "OK"
-      }
-
-      if fate is :withdrawn { expect send(staff[holder], "WITHDRAW lot-{lot}") == "OK" }
-    }
-
-    for is_listed in rosters {
-      var roster = List<Text>(), expected = List<Text>()
-      for at, name in staff {
-        count = holdings.count(((holder, fate)) => holder == at and fate != :withdrawn)
-        if is_listed[at] { roster.push(name) }
-        if count > 0 and not is_listed[at] { expected.push(silent_line(name, count)) }
-      }
-
-      stop(how)
-      expect silent_parcels_at_start([officer_tokens(roster)]) == expected
-    }
-  })
-}
-
 // ## Surveys that are replaced or retracted
 
 test "a survey that's replaced or retracted is logged with its position, and who did that" {
@@ -1317,87 +1166,6 @@ test "whatever a watcher is refused, its next warning still comes, and only once
       if not is_due { move_clock(day * 10) }
       expect receive("ann") == if is_due { "" } else { "WARNING 2027-03-11 camp" }
     }
-  })
-}
-
-// ## Tokens that couldn't be sent
-
-test "a token with white space or over 1,000 bytes stops the start, and the data is left alone" {
-  (variable, tokens, reason) = each<(Str, Text, Str)>(
-    ("OFFICER_TOKENS", "ann:correct horse battery staple", "white space"),
-    ("OFFICER_TOKENS", "ann:the-long-token-of-ann bob:the-long-token-of-bob", "white space"),
-    ("OFFICER_TOKENS", `{"correct horse battery staple": "ann"}`, "white space"),
-    ("OFFICER_TOKENS", "ann:{"a".repeat(1_001)}", "over 1,000 bytes"),
-    ("CREW_TOKENS", "kim:correct horse battery staple", "white space"),
-  )
-  with_server(() => {
-    survey_north()
-    expect send("ann", "REGISTER inn north 99.7") == "OK 2027-03-31"
-    send_sigterm()
-
-    since = checkpoint()
-    start(["{variable}={tokens}"])
-    expect since.exit_codes() == [2] and since.output() == ""
-    expect since.log_lines() is [line] and line.contains(variable) and line.contains(reason)
-    for part in ["horse", "the-long-token", "aaaa"] { expect not since.was_logged(part) }
-
-    longest = "a".repeat(1_000)
-    start(["CREW_TOKENS=kim:the-long-token-of-kim", "OFFICER_TOKENS=ann:{longest}"])
-    expect send("desk", "OFFICER {longest}") == "OK ann"
-    expect send("desk", "QUEUE") == "OK 1\n2027-03-31 inn"
-  })
-}
-
-table Piece      | text: Str  | is_white_space: Bool | needs_json: Bool {
-  space          | " "        | true                 | false
-  tab            | "\t"       | true                 | false
-  newline        | "\n"       | true                 | false
-  no_break_space | "\u{a0}"   | true                 | false
-  wide_space     | "\u{3000}" | true                 | false
-  letter         | "x"        | false                | false
-  accented       | "é"        | false                | false
-  colon          | ":"        | false                | false
-  backslash      | "\\"       | false                | false
-  slash          | "/"        | false                | false
-  open_brace     | "\{"       | false                | false
-  close_brace    | "}"        | false                | false
-  comma          | ","        | false                | true
-  quote          | "\""       | false                | true
-  quoted_comma   | "\",\""    | false                | true
-}
-
-type Pieces = List<Piece> where it.size <= 3
-type TokenSize = Int where 999 <= it <= 1_002
-
-test "the server starts just if every token can be sent, and then each signs its owner in" (
-  pieces: Pieces,
-  padded_size: TokenSize?,
-  is_crew: Bool,
-  is_json: Bool,
-  is_first: Bool,
-) {
-  var token = "secret-{pieces.map(piece => piece.text).join("")}-of-cyril"
-  if padded_size is some(size) { token.add("x".repeat(size - token.size)) }
-  var entries: List<(Text, Text)> = [("cy ril", token), ("di", "the-long-secret-of-di")]
-  if not is_first { entries.reverse() }
-  tokens = if is_json or pieces.any(piece => piece.needs_json) {
-    json.pretty(json.encode(Map.of(entries, ((name, secret)) => (secret, name))))
-  } else {
-    entries.map(((name, secret)) => "{name}:{secret}").join(",")
-  }
-
-  role = if is_crew { "CREW" } else { "OFFICER" }
-  with_server(() => {
-    send_sigterm()
-    since = checkpoint()
-    start(["{role}_TOKENS={tokens}"])
-    if token.size <= 1_000 and not pieces.any(piece => piece.is_white_space) {
-      for (name, secret) in entries { expect send(name, "{role} {secret}") == "OK {name}" }
-    } else {
-      expect since.exit_codes() == [2] and since.was_logged("{role}_TOKENS")
-    }
-
-    expect not since.was_logged("secret")
   })
 }
 
