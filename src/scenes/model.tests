@@ -1,13 +1,12 @@
-// These tests run the real main on a simulated network, disk and clock. Each starts on 2027-03-01.
-import server/scenarios { close, day, move_clock }
-import ./scenes/beaches { survey_north }
-import ./scenes/server { Stop, receive, restart, restart_after, send, watch_as_ann, with_server }
-
-with scenarios
-
-// ## The whole server against a plain list
+// Compares the whole server with a plain list of parcels.
+//
 // North's newest survey is always at 100 m on March 1, and its older one sets the rate. So the
 // model finds a date by one division, and shares no code with the server.
+import server/scenarios { close, day, move_clock }
+import ./beaches { survey_north }
+import ./server { Stop, receive, restart, restart_after, send, watch_as_ann, with_server }
+
+with scenarios
 
 type Lot = camp | farm | inn
 type Centimeters = Int where 0 <= it <= 4
