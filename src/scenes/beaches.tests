@@ -1,4 +1,5 @@
 // The surveys and parcels that scenes on several subjects start from.
+import ../values { date_of }
 import ./server { go_back_to_january_7, receive, send }
 
 // Sends two surveys that have the shoreline at 100 m today, retreating 1 cm a day.
@@ -61,3 +62,10 @@ pub type Week = Int where 0 <= it <= 2
 pub type Position = Int where 99 <= it <= 101
 pub type Fieldwork = survey(Week, Position) | retract(Week)
 pub type Season = List<Fieldwork> where it.size <= 12
+
+pub fn Fieldwork.request(self, transect: Str) -> Text {
+  match self {
+    :survey(week, position) => "SURVEY {transect} {date_of(7 * week)} {position}"
+    :retract(week) => "RETRACT {transect} {date_of(7 * week)}"
+  }
+}

@@ -142,16 +142,13 @@ test "REGISTER, WHY and the log agree on every date, and `never` takes two surve
     for work in season {
       before = copy surveys
       since = checkpoint()
+      _ = send("kim", work.request("one"))
       match work {
         :survey(week, position) => {
           survey = Survey { day: 7 * week, position: Meters.units(1_000 * position) }
-          _ = send("kim", "SURVEY one {values.date_of(survey.day)} {position}")
           surveys = surveys.filter(other => other.day != survey.day) + [survey]
         }
-        :retract(week) => {
-          _ = send("kim", "RETRACT one {values.date_of(7 * week)}")
-          surveys.retain(other => other.day != 7 * week)
-        }
+        :retract(week) => surveys.retain(other => other.day != 7 * week)
       }
 
       var moves = List<Text>()

@@ -4,7 +4,7 @@
 // model finds a date by one division, and shares no code with the server.
 import server/scenarios { close, day, move_clock }
 import ./beaches { survey_north }
-import ./server { Stop, receive, restart, restart_after, send, watch_as_ann, with_server }
+import ./server { Stop, receive, restart_after, send, watch_as_ann, with_server }
 
 with scenarios
 

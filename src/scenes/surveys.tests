@@ -1,7 +1,6 @@
 // SURVEY, RETRACT and SURVEYS.
 import tasks
 import server/scenarios { checkpoint, kill, set_disk_fault, start, wait }
-import ../values
 import ./beaches { Season, register_inn_and_farm, register_three, survey_north, survey_spit }
 import ./server {
   kim_on_one, logged_by, receive, reconnect, restart, restart_after, send, sign_in, sign_in_on,
@@ -160,11 +159,7 @@ test "each position that leaves SURVEYS is in the log, with what took its place"
     for work in season {
       before = send("kim", "SURVEYS one")
       since = checkpoint()
-      _ = send("kim", match work {
-        :survey(week, position) => "SURVEY one {values.date_of(7 * week)} {position}"
-        :retract(week) => "RETRACT one {values.date_of(7 * week)}"
-      })
-
+      _ = send("kim", work.request("one"))
       after = send("kim", "SURVEYS one")
       var expected = List<Text>()
       for line in before.lines()[1..] {
