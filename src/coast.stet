@@ -9,12 +9,12 @@ import bytes { Bytes }
 import server/state_machine
 import ./breaks { Break, BreakState }
 import ./explanation { Explanation }
-import ./forecast { max_surveys, one_survey_gives_no_date }
+import ./forecast { one_survey_gives_no_date }
 import ./outlook { Outlook }
 import ./parcels { Deadline, Move, Parcel, Parcels, Registration }
 import ./refusal { Refusal }
-import ./transect { ListedSurvey, Transect }
-import ./values { Day, Distance, Name, Notice, Survey, first_day, last_day }
+import ./transect { Change, ListedSurvey, LostSurvey, Transect }
+import ./values { Day, Name, Notice, Survey, first_day, last_day }
 
 // A survey works out the date of each parcel on its transect while everyone else waits.
 const max_parcels_per_transect = 1_000
@@ -94,38 +94,39 @@ fn date_for(transects: Map<Name, Transect>, registration: Registration) -> Day? 
   (try transect.forecast).warning_day(registration.setback)
 }
 
-// ## Surveys
+// ## Surveys and breaks
 
 pub spec fn Coast.has_survey(self, transect: Name, survey: Survey) -> Bool {
   @transects.get(transect) is some(found) and found.surveys.has(survey)
 }
 
-// A position that a survey replaced, or that was retracted if there's no `to`.
-pub data Correction { day: Day, from: Distance, to: Distance? }
-
-// Returns what would be lost if the transect's position on that day became `to`.
-pub fn Coast.correction(self, transect: Name, day: Day, to: Distance?) -> Correction? {
-  from = try (try @transects.get(transect)).position_on(day)
-  if to == from { none } else { Correction { day, from, to } }
+pub spec fn Coast.has_break(self, transect: Name, mark: Break) -> Bool {
+  @transects.get(transect) is some(found) and found.breaks.has(mark)
 }
 
-pub fn Coast.record_survey(edit self, transect: Name, survey: Survey, today: Day) -> List<Move> {
-  claim if succeeds {
-    @transects.get(transect) is some(after) and after.surveys.has(survey)
+// What a crew's change did, for its reply and the log.
+pub data Report {
+  transect: Name,
+  count: Size,  // The transect's number of surveys, or for a break, the number that it now uses.
+  lost: LostSurvey?,
+  moves: List<Move>,
+}
+
+pub fn Coast.change_transect(edit self, name: Name, change: Change, today: Day) -> Report {
+  if change is :retract(_) | :remove_break(_) and not @transects.has(name) { fail Refusal.missing }
+  count_before = @survey_count(name)
+  lost = @transects.get(name)?.lost_by(change)
+
+  @transects.get_or_insert(name, Transect.new()).apply(change)
+  if @transects[name].is_empty() { @transects.swap_remove(name) }
+  moves = update_dates(edit @parcels, @transects, name, count_before, today)
+
+  count = match change {
+    :survey(_) | :retract(_) => @survey_count(name)
+    :mark_break(_) | :remove_break(_) => @used_count(name)
   }
 
-  claim if fails { (old @transects).get(transect)?.surveys.size == max_surveys }
-
-  @transects.get_or_insert(transect, Transect.new()).record(survey)
-  update_dates(edit @parcels, @transects, transect, today)
-}
-
-// A survey that was sent with the wrong day or transect would otherwise skew the dates for good.
-pub fn Coast.retract_survey(edit self, transect: Name, day: Day, today: Day) -> List<Move> {
-  if not @transects.has(transect) { fail Refusal.missing }
-  @transects[transect].retract(day)
-  if @transects[transect].is_empty() { @transects.swap_remove(transect) }
-  update_dates(edit @parcels, @transects, transect, today)
+  Report { transect: name, count, lost, moves }
 }
 
 // The parcels are the same, and one loses its acknowledgment just if its date has moved.
@@ -139,14 +140,21 @@ pub spec fn only_dates_moved(before: Parcels, after: Parcels) -> Bool {
     }
 }
 
-// The moves are true, and each date that has changed is among them, once.
-pub spec fn are_the_moves(moves: [Move], before: Parcels, after: Parcels) -> Bool {
+// The moves are true, and each date that has changed is among them, once. A date that's missing has
+// the word for the transect's number of surveys at the time.
+pub spec fn are_the_moves(
+  moves: [Move],
+  before: Parcels,
+  after: Parcels,
+  count_before: Size,
+  count_after: Size,
+) -> Bool {
   (every move in moves {
-    move.from != move.to
-      and before.by_name.get(move.parcel) is some(was)
-      and was.date == move.from
+    before.by_name.get(move.parcel) is some(was)
       and after.by_name.get(move.parcel) is some(now)
-      and now.date == move.to
+      and was.date != now.date
+      and move.from == Outlook.of(was.date, count_before)
+      and move.to == Outlook.of(now.date, count_after)
   })
     and every name, was in before.by_name {
       after.by_name.get(name)?.date == was.date or moves.count(move => move.parcel == name) == 1
@@ -157,6 +165,7 @@ fn update_dates(
   edit parcels: Parcels,
   transects: Map<Name, Transect>,
   changed: Name,
+  count_before: Size,
   today: Day,
 ) -> List<Move> {
   proved require every _, parcel in parcels.by_name {
@@ -165,14 +174,22 @@ fn update_dates(
 
   claim every _, parcel in parcels.by_name { is_current(parcel, transects) }
   claim only_dates_moved(old parcels, parcels)
-  claim are_the_moves(result, old parcels, parcels)
+  claim are_the_moves(
+    result,
+    old parcels,
+    parcels,
+    count_before,
+    transects.get(changed)?.surveys.size else 0,
+  )
 
+  count = transects.get(changed)?.surveys.size else 0
   var moves = List<Move>()
   for name in parcels.names_on(changed) {
     parcel = parcels.by_name[name]
     date = date_for(transects, parcel.registration)
     if date != parcel.date {
-      moves.push(Move { parcel: name, from: parcel.date, to: date })
+      from = Outlook.of(parcel.date, count_before)
+      moves.push(Move { parcel: name, from, to: Outlook.of(date, count) })
     }
   }
 
@@ -193,25 +210,7 @@ pub fn Coast.surveys_after(
   @transects.get(transect)?.surveys_after(after, max_count) else []
 }
 
-// ## Breaks
-
-pub spec fn Coast.has_break(self, transect: Name, mark: Break) -> Bool {
-  @transects.get(transect) is some(found) and found.breaks.has(mark)
-}
-
-pub fn Coast.mark_break(edit self, transect: Name, mark: Break, today: Day) -> List<Move> {
-  @transects.get_or_insert(transect, Transect.new()).mark_break(mark)
-  update_dates(edit @parcels, @transects, transect, today)
-}
-
-pub fn Coast.remove_break(edit self, transect: Name, day: Day, today: Day) -> List<Move> {
-  if not @transects.has(transect) { fail Refusal.missing }
-  @transects[transect].remove_break(day)
-  if @transects[transect].is_empty() { @transects.swap_remove(transect) }
-  update_dates(edit @parcels, @transects, transect, today)
-}
-
-pub fn Coast.used_count(self, transect: Name) -> Size {
+fn Coast.used_count(self, transect: Name) -> Size {
   @transects.get(transect)?.used_surveys().size else 0
 }
 
@@ -299,10 +298,11 @@ spec fn Row.holds(self, transect: Transect) -> Bool {
 }
 
 fn Coast.restore_transect(edit self, name: Name, take transect: Transect) {
+  count_before = @survey_count(name)
   @transects[name] = transect
 
   // A snapshot has its transects ahead of its parcels, so no date moves and any day will do.
-  _ = update_dates(edit @parcels, @transects, name, today: first_day)
+  _ = update_dates(edit @parcels, @transects, name, count_before, today: first_day)
 }
 
 pub Coast is state_machine.InRows {

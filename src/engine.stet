@@ -6,21 +6,19 @@ import bytes { Bytes }
 import sorted
 import server/state_machine
 import ./breaks { Break, BreakState }
-import ./coast { Coast, Correction, are_the_moves, only_dates_moved }
+import ./coast { Coast, Report, are_the_moves, only_dates_moved }
 import ./explanation { Explanation }
 import ./old_logs { DatedCommandV2 }
-import ./parcels { Deadline, Move, Parcel, Registration, Warning, registered_on }
+import ./outlook { Outlook }
+import ./parcels { Deadline, Parcel, Registration, Warning, registered_on }
 import ./refusal { Refusal }
-import ./transect { ListedSurvey }
+import ./transect { Change, ListedSurvey }
 import ./values { Day, Name, Notice, Survey }
 
 const page_size = 100
 
 pub type Command =
-  | survey(transect: Name, survey: Survey)
-  | retract(transect: Name, day: Day)
-  | mark_break(transect: Name, mark: Break)
-  | remove_break(transect: Name, day: Day)
+  | change(transect: Name, change: Change)
   | register(parcel: Name, registration: Registration)
   | withdraw(officer: Text, parcel: Name)
   | acknowledge(officer: Text, parcel: Name, date: Day)
@@ -37,17 +35,7 @@ pub DatedCommand is Bytes {
   fn upgrade(take old: DatedCommandV2) -> DatedCommand { old.upgraded() }
 }
 
-pub type Answer =
-  | surveyed(
-    transect: Name,
-    count_before: Size,
-    survey_count: Size,
-    moves: List<Move>,
-    correction: Correction?,
-  )
-  | breaks_changed(transect: Name, survey_count: Size, used_count: Size, moves: List<Move>)
-  | registered(date: Day?, survey_count: Size)
-  | done
+pub type Answer = changed(Report) | registered(Outlook) | done
 
 pub type Query =
   | queue(after: Deadline)
@@ -73,14 +61,14 @@ pub fn config() -> state_machine.Config<DatedCommand> {
 
 // When memory is short, only these commands are refused.
 fn adds_data(dated: DatedCommand) -> Bool {
-  dated.command is :survey(_, _) | :mark_break(_, _) | :register(_, _)
+  dated.command is :change(_, :survey(_) | :mark_break(_)) | :register(_, _)
 }
 
 // Whether a transect has this survey once the command has been accepted.
 spec fn Command.leaves_survey(self, before: Coast, transect: Name, survey: Survey) -> Bool {
   match self {
-    :survey(named, sent) if named == transect and sent.day == survey.day => sent == survey
-    :retract(named, day) if named == transect and day == survey.day => false
+    :change(named, :survey(sent)) if named == transect and sent.day == survey.day => sent == survey
+    :change(named, :retract(day)) if named == transect and day == survey.day => false
     else => before.has_survey(transect, survey)
   }
 }
@@ -88,8 +76,8 @@ spec fn Command.leaves_survey(self, before: Coast, transect: Name, survey: Surve
 // The same, for a break.
 spec fn Command.leaves_break(self, before: Coast, transect: Name, mark: Break) -> Bool {
   match self {
-    :mark_break(named, sent) if named == transect and sent.day == mark.day => sent == mark
-    :remove_break(named, day) if named == transect and day == mark.day => false
+    :change(named, :mark_break(sent)) if named == transect and sent.day == mark.day => sent == mark
+    :change(named, :remove_break(day)) if named == transect and day == mark.day => false
     else => before.has_break(transect, mark)
   }
 }
@@ -117,14 +105,14 @@ pub fn execute(edit coast: Coast, dated: DatedCommand) -> Answer {
 
   // A survey is refused only if it would be its transect's 100,001st, and a retraction only if
   // there's no such survey.
-  claim if command is :survey(name, survey) {
+  claim if command is :change(name, :survey(survey)) {
     fails
       == ((old coast.transects).get(name) is some(transect)
         and transect.surveys.size == 100_000
         and not transect.was_surveyed_on(survey.day))
   }
 
-  claim if command is :retract(name, day) {
+  claim if command is :change(name, :retract(day)) {
     succeeds
       == ((old coast.transects).get(name) is some(transect) and transect.was_surveyed_on(day))
   }
@@ -141,14 +129,14 @@ pub fn execute(edit coast: Coast, dated: DatedCommand) -> Answer {
 
   // A break is refused only if it would be its transect's 101st, and a removal only if there's no
   // such break.
-  claim if command is :mark_break(name, mark) {
+  claim if command is :change(name, :mark_break(mark)) {
     fails
       == ((old coast.transects).get(name) is some(transect)
         and transect.breaks.size == 100
         and not transect.has_break_on(mark.day))
   }
 
-  claim if command is :remove_break(name, day) {
+  claim if command is :change(name, :remove_break(day)) {
     succeeds == ((old coast.transects).get(name) is some(transect) and transect.has_break_on(day))
   }
 
@@ -162,9 +150,7 @@ pub fn execute(edit coast: Coast, dated: DatedCommand) -> Answer {
   }
 
   // A crew's command keeps every parcel, and clears an acknowledgment just if its date moves.
-  claim if command is :survey(_, _) | :retract(_, _) | :mark_break(_, _) | :remove_break(_, _) {
-    only_dates_moved(old coast.parcels, coast.parcels)
-  }
+  claim if command is :change(_, _) { only_dates_moved(old coast.parcels, coast.parcels) }
 
   // A new parcel is accepted if its transect has under 1,000, and starts unacknowledged, with no
   // notice. A repeated registration is accepted too, and changes nothing.
@@ -230,14 +216,16 @@ pub fn execute(edit coast: Coast, dated: DatedCommand) -> Answer {
     }
   }
 
-  // A crew's answer has its transect's number of surveys, before and after, and each date that
-  // moved, for the log.
-  claim if succeeds and command is :survey(name, _) | :retract(name, _) {
-    result is :surveyed(transect, count_before, count, moves, _)
-      and transect == name
-      and count_before == ((old coast.transects).get(name)?.surveys.size else 0)
-      and count == (coast.transects.get(name)?.surveys.size else 0)
-      and are_the_moves(moves, old coast.parcels, coast.parcels)
+  // A crew's answer has each date that moved, for the log. It has the transect's number of surveys,
+  // or for a break, the number that are now used.
+  claim if succeeds and command is :change(name, change) {
+    count_before = (old coast.transects).get(name)?.surveys.size else 0
+    count = coast.transects.get(name)?.surveys.size else 0
+    used_count = coast.transects.get(name)?.used_surveys().size else 0
+    result is :changed(report)
+      and report.transect == name
+      and report.count == (if change is :survey(_) | :retract(_) { count } else { used_count })
+      and are_the_moves(report.moves, old coast.parcels, coast.parcels, count_before, count)
   }
 
   // No position vanishes unless the answer has it, for the log.
@@ -245,62 +233,37 @@ pub fn execute(edit coast: Coast, dated: DatedCommand) -> Answer {
     every transect: Name {
       every survey: Survey {
         if (old coast).has_survey(transect, survey) and not coast.has_survey(transect, survey) {
-          result is :surveyed(named, _, _, _, some(lost))
-            and named == transect
-            and lost.day == survey.day
-            and lost.from == survey.position
+          result is :changed(report)
+            and report.transect == transect
+            and report.lost?.survey == survey
         }
       }
     }
   }
 
   // It has no position but one that has just gone, and it says what took its place.
-  claim if succeeds and result is :surveyed(name, _, _, _, some(lost)) {
-    (old coast).has_survey(name, Survey { day: lost.day, position: lost.from })
-      and not coast.has_survey(name, Survey { day: lost.day, position: lost.from })
-      and if command is :survey(_, sent) { lost.to == sent.position } else { lost.to is none }
+  claim if succeeds and result is :changed(report) and report.lost is some(lost) {
+    (old coast).has_survey(report.transect, lost.survey)
+      and not coast.has_survey(report.transect, lost.survey)
+      and if command is :change(_, :survey(sent)) {
+        lost.replacement == sent.position
+      } else {
+        lost.replacement is none
+      }
   }
 
-  // For a break, it also has the number of surveys that are now used.
-  claim if succeeds and command is :mark_break(name, _) | :remove_break(name, _) {
-    result is :breaks_changed(transect, count, used_count, moves)
-      and transect == name
-      and count == (coast.transects.get(name)?.surveys.size else 0)
-      and used_count == (coast.transects.get(name)?.used_surveys().size else 0)
-      and are_the_moves(moves, old coast.parcels, coast.parcels)
-  }
-
-  // A registration's answer has the date that the parcel was given.
+  // A registration's answer has the date that the parcel was given, or the word for having none.
   claim if succeeds and command is :register(name, registration) {
-    result is :registered(date, count)
-      and date == coast.parcels.by_name.get(name)?.date
-      and count == (coast.transects.get(registration.transect)?.surveys.size else 0)
+    count = coast.transects.get(registration.transect)?.surveys.size else 0
+    result == :registered(Outlook.of(coast.parcels.by_name.get(name)?.date, count))
   }
 
   match dated.command {
-    :survey(transect, survey) => {
-      count_before = coast.survey_count(transect)
-      correction = coast.correction(transect, survey.day, survey.position)
-      moves = coast.record_survey(transect, survey, dated.today)
-      :surveyed(transect, count_before, coast.survey_count(transect), moves, correction)
-    }
-    :retract(transect, day) => {
-      count_before = coast.survey_count(transect)
-      correction = coast.correction(transect, day, none)
-      moves = coast.retract_survey(transect, day, dated.today)
-      :surveyed(transect, count_before, coast.survey_count(transect), moves, correction)
-    }
-    :mark_break(transect, mark) => {
-      moves = coast.mark_break(transect, mark, dated.today)
-      :breaks_changed(transect, coast.survey_count(transect), coast.used_count(transect), moves)
-    }
-    :remove_break(transect, day) => {
-      moves = coast.remove_break(transect, day, dated.today)
-      :breaks_changed(transect, coast.survey_count(transect), coast.used_count(transect), moves)
-    }
+    :change(transect, change) => :changed(coast.change_transect(transect, change, dated.today))
     :register(parcel, registration) => {
       coast.register(parcel, registration)
-      :registered(coast.parcels.by_name[parcel].date, coast.survey_count(registration.transect))
+      date = coast.parcels.by_name[parcel].date
+      :registered(Outlook.of(date, coast.survey_count(registration.transect)))
     }
     :withdraw(officer, parcel) => {
       coast.withdraw(officer, parcel, dated.today)

@@ -3,7 +3,7 @@
 import ./coast { Row }
 import ./forecast { Forecast, max_surveys }
 import ./old_logs { CommandV1 }
-import ./parcels { start_of_queue }
+import ./parcels { Move, start_of_queue }
 import ./replies
 import ./values { Distance, Meters, first_day }
 
@@ -61,6 +61,15 @@ fn Model.date(self, lot: Name) -> Day? {
   (try Forecast.of(@used(registration.transect))).warning_day(registration.setback)
 }
 
+fn Model.outlook(self, lot: Name) -> Outlook {
+  if @date(lot) is some(date) { return :on(date) }
+  match @surveys_from(@plots[lot].registration.transect, first_day) {
+    [] => :unsurveyed
+    [_] => :undetermined
+    else => :never
+  }
+}
+
 fn Model.queue(self, officer: Str) -> List<(Day, Text)> {
   var queue = List<(Day, Text)>()
   for lot, plot in @plots {
@@ -86,10 +95,10 @@ fn Model.owns(self, officer: Str, lot: Name) -> Bool {
 // Returns whether the command is accepted. The oldest builds only logged an ACK that wasn't early.
 fn Model.apply(edit self, dated: DatedCommand, is_old_ack: Bool) -> Bool {
   match dated.command {
-    :survey(beach, survey) => @surveys[(beach, survey.day)] = survey.position
-    :retract(beach, day) => return @surveys.swap_remove((beach, day)) is not none
-    :mark_break(beach, mark) => @breaks[(beach, mark.day)] = mark.cause
-    :remove_break(beach, day) => return @breaks.swap_remove((beach, day)) is not none
+    :change(beach, :survey(survey)) => @surveys[(beach, survey.day)] = survey.position
+    :change(beach, :retract(day)) => return @surveys.swap_remove((beach, day)) is not none
+    :change(beach, :mark_break(mark)) => @breaks[(beach, mark.day)] = mark.cause
+    :change(beach, :remove_break(day)) => return @breaks.swap_remove((beach, day)) is not none
     :register(lot, registration) =>
       return @plots.get_or_insert(lot, Plot { registration }).registration == registration
     :withdraw(officer, lot) => {
@@ -112,12 +121,14 @@ fn Model.apply(edit self, dated: DatedCommand, is_old_ack: Bool) -> Bool {
 
 fn Step.command(self, model: Model) -> Command? {
   match self {
-    :survey(beach, week, level) =>
-      :survey(beach.name, Survey { day: 7 * week, position: Meters.units(20 + level - 2 * week) })
-    :retract(beach, week) => :retract(beach.name, 7 * week)
+    :survey(beach, week, level) => :change(beach.name, :survey(Survey {
+      day: 7 * week,
+      position: Meters.units(20 + level - 2 * week),
+    }))
+    :retract(beach, week) => :change(beach.name, :retract(7 * week))
     :mark_break(beach, week, cause) =>
-      :mark_break(beach.name, Break { day: 7 * week, cause: cause.name })
-    :remove_break(beach, week) => :remove_break(beach.name, 7 * week)
+      :change(beach.name, :mark_break(Break { day: 7 * week, cause: cause.name }))
+    :remove_break(beach, week) => :change(beach.name, :remove_break(7 * week))
     :register(officer, lot, beach, level) => :register(lot.name, Registration {
       officer: officer.name,
       transect: beach.name,
@@ -222,13 +233,16 @@ fn expect_agreement(steps: [Step]) {
 
       answer: Answer? = execute(edit coast, dated) catch _ { none }
       expect (answer is not none) == was_accepted
-      if answer is some(:breaks_changed(beach, _, used_count, _)) {
-        expect used_count == model.used(beach).size
-      }
+      if answer is some(:changed(report)) {
+        expect report.count
+          == if step is :mark_break(_, _, _) | :remove_break(_, _) {
+            model.used(report.transect).size
+          } else {
+            model.surveys_from(report.transect, first_day).size
+          }
 
-      if answer is some(:surveyed(_, _, _, moves, _) | :breaks_changed(_, _, _, moves)) {
-        expect moves.sorted_by(move => move.parcel[..]) == moved.sorted()
-          .map(lot => Move { parcel: lot, from: before.date(lot), to: model.date(lot) })
+        expect report.moves.sorted_by(move => move.parcel[..]) == moved.sorted()
+          .map(lot => Move { parcel: lot, from: before.outlook(lot), to: model.outlook(lot) })
       }
     } else {
       coast = from_snapshot(coast)
@@ -304,15 +318,22 @@ test "a survey that an older build saved from before 1700 stays, and can be list
   expect replies.for_finding(look_up(coast, :surveys("old", none)))
     == "OK 1\n0000-01-01 88.000 used"
   expect look_up(coast, :surveys("old", first_day)) == :surveys([])
-  expect replies.for_answer(execute(edit coast, on(0, :retract("old", first_day)))) == "OK 0"
+  expect replies.for_answer(execute(edit coast, on(0, :change("old", :retract(first_day)))))
+    == "OK 0"
 }
 
 test "a full transect refuses more, and can still be corrected" {
   var coast = Coast.new()
   coast.restore(:transect("north", List.filled_by(max_surveys, day => Survey { day, position: 9 })))
-  expect execute(edit coast, on(0, :survey("north", Survey { day: -1, position: 9 }))) fails :many
-  expect execute(edit coast, on(0, :survey("north", Survey { day: 0, position: 8 })))
-    is :surveyed(_, 100_000, 100_000, _, _)
+  expect execute(edit coast, on(0, :change("north", :survey(Survey {
+    day: -1,
+    position: 9,
+  })))) fails :many
+
+  expect coast.survey_count("north") == 100_000
+  expect execute(edit coast, on(0, :change("north", :survey(Survey { day: 0, position: 8 }))))
+      is :changed(report)
+    and report.count == 100_000
 
   registration = Registration { officer: "ann", transect: "north", setback: 9 }
   for i in 0..1_000 { coast.register("lot-{i}", registration) }
@@ -323,11 +344,11 @@ test "a full transect refuses more, and can still be corrected" {
 
 test "when memory is short, only a survey, a break or a registration is refused" {
   registration = Registration { officer: "ann", transect: "north", setback: 9 }
-  expect adds_data(on(0, :survey("north", Survey { day: 0, position: 9 })))
+  expect adds_data(on(0, :change("north", :survey(Survey { day: 0, position: 9 }))))
   expect adds_data(on(0, :register("inn", registration)))
-  expect adds_data(on(0, :mark_break("north", Break { day: 0, cause: "fill" })))
-  expect not adds_data(on(0, :retract("north", 0)))
-  expect not adds_data(on(0, :remove_break("north", 0)))
+  expect adds_data(on(0, :change("north", :mark_break(Break { day: 0, cause: "fill" }))))
+  expect not adds_data(on(0, :change("north", :retract(0))))
+  expect not adds_data(on(0, :change("north", :remove_break(0))))
   expect not adds_data(on(0, :withdraw("ann", "inn")))
   expect not adds_data(on(0, :acknowledge("ann", "inn", 0)))
   expect not adds_data(on(0, :set_notice("ann", "inn", 90)))
@@ -341,7 +362,7 @@ test "a parcel can be explained whatever its surveys are" (
   var coast = Coast.new()
   coast.register("inn", Registration { officer: "ann", transect: "north", setback })
   for survey in surveys {
-    _ = coast.record_survey("north", survey, 0)
+    _ = coast.change_transect("north", :survey(survey), 0)
     lines = (try coast.explain("inn")).lines()
     expect lines.size == 11
     expect lines[9..].all(line => not line.contains("NaN") and not line.contains("inf"))
@@ -359,11 +380,8 @@ test "each of WHY's figures is written as the nearest millimeter would be" (
   registration = Registration { officer: "ann", transect: "north", setback: Meters.units(setback) }
   coast.register("inn", registration)
   for at, position in positions {
-    _ = coast.record_survey(
-      "north",
-      Survey { day: 1_000 * at, position: Meters.units(position) },
-      0,
-    )
+    survey = Survey { day: 1_000 * at, position: Meters.units(position) }
+    _ = coast.change_transect("north", :survey(survey), 0)
     why = try coast.explain("inn")
     forecast = try why.forecast
     (central, half_width) = forecast.estimate(why.parcel.date else forecast.newest.day)

@@ -49,10 +49,10 @@ fn DatedCommandV2.day(self) -> Day {
 
 fn CommandV1.upgraded(take self) -> Command {
   match take self {
-    :survey(transect, survey) => :survey(transect, survey)
-    :retract(transect, day) => :retract(transect, day)
-    :mark_break(transect, mark) => :mark_break(transect, mark)
-    :remove_break(transect, day) => :remove_break(transect, day)
+    :survey(transect, survey) => :change(transect, :survey(survey))
+    :retract(transect, day) => :change(transect, :retract(day))
+    :mark_break(transect, mark) => :change(transect, :mark_break(mark))
+    :remove_break(transect, day) => :change(transect, :remove_break(day))
     :register(parcel, registration) => :register(parcel, registration)
     :withdraw(officer, parcel) => :withdraw(officer, parcel)
     :acknowledge(officer, parcel, date) | :acknowledge_if_due(officer, parcel, date, _) =>

@@ -10,18 +10,18 @@ test "each command that an older build logged is read as today's, on the day tha
   (hex, command, day_in_v1, day_in_v2) = each<(Str, Command, Day, Day)>(
     (
       "c2057c447370697482b2c545dd011adc6301",
-      :survey("spit", Survey { day: 1, position: 91.1 }),
+      :change("spit", :survey(Survey { day: 1, position: 91.1 })),
       first_day,
       9,
     ),
-    ("c270da447370697401", :retract("spit", 1), first_day, 9),
+    ("c270da447370697401", :change("spit", :retract(1)), first_day, 9),
     (
       "c2cae44473706974828e1ab2c5456a6574747902",
-      :mark_break("spit", Break { day: 2, cause: "jetty" }),
+      :change("spit", :mark_break(Break { day: 2, cause: "jetty" })),
       first_day,
       9,
     ),
-    ("c2c831447370697402", :remove_break("spit", 2), first_day, 9),
+    ("c2c831447370697402", :change("spit", :remove_break(2)), first_day, 9),
     (
       "c2a85c43696e6e83b33c6385d6f644737069741a50400143616e6e",
       :register("inn", registration),

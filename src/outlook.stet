@@ -13,6 +13,10 @@ pub fn Outlook.of(date: Day?, survey_count: Size) -> Outlook {
   }
 }
 
+pub fn Outlook.date(self) -> Day? {
+  if self is :on(day) { day } else { none }
+}
+
 pub Outlook is Shown {
   fn text(self) -> Text {
     match self {

@@ -3,6 +3,7 @@ must only panic explicitly
 
 import bytes { Bytes }
 import sorted
+import ./outlook { Outlook }
 import ./values { Day, Distance, Name, Notice, first_day }
 
 // What an officer says about a parcel.
@@ -192,7 +193,7 @@ pub fn Parcels.change(edit self, name: Name, take to: Parcel?, today: Day) {
 }
 
 // A parcel whose date was changed by a survey or a break.
-pub data Move { parcel: Name, from: Day?, to: Day? }
+pub data Move { parcel: Name, from: Outlook, to: Outlook }
 
 // Each parcel that the moves name has a date from one of them, and no other parcel has changed. A
 // new date is a new warning, even if the officer acknowledged the last one.
@@ -201,7 +202,7 @@ spec fn Parcels.has_moved(self, before: Parcels, moves: [Move]) -> Bool {
     @by_name.get(name) is some(now)
       and if moves.any(move => move.parcel == name) {
         now == Parcel { ..was, date: now.date, is_acknowledged: false }
-          and moves.any(move => move.parcel == name and move.to == now.date)
+          and moves.any(move => move.parcel == name and move.to.date() == now.date)
       } else {
         now == was
       }
@@ -217,7 +218,7 @@ pub fn Parcels.move_dates(edit self, moves: [Move], today: Day) {
   for at, move in moves {
     invariant @has_moved(old self, moves[..at])
 
-    parcel = Parcel { ..@by_name[move.parcel], date: move.to, is_acknowledged: false }
+    parcel = Parcel { ..@by_name[move.parcel], date: move.to.date(), is_acknowledged: false }
     officers.add(parcel.registration.officer)
     @put(move.parcel, parcel)
   }

@@ -20,9 +20,9 @@ pub fn parse(line: [u8], caller: Caller, today: Day) -> Request {
   // No survey or break is dated after today.
   claim if succeeds {
     match result {
-      :command(:survey(_, survey)) => caller.role is :crew and survey.day <= today
-      :command(:mark_break(_, mark)) => caller.role is :crew and mark.day <= today
-      :command(:retract(_, _) | :remove_break(_, _)) => caller.role is :crew
+      :command(:change(_, :survey(survey))) => caller.role is :crew and survey.day <= today
+      :command(:change(_, :mark_break(mark))) => caller.role is :crew and mark.day <= today
+      :command(:change(_, :retract(_) | :remove_break(_))) => caller.role is :crew
       :command(:register(_, registration)) => is_officer(caller, registration.officer)
       :command(:withdraw(officer, _) | :acknowledge(officer, _, _) | :set_notice(officer, _, _)) =>
         is_officer(caller, officer)
@@ -35,27 +35,27 @@ pub fn parse(line: [u8], caller: Caller, today: Day) -> Request {
   }
 
   // No new survey is dated before 1700-01-01.
-  claim if succeeds and result is :command(:survey(_, survey)) { survey.day >= -98_615 }
+  claim if succeeds and result is :command(:change(_, :survey(survey))) { survey.day >= -98_615 }
 
   text = line.utf8() else fail Refusal.unknown
   match text.words().list() {
     ["SURVEY", transect, day, position] => {
       caller.check_is(:crew)
       survey = Survey { day: parse_survey_day(day, today), position: parse_distance(position) }
-      :command(:survey(parse_name(transect), survey))
+      :command(:change(parse_name(transect), :survey(survey)))
     }
     ["RETRACT", transect, day] => {
       caller.check_is(:crew)
-      :command(:retract(parse_name(transect), parse_day(day)))
+      :command(:change(parse_name(transect), :retract(parse_day(day))))
     }
     ["BREAK", transect, day, cause] => {
       caller.check_is(:crew)
       mark = Break { day: parse_past_day(day, today), cause: parse_name(cause) }
-      :command(:mark_break(parse_name(transect), mark))
+      :command(:change(parse_name(transect), :mark_break(mark)))
     }
     ["UNBREAK", transect, day] => {
       caller.check_is(:crew)
-      :command(:remove_break(parse_name(transect), parse_day(day)))
+      :command(:change(parse_name(transect), :remove_break(parse_day(day))))
     }
     ["SURVEYS", transect] => :query(:surveys(parse_name(transect), none))
     ["SURVEYS", transect, after] => :query(:surveys(parse_name(transect), parse_day(after)))

@@ -1,7 +1,6 @@
 // The lines that clients are sent. README.md describes them.
 import ./breaks { Break, BreakState }
 import ./engine { Answer, Finding }
-import ./outlook { Outlook }
 import ./parcels { Deadline }
 import ./transect { ListedSurvey }
 import ./values { date_of }
@@ -9,9 +8,8 @@ import ./refusal { Refusal }
 
 pub fn for_answer(answer: Answer) -> Text {
   match answer {
-    :surveyed(_, _, survey_count, _, _) => "OK {survey_count}"
-    :breaks_changed(_, _, used_count, _) => "OK {used_count}"
-    :registered(date, survey_count) => "OK {Outlook.of(date, survey_count)}"
+    :changed(report) => "OK {report.count}"
+    :registered(outlook) => "OK {outlook}"
     :done => "OK"
   }
 }

@@ -4,15 +4,14 @@ import logging
 import net
 import server/listener
 import server/state_machine
-import ./coast { Coast, Correction }
+import ./coast { Coast, Report }
 import ./engine { Answer, DatedCommand, Engine, Query }
 import ./feed { Feed }
-import ./outlook { Outlook }
-import ./parcels { Move }
 import ./protocol
 import ./refusal { Refusal }
 import ./replies
 import ./sign_in { Caller, Roster }
+import ./transect { LostSurvey }
 import ./values { Name, date_of }
 
 const max_line_size = 1_024
@@ -89,40 +88,37 @@ fn respond(caller: Caller, line: [u8], edit feed: Feed?) -> Text {
 
 fn run_command(caller: Caller, dated: DatedCommand) -> Text {
   answer = state_machine.execute(Engine, dated)
-  match answer {
-    :surveyed(transect, count_before, count, moves, correction) => {
-      // This goes first, since the log may drop the end of a long run of moves.
-      if correction is some(lost) { log_correction(caller, transect, lost) }
-      log_moves(caller, transect, count_before, count, moves)
-    }
-    :breaks_changed(transect, count, _, moves) => log_moves(caller, transect, count, count, moves)
-    :registered(_, _) | :done => {}
-  }
-
+  if answer is :changed(report) { log_change(caller, report) }
   replies.for_answer(answer)
 }
 
-fn log_correction(crew: Caller, transect: Name, correction: Correction) {
-  var fields: List<(LogLine, LogLine)> = [
-    ("transect", "{transect}"),
-    ("date", "{date_of(correction.day)}"),
-    ("from", "{correction.from.text()}"),
-  ]
-  if correction.to is some(to) { fields.push(("to", "{to.text()}")) }
-  fields.push(("crew", "{crew.name}"))
-  logging.info(if correction.to is none { "survey retracted" } else { "survey replaced" }, fields)
-}
+fn log_change(crew: Caller, report: Report) {
+  // This goes first, since the log may drop the end of a long run of moves.
+  if report.lost is some(lost) { log_lost_survey(crew, report.transect, lost) }
 
-fn log_moves(crew: Caller, transect: Name, count_before: Size, survey_count: Size, moves: [Move]) {
-  for move in moves {
+  for move in report.moves {
     logging.info("deadline moved", [
       ("parcel", "{move.parcel}"),
-      ("from", "{Outlook.of(move.from, count_before)}"),
-      ("to", "{Outlook.of(move.to, survey_count)}"),
-      ("transect", "{transect}"),
+      ("from", "{move.from}"),
+      ("to", "{move.to}"),
+      ("transect", "{report.transect}"),
       ("crew", "{crew.name}"),
     ])
   }
+}
+
+fn log_lost_survey(crew: Caller, transect: Name, lost: LostSurvey) {
+  var fields: List<(LogLine, LogLine)> = [
+    ("transect", "{transect}"),
+    ("date", "{date_of(lost.survey.day)}"),
+    ("from", "{lost.survey.position.text()}"),
+  ]
+  if lost.replacement is some(to) { fields.push(("to", "{to.text()}")) }
+  fields.push(("crew", "{crew.name}"))
+  logging.info(
+    if lost.replacement is none { "survey retracted" } else { "survey replaced" },
+    fields,
+  )
 }
 
 // The listener calls this whenever a connection ends, unless handle_connection returned normally.

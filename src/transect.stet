@@ -47,7 +47,7 @@ pub fn Transect.is_empty(self) -> Bool { @surveys.is_empty() and @breaks.is_empt
 
 pub fn Transect.used_surveys(self) -> [Survey] { @surveys[unused_count(@surveys, @breaks)..] }
 
-pub fn Transect.position_on(self, day: Day) -> Distance? {
+fn Transect.position_on(self, day: Day) -> Distance? {
   claim every survey in @surveys {
     if survey.day == day { result == survey.position }
   }
@@ -58,8 +58,36 @@ pub fn Transect.position_on(self, day: Day) -> Distance? {
   if survey.day == day { survey.position } else { none }
 }
 
+// What a crew can do to a transect.
+pub type Change = survey(Survey) | retract(Day) | mark_break(Break) | remove_break(Day)
+
+// A survey that was replaced, or that was retracted if it has no `replacement`.
+pub data LostSurvey { survey: Survey, replacement: Distance? }
+
+// Returns the survey that this change would take away.
+pub fn Transect.lost_by(self, change: Change) -> LostSurvey? {
+  (day, replacement): (Day, Distance?) = match change {
+    :survey(survey) => (survey.day, survey.position)
+    :retract(day) => (day, none)
+    :mark_break(_) | :remove_break(_) => return none
+  }
+
+  position = try @position_on(day)
+  if replacement == position { return none }
+  LostSurvey { survey: Survey { day, position }, replacement }
+}
+
+pub fn Transect.apply(edit self, change: Change) {
+  match change {
+    :survey(survey) => @record(survey)
+    :retract(day) => @retract(day)
+    :mark_break(mark) => @mark_break(mark)
+    :remove_break(day) => @remove_break(day)
+  }
+}
+
 // A survey replaces any other of the same day, so a crew can correct one, or safely send it again.
-pub fn Transect.record(edit self, survey: Survey) {
+fn Transect.record(edit self, survey: Survey) {
   claim succeeds == (old @surveys.size < max_surveys or (old self).was_surveyed_on(survey.day))
   claim if succeeds { @surveys.has(survey) } else { self == old self }
   claim @breaks == old @breaks
@@ -79,7 +107,7 @@ pub fn Transect.record(edit self, survey: Survey) {
   @forecast = forecast_for(@surveys, @breaks)
 }
 
-pub fn Transect.retract(edit self, day: Day) {
+fn Transect.retract(edit self, day: Day) {
   claim succeeds == (old self).was_surveyed_on(day)
   claim if fails { self == old self }
   claim @breaks == old @breaks
@@ -93,7 +121,7 @@ pub fn Transect.retract(edit self, day: Day) {
 }
 
 // A break replaces any other of the same day, as a survey does.
-pub fn Transect.mark_break(edit self, mark: Break) {
+fn Transect.mark_break(edit self, mark: Break) {
   claim succeeds == (old @breaks.size < max_breaks or (old self).has_break_on(mark.day))
   claim if succeeds { @breaks.has(mark) } else { self == old self }
   claim @surveys == old @surveys
@@ -112,7 +140,7 @@ pub fn Transect.mark_break(edit self, mark: Break) {
   @forecast = forecast_for(@surveys, @breaks)
 }
 
-pub fn Transect.remove_break(edit self, day: Day) {
+fn Transect.remove_break(edit self, day: Day) {
   claim succeeds == (old self).has_break_on(day)
   claim if fails { self == old self }
   claim @surveys == old @surveys
