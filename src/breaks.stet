@@ -17,12 +17,6 @@ pub table BreakState | word: Str {
   waiting            | "waiting"
 }
 
-pub spec fn are_oldest_first(breaks: [Break]) -> Bool {
-  every j in 0..breaks.size {
-    every i in 0..j { breaks[i].day < breaks[j].day }
-  }
-}
-
 // Returns the day of the break in force.
 pub fn day_in_force(surveys: [Survey], breaks: [Break]) -> Day? {
   // A break has enough surveys just if it's no later than this one, so nothing has to be counted.

@@ -6,6 +6,7 @@ import bytes { Bytes }
 import sorted
 import server/state_machine
 import ./breaks { Break, BreakState }
+import ./by_day { has_day }
 import ./coast { Coast, Report, are_the_moves, only_dates_moved }
 import ./explanation { Explanation }
 import ./old_logs { DatedCommandV2 }
@@ -109,12 +110,12 @@ pub fn execute(edit coast: Coast, dated: DatedCommand) -> Answer {
     fails
       == ((old coast.transects).get(name) is some(transect)
         and transect.surveys.size == 100_000
-        and not transect.was_surveyed_on(survey.day))
+        and not has_day(transect.surveys, survey.day))
   }
 
   claim if command is :change(name, :retract(day)) {
     succeeds
-      == ((old coast.transects).get(name) is some(transect) and transect.was_surveyed_on(day))
+      == ((old coast.transects).get(name) is some(transect) and has_day(transect.surveys, day))
   }
 
   // An accepted survey is recorded in place of any of its day, and a retracted one is gone. No
@@ -133,11 +134,12 @@ pub fn execute(edit coast: Coast, dated: DatedCommand) -> Answer {
     fails
       == ((old coast.transects).get(name) is some(transect)
         and transect.breaks.size == 100
-        and not transect.has_break_on(mark.day))
+        and not has_day(transect.breaks, mark.day))
   }
 
   claim if command is :change(name, :remove_break(day)) {
-    succeeds == ((old coast.transects).get(name) is some(transect) and transect.has_break_on(day))
+    succeeds
+      == ((old coast.transects).get(name) is some(transect) and has_day(transect.breaks, day))
   }
 
   // No other break is lost or made up, even when a transect's last survey is retracted.

@@ -3,11 +3,9 @@ must only panic explicitly
 
 part proofs/breaks
 
-import ./breaks {
-  Break, BreakState, are_oldest_first, day_in_force, max_breaks, unused_count, with_states,
-}
+import ./breaks { Break, BreakState, day_in_force, max_breaks, unused_count, with_states }
+import ./by_day { is_in_order, only_one_order }
 import ./forecast { Forecast, max_surveys }
-import ./refusal { Refusal }
 import ./values { Day, Distance, Survey }
 
 pub type Transect {
@@ -16,23 +14,9 @@ pub type Transect {
   pub readonly forecast: Forecast? = none,
 } where surveys.size <= max_surveys and breaks.size <= max_breaks
   // A day has at most one survey and one break, and their order doesn't depend on how they arrived.
-  claim is_in_order(@surveys) and are_oldest_first(@breaks)
+  claim is_in_order(@surveys) and is_in_order(@breaks)
   claim @forecast == forecast_for(@surveys, @breaks)
   claim (@forecast is none) == @surveys.is_empty()
-
-spec fn is_in_order(surveys: [Survey]) -> Bool {
-  every j in 0..surveys.size {
-    every i in 0..j { surveys[i].day < surveys[j].day }
-  }
-}
-
-pub spec fn Transect.was_surveyed_on(self, day: Day) -> Bool {
-  any survey in @surveys { survey.day == day }
-}
-
-pub spec fn Transect.has_break_on(self, day: Day) -> Bool {
-  any mark in @breaks { mark.day == day }
-}
 
 fn forecast_for(surveys: [Survey], breaks: [Break]) -> Forecast? {
   require surveys.size <= max_surveys
@@ -78,78 +62,15 @@ pub fn Transect.lost_by(self, change: Change) -> LostSurvey? {
 }
 
 pub fn Transect.apply(edit self, change: Change) {
+  claim if fails { identical(self, old self) }
+
   match change {
-    :survey(survey) => @record(survey)
-    :retract(day) => @retract(day)
-    :mark_break(mark) => @mark_break(mark)
-    :remove_break(day) => @remove_break(day)
-  }
-}
-
-// A survey replaces any other of the same day, so a crew can correct one, or safely send it again.
-fn Transect.record(edit self, survey: Survey) {
-  claim succeeds == (old @surveys.size < max_surveys or (old self).was_surveyed_on(survey.day))
-  claim if succeeds { @surveys.has(survey) } else { self == old self }
-  claim @breaks == old @breaks
-
-  claim every other: Survey {
-    other.day == survey.day or @surveys.has(other) == (old @surveys).has(other)
+    :survey(survey) => by_day.put(edit @surveys, survey, max_surveys)
+    :retract(day) => by_day.remove(edit @surveys, day)
+    :mark_break(mark) => by_day.put(edit @breaks, mark, max_breaks)
+    :remove_break(day) => by_day.remove(edit @breaks, day)
   }
 
-  at = @surveys.partition_point(each => each.day < survey.day)
-  if @surveys.get(at)?.day == survey.day {
-    @surveys[at] = survey
-  } else {
-    if @surveys.size >= max_surveys { fail Refusal.many }
-    @surveys.insert(at, survey)
-  }
-
-  @forecast = forecast_for(@surveys, @breaks)
-}
-
-fn Transect.retract(edit self, day: Day) {
-  claim succeeds == (old self).was_surveyed_on(day)
-  claim if fails { self == old self }
-  claim @breaks == old @breaks
-  claim every survey: Survey {
-    @surveys.has(survey) == (survey.day != day and (old @surveys).has(survey))
-  }
-
-  at = @surveys.find_where(survey => survey.day == day) else fail Refusal.missing
-  _ = @surveys.remove(at)
-  @forecast = forecast_for(@surveys, @breaks)
-}
-
-// A break replaces any other of the same day, as a survey does.
-fn Transect.mark_break(edit self, mark: Break) {
-  claim succeeds == (old @breaks.size < max_breaks or (old self).has_break_on(mark.day))
-  claim if succeeds { @breaks.has(mark) } else { self == old self }
-  claim @surveys == old @surveys
-  claim every other: Break {
-    other.day == mark.day or @breaks.has(other) == (old @breaks).has(other)
-  }
-
-  at = @breaks.partition_point(each => each.day < mark.day)
-  if @breaks.get(at)?.day == mark.day {
-    @breaks[at] = mark
-  } else {
-    if @breaks.size >= max_breaks { fail Refusal.many }
-    @breaks.insert(at, mark)
-  }
-
-  @forecast = forecast_for(@surveys, @breaks)
-}
-
-fn Transect.remove_break(edit self, day: Day) {
-  claim succeeds == (old self).has_break_on(day)
-  claim if fails { self == old self }
-  claim @surveys == old @surveys
-  claim every mark: Break {
-    @breaks.has(mark) == (mark.day != day and (old @breaks).has(mark))
-  }
-
-  at = @breaks.find_where(mark => mark.day == day) else fail Refusal.missing
-  _ = @breaks.remove(at)
   @forecast = forecast_for(@surveys, @breaks)
 }
 
@@ -202,10 +123,8 @@ pub fn Transect.break_states(self) -> List<(Break, BreakState)> {
 pub fn Transect.of(take surveys: List<Survey>, take breaks: List<Break>) -> Transect {
   claim result.surveys == surveys and result.breaks == breaks
 
-  is_rising = every i in 1..surveys.size { surveys[i - 1].day < surveys[i].day }
-  if not is_rising or surveys.size > max_surveys { panic("no transect held these surveys") }
-  are_rising = every i in 1..breaks.size { breaks[i - 1].day < breaks[i].day }
-  if not are_rising or breaks.size > max_breaks { panic("no transect held these breaks") }
+  if not by_day.is_valid(surveys, max_surveys) { panic("no transect held these surveys") }
+  if not by_day.is_valid(breaks, max_breaks) { panic("no transect held these breaks") }
   Transect { forecast: forecast_for(surveys, breaks), surveys, breaks }
 }
 
@@ -274,25 +193,5 @@ pub proof fn history_is_ignored(a: Transect, b: Transect) {
   claim a.forecast == b.forecast
 
   only_one_order(a.surveys, b.surveys)
-  only_one_order_of_breaks(a.breaks, b.breaks)
-}
-
-proof fn only_one_order(a: [Survey], b: [Survey]) {
-  require is_in_order(a), is_in_order(b)
-  require every survey in a { b.has(survey) }
-  require every survey in b { a.has(survey) }
-
-  claim a == b
-
-  if a.size > 0 { only_one_order(a[1..], b[1..]) }
-}
-
-proof fn only_one_order_of_breaks(a: [Break], b: [Break]) {
-  require are_oldest_first(a), are_oldest_first(b)
-  require every mark in a { b.has(mark) }
-  require every mark in b { a.has(mark) }
-
-  claim a == b
-
-  if a.size > 0 { only_one_order_of_breaks(a[1..], b[1..]) }
+  only_one_order(a.breaks, b.breaks)
 }

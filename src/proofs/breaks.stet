@@ -25,7 +25,7 @@ proof fn fifth_newest_decides(transect: Transect, day: Day) {
 proof fn search_finds_break_in_force(transect: Transect) {
   spec found = day_in_force(transect.surveys, transect.breaks)
   claim every mark in transect.breaks { transect.is_in_force(mark) == (found == mark.day) }
-  claim if found is some(day) { transect.has_break_on(day) }
+  claim if found is some(day) { by_day.has_day(transect.breaks, day) }
 
   prove every mark in transect.breaks {
     transect.has_five_surveys_from(mark.day) == (found is some(day) and mark.day <= day)
