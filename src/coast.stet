@@ -283,6 +283,9 @@ pub fn Coast.explain(self, name: Name) -> Explanation? {
 // ## Snapshots
 
 // Forecasts and indexes aren't saved, and dates are worked out again as their rows are read.
+//
+// A transect has two kinds of row because breaks came later, and got a case of their own so that
+// saved rows would read as they did. One without breaks is still saved in the first kind.
 pub type Row is Bytes =
   | transect(name: Name, surveys: List<Survey>)
   | parcel(name: Name, parcel: Parcel)

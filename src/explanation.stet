@@ -14,38 +14,41 @@ pub data Explanation {
 
 // Each line is a key, a space and a value.
 pub fn Explanation.lines(self) -> List<Text> {
-  var lines = @date_lines()
-  if @parcel.notice != 0 { lines.push("notice {@parcel.notice}") }
-  lines
-}
-
-fn Explanation.date_lines(self) -> List<Text> {
   registration = @parcel.registration
-  facts: List<Text> = [
+  var lines: List<Text> = [
     "officer {registration.officer}",
     "transect {registration.transect}",
     "setback {registration.setback}",
   ]
-  forecast = @forecast else return facts + ["date unsurveyed", "reason the transect has no surveys"]
+  if @forecast is some(forecast) {
+    lines += @forecast_lines(forecast)
+    lines += @break_lines(forecast.used_count())
+  } else {
+    lines += ["date unsurveyed", "reason the transect has no surveys"]
+  }
 
+  if @parcel.notice != 0 { lines.push("notice {@parcel.notice}") }
+  lines
+}
+
+fn Explanation.forecast_lines(self, forecast: Forecast) -> List<Text> {
+  setback = @parcel.registration.setback
   date = @parcel.date
-  used_count = forecast.survey_count()
+  used_count = forecast.used_count()
   rate = if used_count == 1 { "undetermined" } else { figure(forecast.retreat_per_year()) }
   band_day = date else forecast.newest.day
   (central, half_width) = forecast.estimate(band_day)
   band = [central - half_width, central, central + half_width].map(figure)
-  facts
-    + [
-      "date {Outlook.of(date, used_count)}",
-      "reason {reason(forecast, registration.setback, date)}",
-      "acknowledged {if @parcel.is_acknowledged { "yes" } else { "no" }}",
-      "central-date {Outlook.of(forecast.central_day(registration.setback), used_count)}",
-      "surveys {@survey_count}",
-      "newest-survey {date_of(forecast.newest.day)} {forecast.newest.position}",
-      "retreat-per-year {rate}",
-      "band {date_of(band_day)} {band.join(" ")}",
-    ]
-    + @break_lines(used_count)
+  [
+    "date {Outlook.of(date, used_count)}",
+    "reason {reason(forecast, setback, date)}",
+    "acknowledged {if @parcel.is_acknowledged { "yes" } else { "no" }}",
+    "central-date {Outlook.of(forecast.central_day(setback), used_count)}",
+    "surveys {@survey_count}",
+    "newest-survey {date_of(forecast.newest.day)} {forecast.newest.position}",
+    "retreat-per-year {rate}",
+    "band {date_of(band_day)} {band.join(" ")}",
+  ]
 }
 
 fn Explanation.break_lines(self, used_count: Size) -> List<Text> {
@@ -74,7 +77,7 @@ fn reason(forecast: Forecast, setback: Distance, date: Day?) -> Text {
   }
 
   verb = if date is none { "never reaches" } else { "reaches" }
-  match forecast.survey_count() {
+  match forecast.used_count() {
     1 => "one survey gives no retreat rate"
     2 => "the central estimate {verb} the setback, and two surveys give no band"
     else => "the band's landward edge {verb} the setback"

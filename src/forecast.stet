@@ -310,7 +310,7 @@ fn Band.spread(self, day: Day) -> big.Integer {
 // ## Figures to show
 // These are floats, and no date depends on them.
 
-pub fn Forecast.survey_count(self) -> Size { @band.count }
+pub fn Forecast.used_count(self) -> Size { @band.count }
 
 // It's in meters, and is negative for a beach that's growing.
 pub fn Forecast.retreat_per_year(self) -> F64 {
