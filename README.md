@@ -226,7 +226,7 @@ about the *engine*, which holds the data and runs each request once it's been pa
 - That confirmed writes survive shutdowns, kills, power failures and disk faults, and that clients can
   act at the same time.
 - That a full server answers `ERR busy` and keeps serving its watchers. test/full_server.py fills it.
-- The largest sizes. test/run.py has a transect with 1,000 parcels and 100 breaks, and another whose
+- The largest sizes. test/surveys_breaks_notice_restarts.py has a transect with 1,000 parcels and 100 breaks, and another whose
   1,000 all have notice. slow/full_transect.sh, which you run by hand, gives the first 100,000 surveys.
   test/long_queue.py has a queue of 20,000, and checks that the next warning typically follows an `ACK`
   within 10 ms, besides the time that any write takes.
