@@ -182,9 +182,64 @@ fn update_dates(
     transects.get(changed)?.surveys.size else 0,
   )
 
+  moves = moves_on(parcels, transects, changed, count_before)
+  parcels.move_dates(moves, today)
+  moves
+}
+
+spec fn is_right_move(
+  move: Move,
+  parcel: Parcel,
+  transects: Map<Name, Transect>,
+  count_before: Size,
+  count: Size,
+) -> Bool {
+  move.to.date() != parcel.date
+    and is_current(Parcel { ..parcel, date: move.to.date() }, transects)
+    and move.from == Outlook.of(parcel.date, count_before)
+    and move.to == Outlook.of(move.to.date(), count)
+}
+
+// Returns the moves that would bring the dates on one transect up to date.
+fn moves_on(
+  parcels: Parcels,
+  transects: Map<Name, Transect>,
+  changed: Name,
+  count_before: Size,
+) -> List<Move> {
+  claim every move in result {
+    parcels.by_name.get(move.parcel) is some(parcel)
+      and is_right_move(
+        move,
+        parcel,
+        transects,
+        count_before,
+        transects.get(changed)?.surveys.size else 0,
+      )
+  }
+
+  claim every name, parcel in parcels.by_name {
+    parcel.registration.transect != changed
+      or is_current(parcel, transects)
+      or result.count(move => move.parcel == name) == 1
+  }
+
+  claim every name: Name { result.count(move => move.parcel == name) <= 1 }
+
   count = transects.get(changed)?.surveys.size else 0
   var moves = List<Move>()
-  for name in parcels.names_on(changed) {
+  names = parcels.names_on(changed)
+  for at, name in names {
+    invariant every move in moves {
+      parcels.by_name.get(move.parcel) is some(parcel)
+        and is_right_move(move, parcel, transects, count_before, count)
+    }
+
+    invariant every each: Name {
+      moves.count(move => move.parcel == each)
+        == Int(names[..at].has(each) and not is_current(parcels.by_name[each], transects))
+    }
+
     parcel = parcels.by_name[name]
     date = date_for(transects, parcel.registration)
     if date != parcel.date {
@@ -193,7 +248,6 @@ fn update_dates(
     }
   }
 
-  parcels.move_dates(moves, today)
   moves
 }
 

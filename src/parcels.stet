@@ -132,6 +132,9 @@ pub fn Parcels.names_on(self, transect: Name) -> List<Name> {
   }
 
   claim every name in result { @by_name.has(name) }
+  claim every j in 0..result.size {
+    every i in 0..j { result[i] != result[j] }
+  }
 
   @by_transect.get(transect)?.keys() else []
 }
@@ -239,29 +242,84 @@ fn Parcels.put(edit self, name: Name, take to: Parcel?) {
 
   now: read Parcel? = @by_name.get(name)
 
-  old_deadline = was?.deadline(name)
-  new_deadline = now?.deadline(name)
-  if new_deadline != old_deadline {
-    if old_deadline is some(deadline) { _ = @queue.remove(deadline) }
-    if new_deadline is some(deadline) { enqueue(edit @queue, edit @last_serial, deadline) }
+  requeue(edit @queue, edit @last_serial, was?.deadline(name), now?.deadline(name))
+  prove every entry in @queue.entries() {
+    if entry.key.parcel == name {
+      entry.key == now?.deadline(name)
+    } else {
+      (old @by_name).get(entry.key.parcel) is some(parcel)
+        and parcel.is_owed(entry.key.officer, entry.key.date)
+    }
   }
 
   if was?.trigger(name) is some(trigger) { _ = @triggers.remove(trigger) }
+  prove every entry in @triggers.entries() { entry.key.parcel != name }
   if now?.trigger(name) is some(trigger) { _ = @triggers.put(trigger, ()) }
 
-  if now?.registration.transect != was?.registration.transect {
-    if was?.registration.transect is some(transect) {
-      @by_transect[transect].swap_remove(name)
-      if @by_transect[transect].is_empty() { @by_transect.swap_remove(transect) }
-    }
-
-    if now?.registration.transect is some(transect) {
-      @by_transect.get_or_insert(transect, Set()).add(name)
+  relist(edit @by_transect, name, was?.registration.transect, now?.registration.transect)
+  prove every transect: Name {
+    every each: Name {
+      is_listed(@by_transect, transect, each)
+        == (@by_name.get(each)?.registration.transect == transect)
     }
   }
 }
 
-fn enqueue(edit queue: Queue, edit last_serial: u64, deadline: Deadline) {
+spec fn is_listed(by_transect: Map<Name, Set<Name>>, transect: Name, name: Name) -> Bool {
+  by_transect.get(transect) is some(names) and names.has(name)
+}
+
+fn relist(edit by_transect: Map<Name, Set<Name>>, name: Name, from: read Name?, to: read Name?) {
+  proved require every transect: Name {
+    is_listed(by_transect, transect, name) == (transect == from)
+  }
+
+  claim every transect: Name {
+    every each: Name {
+      is_listed(by_transect, transect, each)
+        == if each == name { transect == to } else { is_listed(old by_transect, transect, each) }
+    }
+  }
+
+  claim every transect: Name {
+    (by_transect.get(transect)?.size else 0)
+      == ((old by_transect).get(transect)?.size else 0)
+        + Int(transect == to)
+        - Int(transect == from)
+  }
+
+  claim every transect, names in by_transect {
+    every each in names {
+      if each == name { transect == to } else { is_listed(old by_transect, transect, each) }
+    }
+  }
+
+  if to == from { return }
+  if from is some(transect) {
+    by_transect[transect].swap_remove(name)
+    if by_transect[transect].is_empty() { by_transect.swap_remove(transect) }
+  }
+
+  if to is some(transect) { by_transect.get_or_insert(transect, Set()).add(name) }
+}
+
+fn requeue(edit queue: Queue, edit last_serial: u64, from: Deadline?, take to: Deadline?) {
+  proved require queue.is_valid()
+  proved require if from is some(deadline) { queue.has(deadline) }
+
+  claim queue.is_valid()
+  claim every each: Deadline {
+    queue.has(each) == (each == to or (each != from and (old queue).has(each)))
+  }
+
+  claim every entry in queue.entries() {
+    entry.key == to
+      or (entry.key != from and any each in (old queue).entries() { each.key == entry.key })
+  }
+
+  if to == from { return }
+  if from is some(deadline) { _ = queue.remove(deadline) }
+  deadline = to else return
   if front_of(queue, deadline.officer) is some(front) and deadline < front.deadline {
     _ = queue.put(front.deadline, next_serial(edit last_serial))
   }
