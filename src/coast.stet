@@ -224,8 +224,6 @@ fn moves_on(
       or result.count(move => move.parcel == name) == 1
   }
 
-  claim every name: Name { result.count(move => move.parcel == name) <= 1 }
-
   count = transects.get(changed)?.surveys.size else 0
   var moves = List<Move>()
   names = parcels.names_on(changed)

@@ -31,6 +31,15 @@ pub DatedCommandV2 is Bytes {
 }
 
 pub fn DatedCommandV2.upgraded(take self) -> DatedCommand {
+  // The oldest kind of ACK is due, so it's accepted just if it was then. The other keeps its day.
+  claim if old @command is :acknowledge(officer, parcel, date) {
+    result.command == :acknowledge(officer, parcel, date) and result.today >= date
+  }
+
+  claim if old @command is :acknowledge_if_due(officer, parcel, date, today) {
+    result.command == :acknowledge(officer, parcel, date) and result.today == today
+  }
+
   DatedCommand { today: @day(), command: @command.upgraded() }
 }
 

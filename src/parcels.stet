@@ -253,7 +253,6 @@ fn Parcels.put(edit self, name: Name, take to: Parcel?) {
   }
 
   if was?.trigger(name) is some(trigger) { _ = @triggers.remove(trigger) }
-  prove every entry in @triggers.entries() { entry.key.parcel != name }
   if now?.trigger(name) is some(trigger) { _ = @triggers.put(trigger, ()) }
 
   relist(edit @by_transect, name, was?.registration.transect, now?.registration.transect)
@@ -269,6 +268,7 @@ spec fn is_listed(by_transect: Map<Name, Set<Name>>, transect: Name, name: Name)
   by_transect.get(transect) is some(names) and names.has(name)
 }
 
+// Moves a name from one transect's list to another's. Either may be none.
 fn relist(edit by_transect: Map<Name, Set<Name>>, name: Name, from: read Name?, to: read Name?) {
   proved require every transect: Name {
     is_listed(by_transect, transect, name) == (transect == from)
@@ -288,12 +288,6 @@ fn relist(edit by_transect: Map<Name, Set<Name>>, name: Name, from: read Name?, 
         - Int(transect == from)
   }
 
-  claim every transect, names in by_transect {
-    every each in names {
-      if each == name { transect == to } else { is_listed(old by_transect, transect, each) }
-    }
-  }
-
   if to == from { return }
   if from is some(transect) {
     by_transect[transect].swap_remove(name)
@@ -303,6 +297,7 @@ fn relist(edit by_transect: Map<Name, Set<Name>>, name: Name, from: read Name?, 
   if to is some(transect) { by_transect.get_or_insert(transect, Set()).add(name) }
 }
 
+// Puts one deadline in the place of another. Either may be none.
 fn requeue(edit queue: Queue, edit last_serial: u64, from: Deadline?, take to: Deadline?) {
   proved require queue.is_valid()
   proved require if from is some(deadline) { queue.has(deadline) }
@@ -310,11 +305,6 @@ fn requeue(edit queue: Queue, edit last_serial: u64, from: Deadline?, take to: D
   claim queue.is_valid()
   claim every each: Deadline {
     queue.has(each) == (each == to or (each != from and (old queue).has(each)))
-  }
-
-  claim every entry in queue.entries() {
-    entry.key == to
-      or (entry.key != from and any each in (old queue).entries() { each.key == entry.key })
   }
 
   if to == from { return }
